@@ -1,0 +1,25 @@
+// What the service knows about a page, and the limits on each part of that.
+
+// Paths are compared as they're spelled. So this refuses what plainly isn't a page of the site:
+// another host's address, a place inside a page, and text with spaces or control characters.
+fn is_page_path(text: Str) -> Bool {
+  text.size <= 1000
+    and text.starts_with("/")
+    and not text.starts_with("//")
+    and text.bytes.all(byte => byte > ' ' and byte != '#' and byte != 0x7f)
+}
+
+pub type PagePath = Text
+  where is_page_path(it), "must begin with one /, have no spaces or #, and be at most 1000 bytes"
+
+pub type Title = Text where it.char_count() <= 300
+
+// The name of a topic or a campaign.
+pub type Label = Text where 1 <= it.char_count() <= 100
+
+pub type Topics = List<Label> where it.size <= 50
+pub type Links = List<PagePath> where it.size <= 20_000
+pub type LinkLimit = Int where 0 <= it <= 20_000
+
+expect is_page_path("/") and is_page_path("/blog/café?p=2")
+expect not is_page_path(each("", "pricing", "//cdn.example/a", "/a#top", "/a b", "/a\n"))
