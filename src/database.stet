@@ -26,5 +26,16 @@ pub Migrations is db.Schema {
           links text[] not null)
         """,
     ),
+    db.step(
+      "create_account",
+      """
+        create table account (
+          id bigserial primary key,
+          name text not null,
+          role text not null check (role in ('editor', 'publisher', 'admin')),
+          token_hash bytea unique);
+        insert into account (name, role) values ('admin', 'admin')
+        """,
+    ),
   ]
 }

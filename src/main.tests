@@ -1,4 +1,5 @@
 // These tests run the real server beside an empty database, on a simulated network and clock.
+import json
 import keys { FakeKeys }
 import server/db { Schema }
 import server/scenarios { Reply, TestClient, anonymous, as_user }
@@ -20,10 +21,37 @@ fn with_token(name: Str, token: Str) -> TestClient {
 
 fn admin() -> TestClient { with_token("admin", admin_token) }
 
+fn add_account(name: Str, role: Str) -> TestClient {
+  body = json.object().text("name", name).text("role", role).finish()
+  id = admin().post("/accounts", body).int_at("id")
+  with_token(name, admin().post("/accounts/{id}/token", "").text_at("token"))
+}
+
 // `pages` is JSON objects with commas between them.
 fn try_upload(pages: Str) -> Reply { admin().post("/pages", "\{\"pages\":[{pages}]}") }
 
 fn upload(pages: Str) { expect try_upload(pages).status() == 204 }
+
+// ## Accounts
+
+test "only an admin manages accounts, and a new token ends the last one" {
+  with_server(() => {
+    tool = add_account("tool", "publisher")
+    expect tool.post("/accounts", `{"name":"eve","role":"admin"}`).status() == 403
+    expect tool.post("/accounts/2/token", "").status() == 403
+    expect admin().post("/accounts/9/token", "").status() == 404
+    expect tool.post("/pages", `{"pages":[]}`).status() == 204
+    expect admin().post("/accounts/2/token", "").status() == 201
+    expect tool.post("/pages", `{"pages":[]}`).status() == 401
+  })
+}
+
+test "an editor can't upload" {
+  with_server(() => {
+    editor = add_account("ann", "editor")
+    expect editor.post("/pages", `{"pages":[]}`).status() == 403
+  })
+}
 
 // ## Uploads
 

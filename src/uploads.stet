@@ -3,9 +3,9 @@ import error
 import json { Json }
 import sql { Row }
 import server/db { Tx }
-import server/http { Staff }
+import server/http
 import server/verbs { Verbs }
-import ./access
+import ./access { Publisher }
 import ./page { Label, LinkLimit, Links, PagePath, Title, Topics }
 
 pub fn add_routes(edit router: http.Router<Text>) {
@@ -28,7 +28,7 @@ data UploadedPage is Json, Row {
 data PageBatch is Json { pages: List<UploadedPage> }
 
 // Adds each page, or replaces the one that has its path.
-fn upload_pages(publisher: Staff<Text>, edit tx: Tx, batch: PageBatch) {
+fn upload_pages(publisher: Publisher, edit tx: Tx, batch: PageBatch) {
   if Set.of(batch.pages.map(page => copy page.path)).size < batch.pages.size {
     fail error.bad_request("Two pages have the same path.", code: "repeated_path")
   }
