@@ -1,4 +1,5 @@
 // What the service knows about a page, and the limits on each part of that.
+import sql { Row }
 
 // Paths are compared as they're spelled. So this refuses what plainly isn't a page of the site:
 // another host's address, a place inside a page, and text with spaces or control characters.
@@ -20,6 +21,20 @@ pub type Label = Text where 1 <= it.char_count() <= 100
 pub type Topics = List<Label> where it.size <= 50
 pub type Links = List<PagePath> where it.size <= 20_000
 pub type LinkLimit = Int where 0 <= it <= 20_000
+pub type Arrivals = Int where 0 <= it <= 1_000_000_000
+
+pub data Page is Row {
+  path: PagePath,
+  title: Title = "",
+  campaign: Label? = none,
+  is_published: Bool = true,
+  has_signup_form: Bool = false,
+  link_limit: LinkLimit = 100,
+  topics: Topics = [],
+  // These are as uploaded, so they may repeat, or lead to a draft or to nothing.
+  links: Links = [],
+  arrivals: Arrivals = 0,
+}
 
 expect is_page_path("/") and is_page_path("/blog/café?p=2")
 expect not is_page_path(each("", "pricing", "//cdn.example/a", "/a#top", "/a b", "/a\n"))

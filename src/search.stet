@@ -1,8 +1,11 @@
 // Breadth-first search over numbered pages. The proofs rest on three local facts, which are in
 // `is_shortest`, and `Search.depth` says what they mean for whole walks.
 
+// A depth is less than the number of pages. The bound shows a proof that its walk fits in a list.
+type Depth = Int where 0 <= it < 1 << 32
+
 // The fewest steps that reach a page from a start, and the page before it on one such walk.
-data Reach { depth: Size, previous: Size }
+data Reach { depth: Depth, previous: Size }
 
 // `steps` has, for each page, the pages that are one step on from it.
 pub type Search {
@@ -44,7 +47,7 @@ pub fn Search.new(take steps: List<List<Size>>, take is_start: List<Bool>) -> Se
     found.push(if starts_here { Reach { depth: 0, previous: page } } else { none })
   }
 
-  var depth: Size = 0
+  var depth: Depth = 0
   while not layer.is_empty() {
     invariant found.size == steps.size
     invariant every page in layer {
@@ -99,7 +102,7 @@ pub fn Search.walk(self, page: Size) -> List<Size>? {
 fn next_layer(
   steps: [List<Size>],
   layer: [Size],
-  depth: Size,
+  depth: Depth,
   edit found: List<Reach?>,
 ) -> List<Size> {
   proved require found.size == steps.size, stays_in_range(steps)

@@ -1,0 +1,184 @@
+// A site's pages, with each one's shortest routes. A page is known by its position in `pages`.
+import ./page { Page }
+import ./search { Search, stays_in_range }
+
+// The two routes that a page needs: one to it from an entrance, and one from it to a signup form.
+pub type Goal = from_entrance | to_signup
+
+// ## What a depth means
+
+// Whether a visitor can get from one page to the other in one click.
+pub spec fn is_click(pages: [Page], from: Size, to: Size) -> Bool {
+  from < pages.size
+    and to < pages.size
+    and pages[from].is_published
+    and pages[to].is_published
+    and pages[from].links.has(pages[to].path)
+}
+
+// Whether `route` lists, in the order that a visitor sees them, published pages that meet the goal.
+pub spec fn is_route(pages: [Page], goal: Goal, page: Size, route: [Size]) -> Bool {
+  route.size > 0
+    and (every at in 0..route.size { route[at] < pages.size and pages[route[at]].is_published })
+    and (every at in 1..route.size { is_click(pages, route[at - 1], route[at]) })
+    and match goal {
+      :from_entrance => pages[route[0]].arrivals > 0 and route[route.size - 1] == page
+      :to_signup => route[0] == page and pages[route[route.size - 1]].has_signup_form
+    }
+}
+
+// ## The site
+
+pub type Site {
+  pub readonly pages: List<Page>,
+  // This follows links forward from the entrances.
+  pub readonly from_entrance: Search,
+  // This follows links backward from the signup forms.
+  pub readonly to_signup: Search,
+}
+  claim is_search_for(@pages, :from_entrance, @from_entrance)
+  claim is_search_for(@pages, :to_signup, @to_signup)
+
+// Panics if two published pages have the same path.
+pub fn Site.new(take pages: List<Page>) -> Site {
+  claim result.pages == pages
+
+  forward = resolve_links(pages)
+  backward = reverse_links(forward)
+  is_entrance = pages.map(page => page.is_published and page.arrivals > 0)
+  is_signup = pages.map(page => page.is_published and page.has_signup_form)
+  Site {
+    pages,
+    from_entrance: Search(forward, is_entrance),
+    to_signup: Search(backward, is_signup),
+  }
+}
+
+pub fn Site.search(self, goal: Goal) -> read Search {
+  match goal {
+    :from_entrance => @from_entrance
+    :to_signup => @to_signup
+  }
+}
+
+// The number of clicks in a shortest route, or none if there's no route.
+pub fn Site.clicks(self, goal: Goal, page: Size) -> Size? {
+  require page < @pages.size
+  claim if result is some(clicks) {
+    any route: List<Size> {
+      is_route(@pages, goal, page, route) and route.size == clicks + 1
+    }
+  }
+
+  claim every route: List<Size> {
+    if is_route(@pages, goal, page, route) { result is some(clicks) and clicks + 1 <= route.size }
+  } by {
+    route_is_walk(self, goal, page, route)
+  }
+
+  spec shortest = @route(goal, page)
+  prove if shortest is some(route) { is_route(@pages, goal, page, route) }
+  @search(goal).depth(page)
+}
+
+// One of the shortest routes.
+pub fn Site.route(self, goal: Goal, page: Size) -> List<Size>? {
+  require page < @pages.size
+  claim (result is none) == (@search(goal).depth(page) is none)
+  claim if result is some(route) {
+    is_route(@pages, goal, page, route) and @search(goal).depth(page) == route.size - 1
+  }
+
+  walk = try @search(goal).walk(page)
+  if goal is :to_signup { walk.reversed() } else { walk }
+}
+
+// For each page, the pages that are one click on from it.
+fn resolve_links(pages: [Page]) -> List<List<Size>> {
+  claim result.size == pages.size, stays_in_range(result)
+  claim every from in 0..pages.size {
+    every to in 0..pages.size { result[from].has(to) == is_click(pages, from, to) }
+  }
+
+  published = published_by_path(pages)
+  pages.map(page => {
+    if page.is_published { page.links.filter_map(path => published.get(path)) } else { [] }
+  })
+}
+
+fn published_by_path(pages: [Page]) -> Map<Text, Size> {
+  claim every path, at in result {
+    at < pages.size and pages[at].is_published and pages[at].path == path
+  }
+
+  claim every at in 0..pages.size {
+    not pages[at].is_published or result.get(pages[at].path) == at
+  }
+
+  var published = Map<Text, Size>()
+  for at, page in pages {
+    if not page.is_published { continue }
+    if published.has(page.path) { panic("a path is the table's key, so it names one page") }
+    published[page.path] = at
+  }
+
+  published
+}
+
+fn reverse_links(forward: [List<Size>]) -> List<List<Size>> {
+  proved require stays_in_range(forward)
+  claim result.size == forward.size, stays_in_range(result)
+  claim every from in 0..forward.size {
+    every to in 0..forward.size { result[to].has(from) == forward[from].has(to) }
+  }
+
+  var backward = List.filled(forward.size, List<Size>())
+  for from, targets in forward {
+    invariant backward.size == forward.size
+    invariant every b in 0..forward.size {
+      every a: Size { backward[b].has(a) == (a < from and forward[a].has(b)) }
+    }
+
+    for at, to in targets {
+      invariant backward.size == forward.size
+      invariant every b in 0..forward.size {
+        every a: Size {
+          backward[b].has(a)
+            == (a < from and forward[a].has(b) or a == from and targets[..at].has(b))
+        }
+      }
+
+      backward[to].push(from)
+    }
+  }
+
+  backward
+}
+
+// ## Proof
+
+pub spec fn is_search_for(pages: [Page], goal: Goal, search: Search) -> Bool {
+  search.steps.size == pages.size
+    and search.is_start.size == pages.size
+    and (every at in 0..pages.size {
+      search.is_start[at]
+        == (pages[at].is_published and match goal {
+          :from_entrance => pages[at].arrivals > 0
+          :to_signup => pages[at].has_signup_form
+        })
+    })
+    and every a in 0..pages.size {
+      every b in 0..pages.size {
+        search.steps[a].has(b) == match goal {
+          :from_entrance => is_click(pages, a, b)
+          :to_signup => is_click(pages, b, a)
+        }
+      }
+    }
+}
+
+proof fn route_is_walk(site: Site, goal: Goal, page: Size, route: [Size]) {
+  require is_route(site.pages, goal, page, route)
+  claim if goal is :from_entrance { site.from_entrance.is_walk(page, route) }
+  claim if goal is :to_signup { site.to_signup.is_walk(page, route.reversed()) }
+}
