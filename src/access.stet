@@ -5,7 +5,9 @@ import json { Json }
 import keys
 import sql { Row }
 import server/auth
+import server/db { Tx }
 import server/http { Staff }
+import server/row
 import server/tables
 import server/verbs
 
@@ -54,8 +56,28 @@ Accounts is tables.OfMember {
 pub type Pages {}
 Pages is tables.Shared { name = "page" }
 
+pub type ArrivalCounts {}
+ArrivalCounts is tables.Shared { name = "arrival" }
+
+type SiteLock {}
+SiteLock is tables.Shared { name = "site_lock" }
+
 pub fn accounts_for_admin(admin: Staff<Text>) -> sql.Writable<Accounts, sql.Everyone> {
   Accounts.whole().for_staff(admin)
 }
 
-pub fn pages_to_upload(_: Publisher) -> sql.Writable<Pages, sql.Everyone> { Pages.rows() }
+pub fn pages_to_upload(_: Publisher, edit tx: Tx) -> sql.Writable<Pages, sql.Everyone> {
+  lock_site(edit tx)
+  Pages.rows()
+}
+
+pub fn arrivals_to_upload(_: Publisher, edit tx: Tx) -> sql.Writable<ArrivalCounts, sql.Everyone> {
+  lock_site(edit tx)
+  ArrivalCounts.rows()
+}
+
+// Every function that lets a caller change the site has to call this first. Then what the caller
+// reads afterward is still true when it commits.
+fn lock_site(edit tx: Tx) {
+  _ = row.required(tx.one<Int>("select id from {SiteLock.rows()} for update"))
+}

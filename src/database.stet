@@ -37,5 +37,22 @@ pub Migrations is db.Schema {
         insert into account (name, role) values ('admin', 'admin')
         """,
     ),
+    // A count is kept apart from its page, since the two are uploaded in either order.
+    db.step(
+      "create_arrival",
+      """
+        create table arrival (
+          path text collate "C" primary key,
+          visitors integer not null check (visitors >= 0))
+        """,
+    ),
+    // Writers lock this table's one row, so that they take turns.
+    db.step(
+      "create_site_lock",
+      """
+        create table site_lock (id integer primary key check (id = 1));
+        insert into site_lock values (1)
+        """,
+    ),
   ]
 }

@@ -1,6 +1,7 @@
 // These tests run the real server beside an empty database, on a simulated network and clock.
 import json
 import keys { FakeKeys }
+import tasks
 import server/db { Schema }
 import server/scenarios { Reply, TestClient, anonymous, as_user }
 import server/test_db
@@ -32,6 +33,8 @@ fn try_upload(pages: Str) -> Reply { admin().post("/pages", "\{\"pages\":[{pages
 
 fn upload(pages: Str) { expect try_upload(pages).status() == 204 }
 
+fn put_arrivals(counts: Str) -> Reply { admin().put("/arrivals", "\{\"arrivals\":[{counts}]}") }
+
 // ## Accounts
 
 test "only an admin manages accounts, and a new token ends the last one" {
@@ -50,6 +53,7 @@ test "an editor can't upload" {
   with_server(() => {
     editor = add_account("ann", "editor")
     expect editor.post("/pages", `{"pages":[]}`).status() == 403
+    expect editor.put("/arrivals", `{"arrivals":[]}`).status() == 403
   })
 }
 
@@ -81,5 +85,23 @@ test "a batch with a bad page saves nothing" {
 
     expect anonymous().post("/pages", `{"pages":[{"path":"/ok"}]}`).status() == 401
     expect test_db.rows("select path from page").is_empty()
+  })
+}
+
+test "counts of arrivals replace the earlier ones, unless one is bad" {
+  with_server(() => {
+    expect put_arrivals(`{"path":"/","visitors":5}, {"path":"/a","visitors":1}`).status() == 204
+    expect put_arrivals(`{"path":"/a","visitors":7}`).status() == 204
+    expect put_arrivals(`{"path":"/b","visitors":-1}`).status() == 400
+    expect put_arrivals(`{"path":"/b","visitors":1}, {"path":"/b","visitors":2}`).status() == 400
+    expect test_db.rows("select path, visitors from arrival") == [["/a", "7"]]
+  })
+}
+
+test "counts that are uploaded at once aren't mixed" {
+  with_server(() => {
+    statuses = tasks.map_index(4, i => put_arrivals("\{\"path\":\"/{i}\",\"visitors\":1}").status())
+    expect statuses.all(status => status == 204)
+    expect test_db.rows("select path from arrival").size == 1
   })
 }

@@ -6,11 +6,12 @@ import server/db { Tx }
 import server/http
 import server/verbs { Verbs }
 import ./access { Publisher }
-import ./page { Label, LinkLimit, Links, PagePath, Title, Topics }
+import ./page { Arrivals, Label, LinkLimit, Links, PagePath, Title, Topics }
 
 pub fn add_routes(edit router: http.Router<Text>) {
-  router.with(http.Options { max_body: 8 << 20, cpu: 2s }, group => {
+  router.with(http.Options { max_body: 24 << 20, cpu: 2s }, group => {
     group.change("POST /pages", upload_pages)
+    group.change("PUT /arrivals", replace_arrivals)
   })
 }
 
@@ -29,11 +30,8 @@ data PageBatch is Json { pages: List<UploadedPage> }
 
 // Adds each page, or replaces the one that has its path.
 fn upload_pages(publisher: Publisher, edit tx: Tx, batch: PageBatch) {
-  if Set.of(batch.pages.map(page => copy page.path)).size < batch.pages.size {
-    fail error.bad_request("Two pages have the same path.", code: "repeated_path")
-  }
-
-  _ = tx.insert_all(access.pages_to_upload(publisher), batch.pages, on_conflict: """
+  refuse_repeats(batch.pages.map(page => copy page.path))
+  _ = tx.insert_all(access.pages_to_upload(publisher, edit tx), batch.pages, on_conflict: """
     (path) do update set
       title = excluded.title,
       campaign = excluded.campaign,
@@ -43,4 +41,22 @@ fn upload_pages(publisher: Publisher, edit tx: Tx, batch: PageBatch) {
       topics = excluded.topics,
       links = excluded.links
     """)
+}
+
+data ArrivalCount is Json, Row { path: PagePath, visitors: Arrivals }
+type CountList = List<ArrivalCount> where it.size <= 100_000
+data AllArrivals is Json { arrivals: CountList }
+
+// The counts are for one period, so they replace all of the earlier ones.
+fn replace_arrivals(publisher: Publisher, edit tx: Tx, all: AllArrivals) {
+  refuse_repeats(all.arrivals.map(count => copy count.path))
+  counts = access.arrivals_to_upload(publisher, edit tx)
+  tx.execute("delete from {counts}")
+  _ = tx.insert_all(counts, all.arrivals)
+}
+
+fn refuse_repeats(paths: [PagePath]) {
+  if Set.of(paths).size < paths.size {
+    fail error.bad_request("A path is listed twice.", code: "repeated_path")
+  }
 }
