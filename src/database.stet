@@ -54,5 +54,14 @@ pub Migrations is db.Schema {
         insert into site_lock values (1)
         """,
     ),
+    // These let an upload add up the site's size without reading every link.
+    db.step(
+      "add_page_sizes",
+      """
+        alter table page
+          add column link_count integer not null generated always as (cardinality(links)) stored,
+          add column text_bytes integer not null default 0
+        """,
+    ),
   ]
 }

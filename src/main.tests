@@ -1,6 +1,7 @@
 // These tests run the real server beside an empty database, on a simulated network and clock.
 import json
 import keys { FakeKeys }
+import sql
 import tasks
 import server/db { Schema }
 import server/scenarios { Reply, TestClient, anonymous, as_user }
@@ -85,6 +86,33 @@ test "a batch with a bad page saves nothing" {
 
     expect anonymous().post("/pages", `{"pages":[{"path":"/ok"}]}`).status() == 401
     expect test_db.rows("select path from page").is_empty()
+  })
+}
+
+const nearly_full: Sql = """
+  insert into page (path, title, is_published, has_signup_form, link_limit, topics, links)
+  select '/' || n, '', true, false, 0, '\{}', '\{}' from generate_series(1, 19999) n
+  """
+
+test "when two uploads want the last place on the site, only one gets it" {
+  test_db.run(main, database.Migrations.steps, inserts: [nearly_full], () => {
+    statuses = tasks.map_index(2, i => try_upload("\{\"path\":\"/new{i}\"}").status())
+    expect statuses.sorted() == [204, 409]
+    expect test_db.rows("select count(*) from page") == [["20000"]]
+    upload(`{"path":"/1","title":"A full site can still be changed"}`)
+  })
+}
+
+const nearly_all_text: Sql = """
+  insert into page (path, title, is_published, has_signup_form, link_limit, topics, links, text_bytes)
+  values ('/big', '', true, false, 0, '\{}', '\{}', 100000000 - 7)
+  """
+
+test "all of a page's text counts toward the site's size" {
+  test_db.run(main, database.Migrations.steps, inserts: [nearly_all_text], () => {
+    upload(`{"path":"/a","title":"t","campaign":"c","topics":["x"],"links":["/b"]}`)
+    over = try_upload(`{"path":"/a","title":"tt","campaign":"c","topics":["x"],"links":["/b"]}`)
+    expect over.status() == 409 and over.text_at("code") == "site_full"
   })
 }
 

@@ -1,6 +1,8 @@
 // What the service knows about a page, and the limits on each part of that.
 import sql { Row }
 
+pub const max_pages = 20_000
+
 // Paths are compared as they're spelled. So this refuses what plainly isn't a page of the site:
 // another host's address, a place inside a page, and text with spaces or control characters.
 fn is_page_path(text: Str) -> Bool {

@@ -4,9 +4,10 @@ import json { Json }
 import sql { Row }
 import server/db { Tx }
 import server/http
+import server/row
 import server/verbs { Verbs }
 import ./access { Publisher }
-import ./page { Arrivals, Label, LinkLimit, Links, PagePath, Title, Topics }
+import ./page { Arrivals, Label, LinkLimit, Links, PagePath, Title, Topics, max_pages }
 
 pub fn add_routes(edit router: http.Router<Text>) {
   router.with(http.Options { max_body: 24 << 20, cpu: 2s }, group => {
@@ -26,21 +27,54 @@ data UploadedPage is Json, Row {
   links: Links = [],
 }
 
-data PageBatch is Json { pages: List<UploadedPage> }
+type PageList = List<UploadedPage> where it.size <= max_pages
+data PageBatch is Json { pages: PageList }
+
+data StoredPage is Row { page: UploadedPage, text_bytes: Int }
+
+// A report holds the whole site in memory, so its size is limited.
+data SiteSize is Row { pages: Int, links: Int, text_bytes: Int }
+
+fn UploadedPage.text_bytes(self) -> Int {
+  @path.size
+    + @title.size
+    + (@campaign?.size else 0)
+    + @topics.sum(topic => topic.size)
+    + @links.sum(link => link.size)
+}
 
 // Adds each page, or replaces the one that has its path.
 fn upload_pages(publisher: Publisher, edit tx: Tx, batch: PageBatch) {
   refuse_repeats(batch.pages.map(page => copy page.path))
-  _ = tx.insert_all(access.pages_to_upload(publisher, edit tx), batch.pages, on_conflict: """
-    (path) do update set
-      title = excluded.title,
-      campaign = excluded.campaign,
-      is_published = excluded.is_published,
-      has_signup_form = excluded.has_signup_form,
-      link_limit = excluded.link_limit,
-      topics = excluded.topics,
-      links = excluded.links
-    """)
+  pages = access.pages_to_upload(publisher, edit tx)
+  _ = tx.insert_all(
+    pages,
+    batch.pages.map(page => StoredPage { page, text_bytes: page.text_bytes() }),
+    on_conflict: """
+      (path) do update set
+        title = excluded.title,
+        campaign = excluded.campaign,
+        is_published = excluded.is_published,
+        has_signup_form = excluded.has_signup_form,
+        link_limit = excluded.link_limit,
+        topics = excluded.topics,
+        links = excluded.links,
+        text_bytes = excluded.text_bytes
+      """,
+  )
+
+  size = row.required(tx.one<SiteSize>("""
+    select count(*) as pages, coalesce(sum(link_count), 0) as links,
+      coalesce(sum(text_bytes), 0) as text_bytes
+    from {pages}
+    """))
+
+  if size.pages > max_pages or size.links > 1_000_000 or size.text_bytes > 100_000_000 {
+    fail error.conflict(
+      "A site can have at most 20,000 pages, 1,000,000 links and 100 MB of text.",
+      code: "site_full",
+    )
+  }
 }
 
 data ArrivalCount is Json, Row { path: PagePath, visitors: Arrivals }
