@@ -6,10 +6,11 @@ import keys
 import sql { Row }
 import server/auth
 import server/db { Tx }
-import server/http { Staff }
+import server/http { SignedIn, Staff }
 import server/row
 import server/tables
 import server/verbs
+import ./page { Page }
 
 // ## Callers
 
@@ -19,6 +20,7 @@ pub type Role = editor | publisher | admin
 pub Role is Json
 pub Role is Row
 
+pub type Editor = SignedIn<Text>
 pub type Publisher = verbs.HasRole<Text, 1>
 
 expect Int(Role.publisher) == 1
@@ -64,6 +66,15 @@ SiteLock is tables.Shared { name = "site_lock" }
 
 pub fn accounts_for_admin(admin: Staff<Text>) -> sql.Writable<Accounts, sql.Everyone> {
   Accounts.whole().for_staff(admin)
+}
+
+// Every page, in order of path. It's one statement, so it never sees half of an upload.
+pub fn select_site(_: Editor) -> sql.Statement<Page> {
+  """
+    select page.*, coalesce(arrival.visitors, 0) as arrivals
+    from {Pages.rows()} left join {ArrivalCounts.rows()} on arrival.path = page.path
+    order by page.path
+    """
 }
 
 pub fn pages_to_upload(_: Publisher, edit tx: Tx) -> sql.Writable<Pages, sql.Everyone> {

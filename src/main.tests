@@ -133,3 +133,69 @@ test "counts that are uploaded at once aren't mixed" {
     expect test_db.rows("select path from arrival").size == 1
   })
 }
+
+// ## Reports
+
+// Visitors arrive at / and /spring. Only the spring campaign leads to /guide and /tips, and /tips
+// only gets to the signup form by way of it. Nothing links to /story.
+fn upload_example() {
+  upload("""
+    \{"path":"/","title":"Home","topics":["product"],"links":["/pricing","/blog"]},
+    \{"path":"/pricing","topics":["product"],"links":["/signup","/old","/draft"]},
+    \{"path":"/signup","has_signup_form":true},
+    \{"path":"/draft","is_published":false,"topics":["product"],"links":["/story"]},
+    \{"path":"/blog","topics":["seo"],"links":["/blog/2"]},
+    \{"path":"/blog/2","topics":["seo"],"links":["/blog"],"link_limit":1},
+    \{"path":"/spring","campaign":"spring","links":["/spring/offer"]},
+    \{"path":"/spring/offer","campaign":"spring","links":["/guide","/signup"]},
+    \{"path":"/guide","topics":["seo"],"links":["/tips"]},
+    \{"path":"/tips","links":["/spring/offer"]},
+    \{"path":"/story","topics":["product"],"links":["/"]}
+    """)
+
+  expect put_arrivals(`{"path":"/","visitors":900}, {"path":"/spring","visitors":4}`).status()
+    == 204
+}
+
+fn listed_paths(reply: Reply) -> List<Text> {
+  List.filled_by(reply.int_at("pages.size"), at => reply.text_at("pages.{at}.path"))
+}
+
+test "a page shows its shortest routes and its broken links" {
+  with_server(() => {
+    upload_example()
+    pricing = add_account("ann", "editor").get("/page?path=/pricing")
+    expect pricing.int_at("page.clicks_from_entrance") == 1
+    expect pricing.json_at("route_from_entrance") == `["/","/pricing"]`
+    expect pricing.json_at("route_to_signup") == `["/pricing","/signup"]`
+    expect pricing.json_at("broken_links") == `["/old","/draft"]`
+
+    story = admin().get("/page?path=/story")
+    expect story.json_at("page.clicks_from_entrance") == "null"
+    expect story.json_at("route_from_entrance") == "null"
+    expect story.int_at("page.clicks_to_signup") == 3
+    expect admin().get("/page?path=/old").status() == 404
+  })
+}
+
+test "buried pages are listed worst first, without drafts" {
+  with_server(() => {
+    expect admin().get("/buried").body == `{"pages":[]}`
+    upload_example()
+    expect listed_paths(admin().get("/buried")) == ["/story"]
+    expect listed_paths(admin().get("/buried?deeper_than=1"))
+      == ["/story", "/tips", "/blog/2", "/guide", "/signup"]
+    expect admin().get("/buried?deeper_than=-1").status() == 400
+  })
+}
+
+test "a page that has no arrivals any more isn't an entrance" {
+  with_server(() => {
+    upload_example()
+    expect put_arrivals(`{"path":"/","visitors":900}, {"path":"/spring","visitors":0}`).status()
+      == 204
+    expect listed_paths(admin().get("/buried"))
+      == ["/guide", "/spring", "/spring/offer", "/story", "/tips"]
+    expect admin().get("/pages").int_at("pages.size") == 11
+  })
+}

@@ -1,5 +1,5 @@
 // A site's pages, with each one's shortest routes. A page is known by its position in `pages`.
-import ./page { Page }
+import ./page { Page, PagePath }
 import ./search { Search, stays_in_range }
 
 // The two routes that a page needs: one to it from an entrance, and one from it to a signup form.
@@ -91,6 +91,10 @@ pub fn Site.route(self, goal: Goal, page: Size) -> List<Size>? {
 
   walk = try @search(goal).walk(page)
   if goal is :to_signup { walk.reversed() } else { walk }
+}
+
+pub fn Site.paths(self, positions: [Size]) -> List<PagePath> {
+  positions.map(at => @pages[at].path)
 }
 
 // For each page, the pages that are one click on from it.
