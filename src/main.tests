@@ -199,3 +199,20 @@ test "a page that has no arrivals any more isn't an entrance" {
     expect admin().get("/pages").int_at("pages.size") == 11
   })
 }
+
+test "dead ends are listed with the busiest first" {
+  with_server(() => {
+    upload_example()
+    upload(`{"path":"/a-flyer"}, {"path":"/promo"}`)
+    expect put_arrivals(`{"path":"/","visitors":900}, {"path":"/promo","visitors":30}`).status()
+      == 204
+    reply = admin().get("/dead-ends")
+    expect reply.int_at("clusters.size") == 3
+    expect reply.json_at("clusters.0")
+      == `{"pages":["/promo"],"arrivals":30,"clicks_from_entrance":0}`
+    expect reply.json_at("clusters.1")
+      == `{"pages":["/blog","/blog/2"],"arrivals":0,"clicks_from_entrance":1}`
+    expect reply.json_at("clusters.2")
+      == `{"pages":["/a-flyer"],"arrivals":0,"clicks_from_entrance":null}`
+  })
+}

@@ -5,6 +5,7 @@ import server/db
 import server/http { Request }
 import server/verbs { Verbs }
 import ./access { Editor }
+import ./dead_ends
 import ./page { PagePath }
 import ./site { Goal, Site }
 
@@ -13,6 +14,7 @@ pub fn add_routes(edit router: http.Router<Text>) {
     group.read("GET /pages", list_pages)
     group.read("GET /page", show_page)
     group.read("GET /buried", list_buried)
+    group.read("GET /dead-ends", list_dead_ends)
   })
 }
 
@@ -73,13 +75,14 @@ data BuriedQuery is http.Query { deeper_than: Clicks = 3 }
 // Published pages that can't be reached come first, and then the deepest.
 fn list_buried(editor: Editor, request: Request, query: BuriedQuery) -> Summaries {
   from_site(editor, request, site => {
-    buried =
-      summarize_all(site).filter(page => page.is_published and depth_of(page) > query.deeper_than)
-    Summaries { pages: buried.sorted_by(page => -depth_of(page)) }
+    buried = summarize_all(site)
+      .filter(page => page.is_published and rank(page.clicks_from_entrance) > query.deeper_than)
+    Summaries { pages: buried.sorted_by(page => -rank(page.clicks_from_entrance)) }
   })
 }
 
-fn depth_of(page: Summary) -> Int { page.clicks_from_entrance else Int.max_value() }
+// Having no route counts as deeper than any route.
+fn rank(clicks: Size?) -> Int { clicks else Int.max_value() }
 
 data PageQuery is http.Query { path: PagePath }
 
@@ -112,6 +115,28 @@ fn show_page(editor: Editor, request: Request, query: PageQuery) -> Details {
       link_limit: page.link_limit,
       links: page.links,
       broken_links: page.links.filter(link => not published.has(link)),
+    }
+  })
+}
+
+data Cluster { pages: List<PagePath>, arrivals: Int, clicks_from_entrance: Size? }
+Cluster is Json { writes_null = true }
+
+data Clusters is Json { clusters: List<Cluster> }
+
+// The clusters that most visitors arrive in come first, and then the nearest to an entrance.
+fn list_dead_ends(editor: Editor, request: Request) -> Clusters {
+  from_site(editor, request, site => {
+    clusters = dead_ends.clusters(site).map(members => Cluster {
+      pages: site.paths(members),
+      arrivals: members.sum(at => site.pages[at].arrivals),
+      clicks_from_entrance: members.filter_map(at => site.clicks(:from_entrance, at)).min(),
+    })
+
+    Clusters {
+      clusters: clusters.sorted_by(
+        cluster => (-cluster.arrivals, rank(cluster.clicks_from_entrance))
+      ),
     }
   })
 }
