@@ -1,0 +1,118 @@
+// Works out what removing some pages would do to the rest.
+import json { Json }
+import ./page { Page, PagePath }
+import ./site { Goal, Site, is_route }
+
+// Each list is in the site's order.
+pub data Preview is Json {
+  removed: List<PagePath>,
+  // The other pages that have a route from an entrance, and would have none.
+  stranded: List<PagePath>,
+  // The other pages that have a route to a signup form, and would have none.
+  cut_off_from_signup: List<PagePath>,
+}
+
+// ## What a preview means
+
+spec fn avoids(pages: [Page], route: [Size], removed: [PagePath]) -> Bool {
+  every at in 0..route.size {
+    route[at] < pages.size and not removed.has(pages[route[at]].path)
+  }
+}
+
+// Whether the page stays, and has a route, but only by way of a removed page.
+pub spec fn loses_route(pages: [Page], goal: Goal, removed: [PagePath], page: Size) -> Bool {
+  page < pages.size
+    and not removed.has(pages[page].path)
+    and (any route: List<Size> { is_route(pages, goal, page, route) })
+    and not any route: List<Size> {
+      is_route(pages, goal, page, route) and avoids(pages, route, removed)
+    }
+}
+
+pub spec fn lists_losses(
+  pages: [Page],
+  goal: Goal,
+  removed: [PagePath],
+  listed: [PagePath],
+) -> Bool {
+  (every at in 0..pages.size {
+    not loses_route(pages, goal, removed, at) or listed.has(pages[at].path)
+  })
+    and every path in listed {
+      any at in 0..pages.size {
+        pages[at].path == path and loses_route(pages, goal, removed, at)
+      }
+    }
+}
+
+pub spec fn Preview.is_true_of(self, pages: [Page]) -> Bool {
+  lists_losses(pages, :from_entrance, @removed, @stranded)
+    and lists_losses(pages, :to_signup, @removed, @cut_off_from_signup)
+}
+
+// ## Previewing
+
+pub fn Preview.of(site: Site, take removed: List<PagePath>) -> Preview {
+  claim result.removed == removed, result.is_true_of(site.pages)
+
+  after = Site(withdrawn(site.pages, removed))
+  stranded = losses(site, after, :from_entrance, removed)
+  cut_off_from_signup = losses(site, after, :to_signup, removed)
+  Preview { removed, stranded, cut_off_from_signup }
+}
+
+// To a visitor, a removed page is the same as a draft. Unpublishing it keeps the others' positions.
+fn withdrawn(pages: [Page], removed: [PagePath]) -> List<Page> {
+  claim is_withdrawn(pages, removed, result)
+
+  paths = Set.of(removed)
+  pages.map(page => Page { ..page, is_published: page.is_published and not paths.has(page.path) })
+}
+
+fn losses(before: Site, after: Site, goal: Goal, removed: [PagePath]) -> List<PagePath> {
+  proved require is_withdrawn(before.pages, removed, after.pages)
+  claim lists_losses(before.pages, goal, removed, result)
+
+  var lost = List<PagePath>()
+  for at, page in after.pages {
+    invariant every done in 0..at {
+      not loses_route(before.pages, goal, removed, done) or lost.has(before.pages[done].path)
+    }
+
+    invariant every path in lost {
+      any done in 0..at {
+        before.pages[done].path == path and loses_route(before.pages, goal, removed, done)
+      }
+    }
+
+    had_route = before.clicks(goal, at) is not none
+    has_route = after.clicks(goal, at) is not none
+    proof routes_after(before.pages, removed, after.pages, goal, at)
+    prove loses_route(before.pages, goal, removed, at)
+      == (page.is_published and had_route and not has_route)
+    if page.is_published and had_route and not has_route { lost.push(page.path) }
+  }
+
+  lost
+}
+
+// ## Proof
+
+spec fn is_withdrawn(before: [Page], removed: [PagePath], after: [Page]) -> Bool {
+  after.size == before.size and every at in 0..before.size {
+    after[at].is_published == (before[at].is_published and not removed.has(before[at].path))
+      and after[at].path == before[at].path
+      and after[at].links == before[at].links
+      and after[at].arrivals == before[at].arrivals
+      and after[at].has_signup_form == before[at].has_signup_form
+  }
+}
+
+proof fn routes_after(before: [Page], removed: [PagePath], after: [Page], goal: Goal, page: Size) {
+  require is_withdrawn(before, removed, after)
+  claim every route: List<Size> {
+    is_route(after, goal, page, route)
+      == (is_route(before, goal, page, route) and avoids(before, route, removed))
+  }
+}
