@@ -7,4 +7,6 @@ limits src/main.stet
 
   // One file says which rows a statement can reach. Plain SQL can reach any (stet doc POSTGRES).
   only src/access may use server/tables
+  // An editor changes pages only by a removal that was previewed.
+  only src/removals may use src/access.pages_to_remove
   nobody may use db.unchecked

@@ -82,6 +82,11 @@ pub fn pages_to_upload(_: Publisher, edit tx: Tx) -> sql.Writable<Pages, sql.Eve
   Pages.rows()
 }
 
+pub fn pages_to_remove(_: Editor, edit tx: Tx) -> sql.Writable<Pages, sql.Everyone> {
+  lock_site(edit tx)
+  Pages.rows()
+}
+
 pub fn arrivals_to_upload(_: Publisher, edit tx: Tx) -> sql.Writable<ArrivalCounts, sql.Everyone> {
   lock_site(edit tx)
   ArrivalCounts.rows()

@@ -11,6 +11,7 @@ import server/http
 import ./access { Role }
 import ./accounts
 import ./database
+import ./removals
 import ./reports
 import ./uploads
 
@@ -18,6 +19,7 @@ fn add_routes(edit router: http.Router<Text>) {
   accounts.add_routes(edit router)
   uploads.add_routes(edit router)
   reports.add_routes(edit router)
+  removals.add_routes(edit router)
   router.health("/healthz", () => true)
 }
 

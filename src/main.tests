@@ -216,3 +216,85 @@ test "dead ends are listed with the busiest first" {
       == `{"pages":["/a-flyer"],"arrivals":0,"clicks_from_entrance":null}`
   })
 }
+
+// ## Removals
+
+fn unreachable() -> List<Text> { listed_paths(admin().get("/buried?deeper_than=20000")) }
+
+test "removing a campaign strands what its preview listed" {
+  with_server(() => {
+    upload_example()
+    editor = add_account("ann", "editor")
+    preview = editor.get("/removal-preview?campaign=spring")
+    expect preview.json_at("removed") == `["/spring","/spring/offer"]`
+    expect preview.json_at("stranded") == `["/guide","/tips"]`
+    expect preview.json_at("cut_off_from_signup") == `["/guide","/tips"]`
+    expect unreachable() == ["/story"]
+
+    expect editor.post("/removals", preview.body).status() == 204
+    expect unreachable() == ["/guide", "/story", "/tips"]
+    expect editor.get("/page?path=/spring").status() == 404
+    expect editor.get("/page?path=/tips").json_at("broken_links") == `["/spring/offer"]`
+    expect editor.post("/removals", preview.body).status() == 409
+  })
+}
+
+test "a preview needs pages that exist" {
+  with_server(() => {
+    upload_example()
+    expect admin().get("/removal-preview").status() == 400
+    expect admin().get("/removal-preview?campaign=sprnig&path=/").status() == 404
+    expect admin().get("/removal-preview?campaign=spring&path=/old").status() == 404
+    both = admin().get("/removal-preview?campaign=spring&path=/spring&path=/draft")
+    expect both.json_at("removed") == `["/draft","/spring","/spring/offer"]`
+  })
+}
+
+test "a removal is refused once it would strand more pages or fewer" {
+  with_server(() => {
+    upload_example()
+    preview = admin().get("/removal-preview?campaign=spring").body
+    match each(0..3) {
+      0 => upload(`{"path":"/blog/2","links":["/tips"]}`)
+      1 => upload(`{"path":"/guide","links":["/tips","/story"]}`)
+      else => expect put_arrivals(`{"path":"/","visitors":1}`).status() == 204
+    }
+
+    refused = admin().post("/removals", preview)
+    expect refused.status() == 409 and refused.text_at("code") == "stale_preview"
+    expect admin().get("/pages").int_at("pages.size") == 11
+  })
+}
+
+test "an upload that changes nothing in a preview leaves it good, for the pages that it listed" {
+  with_server(() => {
+    upload_example()
+    preview = admin().get("/removal-preview?campaign=spring").body
+    upload(`{"path":"/spring/late","campaign":"spring"}`)
+    expect admin().post("/removals", preview).status() == 204
+    expect admin().get("/page?path=/spring/late").status() == 200
+  })
+}
+
+test "when two editors each remove one of a page's two ways in, only one succeeds" {
+  with_server(() => {
+    upload(`{"path":"/","links":["/0","/1"]}, {"path":"/prize"}`)
+    upload(`{"path":"/0","links":["/prize"]}, {"path":"/1","links":["/prize"]}`)
+    expect put_arrivals(`{"path":"/","visitors":1}`).status() == 204
+    editors = [add_account("ann", "editor"), add_account("bo", "editor")]
+    previews = List.filled_by(2, i => editors[i].get("/removal-preview?path=/{i}").body)
+    statuses = tasks.map_index(2, i => editors[i].post("/removals", previews[i]).status())
+    expect statuses.sorted() == [204, 409] and unreachable().is_empty()
+  })
+}
+
+test "a removal whose reply is lost can be sent again" {
+  with_server(() => {
+    upload_example()
+    preview = admin().get("/removal-preview?campaign=spring").body
+    editor = add_account("ann", "editor").with_header("idempotency-key", "k")
+    _ = simulate(only: [:lost_reply], () => editor.post("/removals", preview))
+    expect editor.post("/removals", preview).status() == 204
+    expect unreachable() == ["/guide", "/story", "/tips"]
+  })
+}

@@ -19,7 +19,7 @@ pub fn add_routes(edit router: http.Router<Text>) {
 }
 
 // Reads the site, and works out an answer while other requests keep running.
-fn from_site<R: Copy + Owned>(
+pub fn from_site<R: Copy + Owned>(
   editor: Editor,
   request: Request,
   answer: pure fn(Site) -> R fails error.Error,

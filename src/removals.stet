@@ -1,0 +1,79 @@
+// The routes by which an editor sees what a removal would do, and then makes it.
+import error
+import sql
+import server/db { Tx }
+import server/http { Request }
+import server/verbs { Verbs }
+import ./access { Editor }
+import ./page { Label, Page, PagePath }
+import ./preview { Preview }
+import ./reports
+import ./site { Site }
+
+pub fn add_routes(edit router: http.Router<Text>) {
+  // The body is a preview, which may list every path on the site twice.
+  router.with(http.Options { max_body: 128 << 20, cpu: 5s, memory: 1 << 30 }, group => {
+    group.read("GET /removal-preview", show_preview)
+    group.change("POST /removals", remove)
+  })
+}
+
+data Selection is http.Query { campaign: Label? = none, path: List<PagePath> = [] }
+
+fn show_preview(editor: Editor, request: Request, selection: Selection) -> Preview {
+  if selection.campaign is none and selection.path.is_empty() {
+    fail error.bad_request("Give a campaign or a path.")
+  }
+
+  reports.from_site(
+    editor,
+    request,
+    site => Preview.of(site, selected_paths(site.pages, selection)),
+  )
+}
+
+// A name that matches nothing is refused, since a typo would otherwise look like a safe removal.
+fn selected_paths(pages: [Page], selection: Selection) -> List<PagePath> {
+  if not has_paths(pages, selection.path) { fail error.not_found("No page has that path.") }
+  if selection.campaign is some(name) and not pages.any(page => page.campaign == name) {
+    fail error.not_found("No page is in that campaign.")
+  }
+
+  named = Set.of(selection.path)
+  var paths = List<PagePath>()
+  for page in pages {
+    is_in_campaign = selection.campaign is some(name) and page.campaign == name
+    if is_in_campaign or named.has(page.path) { paths.push(page.path) }
+  }
+
+  paths
+}
+
+fn has_paths(pages: [Page], paths: [PagePath]) -> Bool {
+  existing = Set.of(pages.map(page => copy page.path))
+  paths.all(path => existing.has(path))
+}
+
+// The editor sends back the preview that they saw, and the pages go only if it's still true.
+fn remove(editor: Editor, edit tx: Tx, seen: Preview) {
+  claim before delete_pages(_, _, paths) {
+    paths == seen.removed and any read_site(_, _) returned pages { seen.is_true_of(pages) }
+  }
+
+  claim before read_site(_, _) { access.pages_to_remove(_, _) returned _ }
+
+  // This takes the lock, so it has to come before the site is read.
+  rows = access.pages_to_remove(editor, edit tx)
+  site = Site(read_site(editor, edit tx))
+  if not has_paths(site.pages, seen.removed) or Preview.of(site, seen.removed) != seen {
+    fail error.conflict("That preview isn't true of the site as it is now.", code: "stale_preview")
+  }
+
+  delete_pages(edit tx, rows, seen.removed)
+}
+
+fn read_site(editor: Editor, edit tx: Tx) -> List<Page> { tx.all(access.select_site(editor)) }
+
+fn delete_pages(edit tx: Tx, rows: sql.Writable<access.Pages, sql.Everyone>, paths: [PagePath]) {
+  tx.execute("delete from {rows} where path = any({paths})")
+}
