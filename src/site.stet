@@ -172,13 +172,20 @@ pub spec fn is_search_for(pages: [Page], goal: Goal, search: Search) -> Bool {
         })
     })
     and every a in 0..pages.size {
-      every b in 0..pages.size {
-        search.steps[a].has(b) == match goal {
-          :from_entrance => is_click(pages, a, b)
-          :to_signup => is_click(pages, b, a)
-        }
-      }
+      every b in 0..pages.size { search.steps[a].has(b) == is_step(pages, goal, a, b) }
     }
+}
+
+pub spec fn is_step(pages: [Page], goal: Goal, near: Size, far: Size) -> Bool {
+  if goal is :from_entrance { is_click(pages, near, far) } else { is_click(pages, far, near) }
+}
+
+// A page that's one click further along is at most one click deeper.
+pub proof fn Site.click_is_no_shortcut(self, goal: Goal, near: Size, far: Size) {
+  require near < @pages.size, far < @pages.size
+  claim if @clicks(goal, near) is some(clicks) and is_step(@pages, goal, near, far) {
+    @clicks(goal, far) is some(further) and further <= clicks + 1
+  }
 }
 
 proof fn route_is_walk(site: Site, goal: Goal, page: Size, route: [Size]) {
