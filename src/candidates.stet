@@ -21,13 +21,14 @@ pub spec fn Candidate.joins_related_pages(self, pages: [Page]) -> Bool {
     and not pages[@from].links.has(pages[@to].path)
 }
 
+pub spec fn Candidate.is_allowed(self, pages: [Page]) -> Bool {
+  @joins_related_pages(pages) and pages[@from].links.size < pages[@from].link_limit
+}
+
 // The best link for each page that one would help. Any other link for that page gives it a route
 // that's at least as long, and so helps no page more.
 pub fn find(site: Site, goal: Goal) -> List<Candidate> {
-  claim every link in result {
-    link.joins_related_pages(site.pages)
-      and site.pages[link.from].links.size < site.pages[link.from].link_limit
-  }
+  claim every link in result { link.is_allowed(site.pages) }
 
   anchors = anchors_by_topic(site, goal)
   var found = List<Candidate>()
