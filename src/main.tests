@@ -217,6 +217,27 @@ test "dead ends are listed with the busiest first" {
   })
 }
 
+// Each is "FROM TO GOAL".
+fn suggested(query: Str) -> List<Text> {
+  reply = admin().get("/suggestions{query}")
+  List.filled_by(reply.int_at("suggestions.size"), at => {
+    ["from", "to", "goal"].map(field => reply.text_at("suggestions.{at}.{field}")).join(" ")
+  })
+}
+
+test "suggestions connect pages first, and then shorten routes" {
+  with_server(() => {
+    expect admin().get("/suggestions").body == `{"suggestions":[],"is_exhaustive":true}`
+    upload_example()
+    expect suggested("")
+      == ["/blog /guide to_signup", "/ /story from_entrance", "/story /pricing to_signup"]
+    expect suggested("?goal=from_entrance&limit=1") == ["/ /story from_entrance"]
+    expect admin().get("/suggestions").json_at("suggestions.0.help")
+      == `{"visitors_connected":0,"pages_connected":2,"clicks_saved":0}`
+    expect admin().get("/suggestions?limit=21").status() == 400
+  })
+}
+
 // ## Removals
 
 fn unreachable() -> List<Text> { listed_paths(admin().get("/buried?deeper_than=20000")) }

@@ -7,7 +7,9 @@ import server/verbs { Verbs }
 import ./access { Editor }
 import ./dead_ends
 import ./page { PagePath }
+import ./ranking { Help }
 import ./site { Goal, Site }
+import ./suggestions
 
 pub fn add_routes(edit router: http.Router<Text>) {
   router.with(http.Options { cpu: 2s, memory: 1 << 30 }, group => {
@@ -15,6 +17,7 @@ pub fn add_routes(edit router: http.Router<Text>) {
     group.read("GET /page", show_page)
     group.read("GET /buried", list_buried)
     group.read("GET /dead-ends", list_dead_ends)
+    group.read("GET /suggestions", suggest_links)
   })
 }
 
@@ -137,6 +140,29 @@ fn list_dead_ends(editor: Editor, request: Request) -> Clusters {
       clusters: clusters.sorted_by(
         cluster => (-cluster.arrivals, rank(cluster.clicks_from_entrance))
       ),
+    }
+  })
+}
+
+type Few = Int where 1 <= it <= 20
+data SuggestionQuery is http.Query { limit: Few = 5, goal: Goal? = none }
+
+data Suggestion { from: Text, to: Text, topic: Text, goal: Goal, help: Help }
+data Suggestions is Json { suggestions: List<Suggestion>, is_exhaustive: Bool }
+
+fn suggest_links(editor: Editor, request: Request, query: SuggestionQuery) -> Suggestions {
+  goals = Goal.all.filter(goal => query.goal is none or query.goal == goal)
+  from_site(editor, request, site => {
+    plan = suggestions.plan(site, goals, query.limit)
+    Suggestions {
+      suggestions: plan.links.map(ranked => Suggestion {
+        from: site.pages[ranked.link.from].path,
+        to: site.pages[ranked.link.to].path,
+        topic: ranked.link.topic,
+        goal: ranked.link.goal,
+        help: ranked.help,
+      }),
+      is_exhaustive: plan.is_exhaustive,
     }
   })
 }

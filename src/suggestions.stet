@@ -1,0 +1,101 @@
+// Suggests a few links, each the one that helps most once those before it have been added.
+import ./page { Page }
+import ./ranking { Choice, Ranked }
+import ./site { Goal, Site }
+
+// Measuring links for this many steps takes about a twentieth of a second.
+const work_per_choice = 20_000_000
+
+// If it isn't exhaustive, a link that wasn't measured may help more than one of these.
+pub data Plan { links: List<Ranked>, is_exhaustive: Bool }
+
+spec fn added_to(links: [Ranked], page: Size) -> Int {
+  links.count(ranked => ranked.link.from == page)
+}
+
+pub fn plan(site: Site, goals: [Goal], limit: Size) -> Plan {
+  claim result.links.size <= limit
+  claim every ranked in result.links { ranked.link.joins_related_pages(site.pages) }
+  claim are_distinct(result.links)
+
+  // Adding all of the links takes no page over its limit.
+  claim every at in 0..site.pages.size {
+    added_to(result.links, at) == 0
+      or site.pages[at].links.size + added_to(result.links, at) <= site.pages[at].link_limit
+  }
+
+  var trial = copy site, links = List<Ranked>(), is_exhaustive = true
+  while links.size < limit {
+    invariant links.size <= limit and has_links(site.pages, links, trial.pages)
+    invariant every ranked in links { ranked.link.joins_related_pages(site.pages) }
+    invariant are_distinct(links)
+    invariant every at in 0..site.pages.size {
+      added_to(links, at) == 0 or trial.pages[at].links.size <= site.pages[at].link_limit
+    }
+
+    choice = best_for_any(trial, goals)
+    if not choice.is_exhaustive { is_exhaustive = false }
+    best = choice.best else break
+    trial = with_link(trial, best.link.from, best.link.to)
+    links.push(best)
+  }
+
+  Plan { links, is_exhaustive }
+}
+
+fn best_for_any(site: Site, goals: [Goal]) -> Choice {
+  claim if result.best is some(best) { best.link.is_allowed(site.pages) }
+
+  choices = goals.map(goal => ranking.best_link(site, goal, work_per_choice))
+  Choice {
+    best: choices.filter_map(choice => choice.best).max_by(best => best.help),
+    is_exhaustive: choices.all(choice => choice.is_exhaustive),
+  }
+}
+
+fn with_link(take site: Site, from: Size, to: Size) -> Site {
+  var pages = site.pages
+  pages[from].links.push(pages[to].path)
+  Site(pages)
+}
+
+// ## Proof
+
+spec fn are_distinct(links: [Ranked]) -> Bool {
+  every a in 0..links.size {
+    every b in 0..a {
+      links[a].link.from != links[b].link.from or links[a].link.to != links[b].link.to
+    }
+  }
+}
+
+// Whether `after` is `before` with these links added.
+spec fn has_links(before: [Page], links: [Ranked], after: [Page]) -> Bool {
+  after.size == before.size
+    and (every at in 0..before.size {
+      after[at].path == before[at].path
+        and after[at].is_published == before[at].is_published
+        and after[at].topics == before[at].topics
+        and after[at].link_limit == before[at].link_limit
+        and after[at].links.size == before[at].links.size + added_to(links, at)
+        and every path in before[at].links { after[at].links.has(path) }
+    })
+    and every ranked in links {
+      ranked.link.from < after.size
+        and ranked.link.to < after.size
+        and after[ranked.link.from].links.has(after[ranked.link.to].path)
+    }
+}
+
+test "a page with room for one link gets one, and a later link may build on an earlier one" {
+  site = Site([
+    Page { path: "/", arrivals: 5, topics: ["seo"], link_limit: 1 },
+    Page { path: "/alone", topics: ["seo"], link_limit: 0 },
+    Page { path: "/series", topics: ["seo"], links: ["/series/2"] },
+    Page { path: "/series/2" },
+  ])
+
+  links = plan(site, Goal.all, 5).links.map(ranked => (ranked.link.from, ranked.link.to))
+  expect links == [(0, 2), (2, 1)]
+  expect plan(site, Goal.all, 1).links.size == 1 and plan(site, [:to_signup], 5).links.is_empty()
+}
