@@ -12,7 +12,7 @@ import ./site { Site }
 
 pub fn add_routes(edit router: http.Router<Text>) {
   // The body is a preview, which may list every path on the site twice.
-  router.with(http.Options { max_body: 128 << 20, cpu: 5s, memory: 1 << 30 }, group => {
+  router.with(http.Options { max_body: 128 << 20, cpu: 10s, memory: 1 << 30 }, group => {
     group.read("GET /removal-preview", show_preview)
     group.change("POST /removals", remove)
   })

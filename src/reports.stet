@@ -1,6 +1,8 @@
 // The routes that tell editors how the site hangs together. Each reads the whole site as it is now.
 import error
 import json { Json }
+import semaphore
+import tasks
 import server/db
 import server/http { Request }
 import server/verbs { Verbs }
@@ -12,7 +14,7 @@ import ./site { Goal, Site }
 import ./suggestions
 
 pub fn add_routes(edit router: http.Router<Text>) {
-  router.with(http.Options { cpu: 2s, memory: 1 << 30 }, group => {
+  router.with(http.Options { cpu: 10s, memory: 1 << 30 }, group => {
     group.read("GET /pages", list_pages)
     group.read("GET /page", show_page)
     group.read("GET /buried", list_buried)
@@ -21,14 +23,23 @@ pub fn add_routes(edit router: http.Router<Text>) {
   })
 }
 
+// The largest site takes some 300 MB to report on, so only a few reports run at once.
+pub locked port Turns = semaphore.Semaphore
+
+pub fn new_turns() -> semaphore.Semaphore { semaphore.Semaphore.new(3) }
+
 // Reads the site, and works out an answer while other requests keep running.
 pub fn from_site<R: Copy + Owned>(
   editor: Editor,
   request: Request,
   answer: pure fn(Site) -> R fails error.Error,
 ) -> R {
-  pages = db.all(access.select_site(editor))
-  request.compute(() => answer(Site(pages)))
+  semaphore.with_permit(Turns, () => {
+    pages = db.all(access.select_site(editor))
+    request.compute(() => answer(Site(pages)))
+  }) catch tasks.CancelReason(_) {
+    fail error.unavailable("Too many reports are waiting.")
+  }
 }
 
 // A number of clicks is null if there's no route.

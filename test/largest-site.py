@@ -1,0 +1,131 @@
+#!/usr/bin/env python3
+"""Fills the built server to its limits, and checks every route against a search of its own."""
+import json
+import os
+import random
+import subprocess
+import time
+import urllib.error
+import urllib.request
+from concurrent.futures import ThreadPoolExecutor
+
+TOKEN = "the-admin-token-for-this-script"
+PAGES, LINKS_EACH, BATCH = 20_000, 50, 2_000
+
+
+def call(method, path, body=None, status=200):
+    request = urllib.request.Request(
+        os.environ["URL"] + path,
+        data=None if body is None else json.dumps(body).encode(),
+        method=method,
+        headers={"authorization": f"Bearer {TOKEN}", "content-type": "application/json"},
+    )
+    started = time.monotonic()
+    try:
+        reply = urllib.request.urlopen(request, timeout=120)
+    except urllib.error.HTTPError as refusal:
+        reply = refusal
+    text = reply.read()
+    print(f"{time.monotonic() - started:6.2f} s  {reply.status} {method} {path[:50]}", flush=True)
+    assert reply.status == status, text[:500]
+    return json.loads(text) if text else None
+
+
+def path_of(number):
+    return f"/{number:05}/".ljust(96, "x")
+
+
+def make_pages():
+    """Each section links within itself. Its first page leads on to the next, but for the last five."""
+    rng = random.Random(1)
+    pages = []
+    for number in range(PAGES):
+        section = number // 1000
+        links = [section * 1000 + offset for offset in rng.sample(range(1000), LINKS_EACH)]
+        if number % 1000 == 0 and section < 14:
+            links[0] = number + 1000
+        pages.append({
+            "path": path_of(number),
+            "campaign": f"c{section}",
+            "is_published": number % 97 != 96,
+            "has_signup_form": number == 10_000,
+            "link_limit": LINKS_EACH + number % 2,
+            "topics": [f"t{rng.randrange(40)}" for _ in range(3)],
+            "links": [path_of(link) for link in links],
+        })
+    return pages
+
+
+def depths(pages, starts, backward=False):
+    steps = {page["path"]: [] for page in pages if page["is_published"]}
+    for page in pages:
+        for link in page["links"]:
+            if page["is_published"] and link in steps:
+                near, far = (link, page["path"]) if backward else (page["path"], link)
+                steps[near].append(far)
+    found, queue = dict.fromkeys(starts, 0), list(starts)
+    for near in queue:
+        for far in steps[near]:
+            if far not in found:
+                found[far] = found[near] + 1
+                queue.append(far)
+    return found
+
+
+def check_routes():
+    pages = make_pages()
+    by_path = {page["path"]: page for page in pages}
+    for first in range(0, PAGES, BATCH):
+        call("POST", "/pages", {"pages": pages[first:first + BATCH]}, 204)
+    one_more_link = {**pages[0], "links": pages[0]["links"] + ["/"]}
+    assert call("POST", "/pages", {"pages": [one_more_link]}, 409)["code"] == "site_full"
+    counts = [{"path": path_of(n), "visitors": 10**9 if n < 3 else 0} for n in range(100_000)]
+    call("PUT", "/arrivals", {"arrivals": counts}, 204)
+
+    entrances = [path_of(n) for n in range(3)]
+    inward, onward = depths(pages, entrances), depths(pages, [path_of(10_000)], backward=True)
+    listed = call("GET", "/pages")["pages"]
+    assert [(p["path"], p["clicks_from_entrance"], p["clicks_to_signup"]) for p in listed] == [
+        (path, inward.get(path), onward.get(path)) for path in by_path
+    ]
+    route = call("GET", f"/page?path={path_of(14_500)}")["route_from_entrance"]
+    assert len(route) == inward[path_of(14_500)] + 1
+    buried = [p for p in pages if p["is_published"] and inward.get(p["path"], 4) > 3]
+    assert len(call("GET", "/buried")["pages"]) == len(buried)
+    clusters = call("GET", "/dead-ends")["clusters"]
+    assert [cluster["pages"][0] for cluster in clusters] == [path_of(n * 1000) for n in range(14, 20)]
+
+    links = call("GET", "/suggestions?limit=20")["suggestions"]
+    assert len({link["from"] for link in links}) == 20  # No page has room for two.
+    for link in links:
+        source, target = by_path[link["from"]], by_path[link["to"]]
+        assert link["topic"] in source["topics"] and link["topic"] in target["topics"]
+        assert len(source["links"]) < source["link_limit"]
+
+    with ThreadPoolExecutor(12) as pool:
+        replies = pool.map(lambda _: call("GET", "/pages"), range(12))
+        assert all(reply["pages"] == listed for reply in replies)
+
+    preview = call("GET", "/removal-preview?campaign=c5")
+    call("POST", "/removals", preview, 204)
+    after = call("GET", "/pages")["pages"]
+    stranded = [p["path"] for p in after if p["clicks_from_entrance"] is None and p["path"] in inward]
+    assert stranded == preview["stranded"] and len(stranded) > 8000
+
+
+def wait_until_up():
+    for _ in range(300):
+        try:
+            return urllib.request.urlopen(os.environ["URL"] + "/healthz", timeout=5)
+        except OSError:
+            time.sleep(0.1)
+    raise SystemExit("the server didn't start")
+
+
+server = subprocess.Popen([os.environ["PROGRAM"]], env={**os.environ, "ADMIN_TOKEN": TOKEN})
+try:
+    wait_until_up()
+    check_routes()
+finally:
+    server.terminate()
+    server.wait()
