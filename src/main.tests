@@ -1,11 +1,15 @@
 // These tests run the real server beside an empty database, on a simulated network and clock.
+import arrays
 import json
 import keys { FakeKeys }
 import sql
 import tasks
+import server/access_test { Customer }
 import server/db { Schema }
 import server/scenarios { Reply, TestClient, anonymous, as_user }
 import server/test_db
+import ./model { Name, Sketches }
+import ./page { Page, PagePath }
 
 with scenarios
 
@@ -67,6 +71,17 @@ test "an upload adds pages, and replaces those that it names again" {
     upload("")
     expect test_db.rows("select path, title, links from page order by path")
       == [["/", "Home", `{/a,"/b,c"}`], ["/a", "", "\{/}"]]
+  })
+}
+
+test "text that means something to an array or a URL comes back as it was sent" {
+  with_server(() => {
+    odd = `["/a,b","/{\"q\"}","/é?x=1+2%20&y","/back\\slash"]`
+    topics = `["NULL"," a b ","{}"]`
+    upload(`{"path":"/é?x=1+2%20&y","topics":` + topics + `,"links":` + odd + "}")
+    reply = admin().get("/page?path={"/é?x=1+2%20&y".percent_encode()}")
+    expect reply.json_at("links") == odd and reply.json_at("topics") == topics
+    expect reply.int_at("broken_links.size") == 3
   })
 }
 
@@ -317,5 +332,125 @@ test "a removal whose reply is lost can be sent again" {
     _ = simulate(only: [:lost_reply], () => editor.post("/removals", preview))
     expect editor.post("/removals", preview).status() == 204
     expect unreachable() == ["/guide", "/story", "/tips"]
+  })
+}
+
+// ## The whole server
+
+fn upload_pages(pages: [Page]) {
+  upload(
+    pages
+      .map(page => {
+        json.object()
+          .put("path", page.path)
+          .put("is_published", page.is_published)
+          .put("has_signup_form", page.has_signup_form)
+          .put("link_limit", page.link_limit)
+          .put("topics", page.topics)
+          .put("links", page.links)
+          .finish()
+      })
+      .join(",")
+  )
+
+  counts =
+    pages.map(page => json.object().put("path", page.path).put("visitors", page.arrivals).finish())
+  expect put_arrivals(counts.join(",")).status() == 204
+}
+
+fn expect_depths(pages: [Page]) {
+  reply = admin().get("/pages")
+  expect listed_paths(reply) == pages.map(page => Text(page.path))
+  for at, page in pages {
+    expect json.decode<Int?>(reply.json_at("pages.{at}.clicks_from_entrance"))
+      == model.clicks_from_entrance(pages, page.path)
+    expect json.decode<Int?>(reply.json_at("pages.{at}.clicks_to_signup"))
+      == model.clicks_to_signup(pages, page.path)
+  }
+}
+
+test "the server agrees with the model, before and after a removal" (
+  sketches: Sketches,
+  name: Name,
+) {
+  set_time_limit(120s)
+  before = model.pages_of(sketches)
+  with_server(() => {
+    upload_pages(before)
+    expect_depths(before)
+
+    preview = admin().get("/removal-preview?path={name.path()}")
+    after = before.filter(page => page.path != name.path())
+    if after.size == before.size {
+      expect preview.status() == 404
+      return
+    }
+
+    already = unreachable()
+    expect admin().post("/removals", preview.body).status() == 204
+    expect_depths(after)
+    stranded = unreachable().filter(path => not already.has(path))
+    expect preview.json_at("stranded") == json.encode(stranded)
+  })
+}
+
+test "an editor can add every suggested link" (sketches: Sketches) {
+  set_time_limit(120s)
+  with_server(() => {
+    var pages = model.pages_of(sketches)
+    upload_pages(pages)
+    reply = admin().get("/suggestions?limit=20")
+    for at in 0..reply.int_at("suggestions.size") {
+      [from, to, topic] =
+        arrays.map(["from", "to", "topic"], field => reply.text_at("suggestions.{at}.{field}"))
+      target = pages.first_where(page => page.path == to) else panic("a link leads nowhere")
+      edit source = pages.first_where(page => page.path == from) else panic("a link has no page")
+      expect source.is_published and target.is_published and from != to
+      expect source.topics.has(topic) and target.topics.has(topic)
+      expect not source.links.has(to) and source.links.size < source.link_limit
+      source.links.push(to)
+    }
+  })
+}
+
+// Everyone who has an account works on the same site.
+fn set_up_team(name: Str) -> Customer {
+  (tool, editor) = (add_account("{name}-tool", "publisher"), add_account(name, "editor"))
+  batch = "\{\"pages\":[\{\"path\":\"/{name}\"},\{\"path\":\"/{name}/old\"}]}"
+  expect tool.post("/pages", batch).status() == 204
+  expect tool.put("/arrivals", `{"arrivals":[{"path":"/","visitors":1}]}`).status() == 204
+  expect editor.get("/page?path=/{name}").status() == 200
+  expect editor.get("/removal-preview?path=/{name}").status() == 200
+  expect editor.post("/removals", editor.get("/removal-preview?path=/{name}/old").body).status()
+    == 204
+  Customer {
+    people: [tool, editor],
+    staff: [admin()],
+    staff_only: ["/accounts/*"],
+    refused: [(editor, "POST PUT PATCH DELETE /* except /removals")],
+  }
+}
+
+// This finds each route by itself, including any that are added later.
+test "each route refuses strangers, and roles that are too low" {
+  set_time_limit(5m)
+  access_test.run(with_server, set_up_team, [:shared("/*")])
+}
+
+test "a stranger can't read or change the site" {
+  with_server(() => {
+    upload_example()
+    preview = admin().get("/removal-preview?path=/").body
+    for stranger in [anonymous(), with_token("eve", "a token that was never issued")] {
+      for route in [
+        "/pages", "/page?path=/", "/buried", "/dead-ends", "/suggestions",
+        "/removal-preview?path=/",
+      ] {
+        expect stranger.get(route).status() == 401
+      }
+
+      expect stranger.post("/removals", preview).status() == 401
+      expect stranger.put("/arrivals", `{"arrivals":[]}`).status() == 401
+    }
   })
 }
