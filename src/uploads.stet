@@ -10,7 +10,7 @@ import ./access { Publisher }
 import ./page { Arrivals, Label, LinkLimit, Links, PagePath, Title, Topics, max_pages }
 
 pub fn add_routes(edit router: http.Router<Text>) {
-  router.with(http.Options { max_body: 24 << 20, cpu: 2s }, group => {
+  router.with(http.Options { max_body: 24 << 20, cpu: 10s, memory: 1 << 30 }, group => {
     group.change("POST /pages", upload_pages)
     group.change("PUT /arrivals", replace_arrivals)
   })
@@ -35,6 +35,15 @@ data StoredPage is Row { page: UploadedPage, text_bytes: Int }
 // A report holds the whole site in memory, so its size is limited.
 data SiteSize is Row { pages: Int, links: Int, text_bytes: Int }
 
+fn SiteSize.check(self) {
+  if @pages > max_pages or @links > 1_000_000 or @text_bytes > 100_000_000 {
+    fail error.conflict(
+      "A site can have at most 20,000 pages, 1,000,000 links and 100 MB of text.",
+      code: "site_full",
+    )
+  }
+}
+
 fn UploadedPage.text_bytes(self) -> Int {
   @path.size
     + @title.size
@@ -46,6 +55,14 @@ fn UploadedPage.text_bytes(self) -> Int {
 // Adds each page, or replaces the one that has its path.
 fn upload_pages(publisher: Publisher, edit tx: Tx, batch: PageBatch) {
   refuse_repeats(batch.pages.map(page => copy page.path))
+
+  // A batch that's too large by itself is refused before it's copied for the database.
+  SiteSize {
+    pages: batch.pages.size,
+    links: batch.pages.sum(page => page.links.size),
+    text_bytes: batch.pages.sum(page => page.text_bytes()),
+  }.check()
+
   pages = access.pages_to_upload(publisher, edit tx)
   _ = tx.insert_all(
     pages,
@@ -69,12 +86,7 @@ fn upload_pages(publisher: Publisher, edit tx: Tx, batch: PageBatch) {
     from {pages}
     """))
 
-  if size.pages > max_pages or size.links > 1_000_000 or size.text_bytes > 100_000_000 {
-    fail error.conflict(
-      "A site can have at most 20,000 pages, 1,000,000 links and 100 MB of text.",
-      code: "site_full",
-    )
-  }
+  size.check()
 }
 
 data ArrivalCount is Json, Row { path: PagePath, visitors: Arrivals }

@@ -79,6 +79,8 @@ def check_routes():
         call("POST", "/pages", {"pages": pages[first:first + BATCH]}, 204)
     one_more_link = {**pages[0], "links": pages[0]["links"] + ["/"]}
     assert call("POST", "/pages", {"pages": [one_more_link]}, 409)["code"] == "site_full"
+    tiny_links = [{"path": f"/{n}", "links": ["/"] * 20_000} for n in range(240)]
+    assert call("POST", "/pages", {"pages": tiny_links}, 409)["code"] == "site_full"
     counts = [{"path": path_of(n), "visitors": 10**9 if n < 3 else 0} for n in range(100_000)]
     call("PUT", "/arrivals", {"arrivals": counts}, 204)
 
