@@ -1,3 +1,4 @@
+import random
 import ./model { Sketches }
 import ./page { Page }
 
@@ -25,11 +26,8 @@ fn model_help(pages: [Page], goal: Goal, from: Size, to: Size) -> (Int, Int, Int
   (visitors, connected, saved)
 }
 
-test "the best link helps as much as it says, and no allowed link helps more" (
-  sketches: Sketches,
-  goal: Goal,
-) {
-  pages = model.pages_of(sketches)
+// The best link has to help as much as it says, and no allowed link may help more.
+fn expect_best(pages: [Page], goal: Goal) {
   var most = (0, 0, 0)
   for from, source in pages {
     for to, target in pages {
@@ -45,6 +43,24 @@ test "the best link helps as much as it says, and no allowed link helps more" (
   Ranked { link, help } = choice.best else return
   expect (help.visitors_connected, help.pages_connected, help.clicks_saved) == most
   expect model_help(pages, goal, link.from, link.to) == most
+}
+
+test "the best link agrees with the model" (sketches: Sketches, goal: Goal) {
+  expect_best(model.pages_of(sketches), goal)
+}
+
+// Generated sites are seldom deep enough for a shortcut to help several pages by different amounts.
+test "the best shortcut agrees with the model, in a ring with a few more links" {
+  var rng = random.new(each(0..20))
+  pages = List.filled_by(10, at => Page {
+    path: "/{at}",
+    arrivals: if at == 0 { 3 } else { 0 },
+    has_signup_form: at == 9,
+    topics: ["topic {rng.below(2)}"],
+    links: ["/{(at + 1) % 10}", "/{rng.below(30)}"],
+  })
+
+  expect_best(pages, each(Goal.all))
 }
 
 fn chain(length: Size) -> Site {
