@@ -312,15 +312,34 @@ test "an upload that changes nothing in a preview leaves it good, for the pages 
   })
 }
 
+fn upload_two_ways_in() {
+  upload(`{"path":"/","links":["/0","/1"]}, {"path":"/prize"}`)
+  upload(`{"path":"/0","links":["/prize"]}, {"path":"/1","links":["/prize"]}`)
+  expect put_arrivals(`{"path":"/","visitors":1}`).status() == 204
+}
+
 test "when two editors each remove one of a page's two ways in, only one succeeds" {
   with_server(() => {
-    upload(`{"path":"/","links":["/0","/1"]}, {"path":"/prize"}`)
-    upload(`{"path":"/0","links":["/prize"]}, {"path":"/1","links":["/prize"]}`)
-    expect put_arrivals(`{"path":"/","visitors":1}`).status() == 204
+    upload_two_ways_in()
     editors = [add_account("ann", "editor"), add_account("bo", "editor")]
     previews = List.filled_by(2, i => editors[i].get("/removal-preview?path=/{i}").body)
     statuses = tasks.map_index(2, i => editors[i].post("/removals", previews[i]).status())
     expect statuses.sorted() == [204, 409] and unreachable().is_empty()
+  })
+}
+
+test "whatever fails and however two removals overlap, the page keeps a way in" {
+  set_time_limit(5m)
+  with_server(() => {
+    upload_two_ways_in()
+    previews = List.filled_by(2, i => admin().get("/removal-preview?path=/{i}").body)
+    simulate(() => {
+      _ = tasks.map_index(2, i => admin().post("/removals", previews[i]))
+    })
+
+    // The calls may have been cut off, so they're tried again.
+    for preview in previews { _ = admin().post("/removals", preview) }
+    expect admin().get("/pages").int_at("pages.size") == 3 and unreachable().is_empty()
   })
 }
 
