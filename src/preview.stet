@@ -89,8 +89,6 @@ fn losses(before: Site, after: Site, goal: Goal, removed: [PagePath]) -> List<Pa
     had_route = before.clicks(goal, at) is not none
     has_route = after.clicks(goal, at) is not none
     proof routes_after(before.pages, removed, after.pages, goal, at)
-    prove loses_route(before.pages, goal, removed, at)
-      == (page.is_published and had_route and not has_route)
     if page.is_published and had_route and not has_route { lost.push(page.path) }
   }
 

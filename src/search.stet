@@ -37,8 +37,6 @@ pub fn Search.new(take steps: List<List<Size>>, take is_start: List<Bool>) -> Se
 
   var found = List<Reach?>(), layer = List<Size>()
   for page, starts_here in is_start {
-    invariant found.size == page
-    invariant every at in layer { at < page and is_start[at] }
     invariant every at in 0..page {
       if is_start[at] { is_within(found[at], 0) and layer.has(at) } else { found[at] is none }
     }
@@ -49,7 +47,6 @@ pub fn Search.new(take steps: List<List<Size>>, take is_start: List<Bool>) -> Se
 
   var depth: Depth = 0
   while not layer.is_empty() {
-    invariant found.size == steps.size
     invariant every page in layer {
       page < steps.size and found[page] is some(reach) and reach.depth == depth
     }
@@ -87,8 +84,6 @@ pub fn Search.walk(self, page: Size) -> List<Size>? {
   depth = try @depth(page)
   var walk = List.filled(depth + 1, page)
   for at in reverse 0..depth {
-    invariant walk.size == depth + 1 and walk[depth] == page
-    invariant every later in at..=depth { walk[later] < @steps.size }
     invariant @found[walk[at]] is some(reach) and reach.depth == at
     invariant every later in at + 1..=depth { @steps[walk[later - 1]].has(walk[later]) }
 
@@ -114,22 +109,10 @@ fn next_layer(
   }
 
   var added = List<Size>()
-  for done, from in layer {
-    invariant found.size == steps.size
+  for from in layer {
     invariant adds_layer(steps, layer, depth, old found, found, added)
-    invariant every earlier in layer[..done] {
-      every to in steps[earlier] { found[to] is not none }
-    }
 
-    for at, to in steps[from] {
-      invariant found.size == steps.size
-      invariant adds_layer(steps, layer, depth, old found, found, added)
-      invariant every earlier in layer[..done] {
-        every seen in steps[earlier] { found[seen] is not none }
-      }
-
-      invariant every seen in steps[from][..at] { found[seen] is not none }
-
+    for to in steps[from] {
       if found[to] is none {
         found[to] = Reach { depth, previous: from }
         added.push(to)

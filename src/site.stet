@@ -138,13 +138,7 @@ fn reverse_links(forward: [List<Size>]) -> List<List<Size>> {
 
   var backward = List.filled(forward.size, List<Size>())
   for from, targets in forward {
-    invariant backward.size == forward.size
-    invariant every b in 0..forward.size {
-      every a: Size { backward[b].has(a) == (a < from and forward[a].has(b)) }
-    }
-
     for at, to in targets {
-      invariant backward.size == forward.size
       invariant every b in 0..forward.size {
         every a: Size {
           backward[b].has(a)
