@@ -13,3 +13,16 @@
 4. Removing pages strands exactly the pages that the preview listed, whatever was uploaded in between.
 5. A cluster is listed as having no way out exactly when its pages all lead to each other, none has a signup form, and no link leads from it to another published page.
 6. Only a publisher changes pages or counts by uploading them, and a stranger can't see or change anything.
+
+## Other rules
+- Paths, topics and campaigns are compared exactly, so `/a` isn't `/a/`, and `SEO` isn't `seo`. The publishing tool resolves redirects, and leaves out `#` parts and links to other sites, which are refused.
+- A path has at most 1,000 bytes, a title 300 characters, and a topic or a campaign 100. A page has at most 50 topics and 20,000 links. An upload has at most 100,000 counts, each up to 1,000,000,000.
+- An upload replaces the whole page, so a field that's left out goes back to its default. It's refused if it lists a path twice.
+- Every uploaded link counts toward its page's limit, even one that's repeated or broken. A page that's over its limit is accepted, and gets no suggested links of its own.
+- A link to a draft or to an unknown path is broken, and leads nowhere. A draft is never an entrance or a signup form.
+- A count for an unknown path is kept, and applies once that page is uploaded.
+- The service never adds a suggested link. The editor adds it to the real page, and the publishing tool uploads that.
+- A removal deletes the pages that its preview listed, and not any that have joined the campaign since. Links to them stay, as broken links, and a later upload brings a page back.
+- A preview that names an unknown path or campaign gets 404.
+- A publisher can unpublish a page by uploading it, with no preview, since that reports what has already happened on the site.
+- Three reports run at once on each server. The rest wait, and are refused if that takes 30 seconds.

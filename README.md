@@ -1,3 +1,71 @@
 # Clicks From the Front Door
 
-An HTTP service on Postgres that follows a marketing site's internal links, to find buried pages and dead ends.
+An HTTP service that follows a marketing site's internal links to find buried pages and dead ends. It suggests the few new links that help most, and shows what a removal would strand before it's made. Its data is in Postgres.
+
+## Running it
+Build it with `stet build`, which writes tmp/main, or with `stet release` to ship it. It needs Postgres 14 or later, and creates its own tables.
+
+    export ADMIN_TOKEN=$(openssl rand -hex 16)
+    kit/bin/with-database tmp/main &
+
+That starts a development database, unless `DATABASE_URL` names one. The server listens on `HOST` and `PORT` (127.0.0.1 and 8080), and `HOSTS` lists any other names that it answers to. Several copies can share a database.
+
+## An example
+    api() { curl -s -w '\n' -H "Authorization: Bearer $ADMIN_TOKEN" "127.0.0.1:8080$@"; }
+
+    api /pages --json '{"pages": [
+      {"path": "/", "topics": ["product"], "links": ["/signup", "/spring"]},
+      {"path": "/signup", "topics": ["product"], "has_signup_form": true},
+      {"path": "/spring", "campaign": "spring", "links": ["/guide"]},
+      {"path": "/guide", "topics": ["product"]}]}'
+    api /arrivals -X PUT --json '{"arrivals": [{"path": "/", "visitors": 900}]}'
+
+    api '/page?path=/guide'    # It's 2 clicks from an entrance, and has no route to a signup form.
+    api /dead-ends             # /guide
+    api /suggestions           # Link /guide to /signup, and / to /guide.
+
+    preview=$(api '/removal-preview?campaign=spring')
+    echo "$preview"            # {"removed":["/spring"],"stranded":["/guide"],"cut_off_from_signup":[]}
+    api /removals --json "$preview"
+    api /buried                # /guide
+
+## Routes
+Each needs a bearer token, apart from `GET /healthz`. A publisher may also do what an editor may, and an admin may do everything.
+
+| Route | Who | What it does |
+|-|-|-|
+| `POST /accounts` | admin | Adds `{"name", "role"}`, where the role is `editor`, `publisher` or `admin`, and returns its `id` |
+| `POST /accounts/:id/token` | admin | Returns a new token, and ends the account's last one |
+| `POST /pages` | publisher | Adds or replaces each of `{"pages": […]}`, all or none |
+| `PUT /arrivals` | publisher | Replaces all of the counts with `{"arrivals": [{"path", "visitors"}]}` |
+| `GET /pages` | editor | Every page, with `clicks_from_entrance` and `clicks_to_signup`, which are null if there's no route |
+| `GET /page?path=` | editor | One page, with a shortest route of each kind, and its broken links |
+| `GET /buried?deeper_than=3` | editor | The published pages that can't be reached, and then those that are deeper than that, deepest first |
+| `GET /dead-ends` | editor | The clusters with no way out, with the most arrivals first, and then the nearest to an entrance |
+| `GET /suggestions?limit=5&goal=` | editor | Up to 20 new links. Set `goal` to `from_entrance` or `to_signup` to get only that kind |
+| `GET /removal-preview?campaign=&path=` | editor | What removing a campaign, some paths or both would do. `path` may be repeated |
+| `POST /removals` | editor | Takes a preview as it was returned, and removes its pages. It's 409 if the preview is no longer true |
+
+A page has a `path`, and may have a `title`, a `campaign`, `topics`, `links` (the paths that it links to), `is_published` (true), `has_signup_form` (false) and a `link_limit` (100).
+
+- An **entrance** is a published page with at least one arrival.
+- A **cluster with no way out** is published pages that all lead to each other, have no signup form, and link to no other published page. It may be a single page.
+- A page is **stranded** if it had a route from an entrance and loses it. A preview also lists the pages that lose their route to a signup form.
+- A suggestion's **help** is what it does for its `goal`, once the suggestions above it have been added. Links are ranked by `visitors_connected`, then `pages_connected`, and then `clicks_saved`. A page is connected if it gets a route where it had none, and its visitors are its arrivals. Saved clicks count once for each page, and once more for each arrival on it. On a large site the search may stop before it has measured every link, and then `is_exhaustive` is false.
+
+A site can have 20,000 pages, 1,000,000 links and 100 MB of text, and an upload can be 24 MiB. At that size a report takes about half a second, 20 suggestions take 2 to 6 seconds, and the server needs about 1 GB.
+
+## What's proved
+These hold for the pages as they were read from the database, whenever a request gets an answer.
+- A page's number of clicks is the length of a real route through published pages, and no route is shorter. It's null only if there's no route. The route that's found for a page is one of those shortest ones.
+- A suggested link is new, joins two different published pages that both have its topic, and is in its list only once.
+- Adding all of a list's links takes no page over its link limit.
+- A preview lists exactly the remaining pages that have a route, but only by way of a removed page.
+- A removal's delete step is given just the paths in the editor's preview, and runs only if that preview is true of the pages that the removal has just read.
+
+## What's only tested
+- Saving, reading and deleting the rows, and turning the answers into paths and JSON. The whole server is compared with a slow model on generated sites, and with a separate search on the largest site.
+- That nothing changes the site between a removal's check and its delete. Writers take turns by a lock, and tests race them.
+- That the clusters are the right ones, that a helpful link is suggested if there is one, and that it's the one that helps most. These are compared with the model.
+- Which pages count as buried, the order of each list, which pages a campaign selects, and that a true preview is accepted.
+- Who may call each route, and the limits on a site's size.
