@@ -1,5 +1,4 @@
 // These tests run the real server beside an empty database, on a simulated network and clock.
-import arrays
 import json
 import keys { FakeKeys }
 import sql
@@ -420,8 +419,9 @@ test "an editor can add every suggested link" (sketches: Sketches) {
     upload_pages(pages)
     reply = admin().get("/suggestions?limit=20")
     for at in 0..reply.int_at("suggestions.size") {
-      [from, to, topic] =
-        arrays.map(["from", "to", "topic"], field => reply.text_at("suggestions.{at}.{field}"))
+      from = reply.text_at("suggestions.{at}.from")
+      to = reply.text_at("suggestions.{at}.to")
+      topic = reply.text_at("suggestions.{at}.topic")
       target = pages.first_where(page => page.path == to) else panic("a link leads nowhere")
       edit source = pages.first_where(page => page.path == from) else panic("a link has no page")
       expect source.is_published and target.is_published and from != to
