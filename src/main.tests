@@ -73,6 +73,21 @@ test "an upload adds pages, and replaces those that it names again" {
   })
 }
 
+test "a page that's uploaded again keeps nothing of what it was" {
+  with_server(() => {
+    upload(`{"path":"/plain"}`)
+    upload("""
+      \{"path":"/a","title":"A","campaign":"spring","is_published":false,"has_signup_form":true,
+      "link_limit":7,"topics":["seo"],"links":["/b"]}
+      """)
+    upload(`{"path":"/a"}`)
+
+    // This compares every column, including any that are added later.
+    rows = test_db.rows("select to_jsonb(page) - 'path' - 'text_bytes' from page")
+    expect rows.size == 2 and rows[0] == rows[1]
+  })
+}
+
 test "text that means something to an array or a URL comes back as it was sent" {
   with_server(() => {
     odd = `["/a,b","/{\"q\"}","/é?x=1+2%20&y","/back\\slash"]`
@@ -214,6 +229,16 @@ test "a page that has no arrivals any more isn't an entrance" {
   })
 }
 
+test "a route doesn't run through a page that has been unpublished" {
+  with_server(() => {
+    upload_example()
+    upload(`{"path":"/pricing","is_published":false,"links":["/signup"]}`)
+    expect admin().get("/page?path=/signup").json_at("route_from_entrance")
+      == `["/spring","/spring/offer","/signup"]`
+    expect admin().get("/page?path=/").json_at("route_to_signup") == "null"
+  })
+}
+
 test "dead ends are listed with the busiest first" {
   with_server(() => {
     upload_example()
@@ -249,6 +274,16 @@ test "suggestions connect pages first, and then shorten routes" {
     expect admin().get("/suggestions").json_at("suggestions.0.help")
       == `{"visitors_connected":0,"pages_connected":2,"clicks_saved":0}`
     expect admin().get("/suggestions?limit=21").status() == 400
+  })
+}
+
+test "suggestions go by a page's latest limit and topics" {
+  with_server(() => {
+    upload(`{"path":"/","topics":["seo"]}, {"path":"/lost","topics":["seo"]}`)
+    expect put_arrivals(`{"path":"/","visitors":1}`).status() == 204
+    expect suggested("") == ["/ /lost from_entrance"]
+    upload(each(`{"path":"/","topics":["seo"],"link_limit":0}`, `{"path":"/","topics":["ads"]}`))
+    expect suggested("").is_empty()
   })
 }
 
