@@ -1,6 +1,7 @@
 // These tests run the real server beside an empty database, on a simulated network and clock.
 import json
 import keys { FakeKeys }
+import random
 import sql
 import tasks
 import server/access_test { Customer }
@@ -390,25 +391,27 @@ test "a removal whose reply is lost can be sent again" {
 
 // ## The whole server
 
-fn upload_pages(pages: [Page]) {
-  upload(
-    pages
-      .map(page => {
-        json.object()
-          .put("path", page.path)
-          .put("is_published", page.is_published)
-          .put("has_signup_form", page.has_signup_form)
-          .put("link_limit", page.link_limit)
-          .put("topics", page.topics)
-          .put("links", page.links)
-          .finish()
-      })
-      .join(",")
-  )
+fn page_json(page: Page) -> Text {
+  json.object()
+    .put("path", page.path)
+    .put("campaign", page.campaign)
+    .put("is_published", page.is_published)
+    .put("has_signup_form", page.has_signup_form)
+    .put("link_limit", page.link_limit)
+    .put("topics", page.topics)
+    .put("links", page.links)
+    .finish()
+}
 
+fn upload_counts(pages: [Page]) {
   counts =
     pages.map(page => json.object().put("path", page.path).put("visitors", page.arrivals).finish())
   expect put_arrivals(counts.join(",")).status() == 204
+}
+
+fn upload_pages(pages: [Page]) {
+  upload(pages.map(page_json).join(","))
+  upload_counts(pages)
 }
 
 fn expect_depths(pages: [Page]) {
@@ -444,6 +447,58 @@ test "the server agrees with the model, before and after a removal" (
     expect_depths(after)
     stranded = unreachable().filter(path => not already.has(path))
     expect preview.json_at("stranded") == json.encode(stranded)
+  })
+}
+
+fn without(pages: [Page], removed: [PagePath]) -> List<Page> {
+  pages.filter(page => not removed.has(page.path))
+}
+
+fn model_preview(pages: [Page], removed: [PagePath]) -> Text {
+  after = without(pages, removed)
+  json.object()
+    .put("removed", removed)
+    .put("stranded", model.losses(pages, after, model.clicks_from_entrance))
+    .put("cut_off_from_signup", model.losses(pages, after, model.clicks_to_signup))
+    .finish()
+}
+
+// Replaces one page or one count, on the server and in `pages`.
+fn upload_a_change(edit rng: random.Rng, edit pages: List<Page>) {
+  at = rng.below(pages.size)
+  if rng.chance(0.7) {
+    pages[at] = Page { ..model.draw_page(edit rng, pages[at].path), arrivals: pages[at].arrivals }
+    upload(page_json(pages[at]))
+  } else {
+    pages[at].arrivals = if pages[at].arrivals == 0 { 1 } else { 0 }
+    upload_counts(pages)
+  }
+}
+
+test "whatever is uploaded after a preview, its removal is made exactly if it's still true" (
+  seed: u64,
+) {
+  set_time_limit(120s)
+  with_server(() => {
+    var rng = random.new(seed)
+    upload_pages(model.draw_site(edit rng))
+    var pages = model.draw_site(edit rng)
+    pages[rng.below(pages.size)].campaign = "spring"
+    upload_pages(pages)
+
+    removed = pages.filter(page => page.campaign == "spring").map(page => page.path)
+    preview = admin().get("/removal-preview?campaign=spring").body
+    expect preview == model_preview(pages, removed)
+
+    for _ in 0..rng.between(1, 3) { upload_a_change(edit rng, edit pages) }
+    status = admin().post("/removals", preview).status()
+    if preview == model_preview(pages, removed) {
+      expect status == 204
+      expect_depths(without(pages, removed))
+    } else {
+      expect status == 409
+      expect_depths(pages)
+    }
   })
 }
 

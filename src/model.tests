@@ -1,6 +1,9 @@
 // Small generated sites, and a slow model of them that's written from SPEC.md. It works on paths,
 // and calls nothing of the service's.
-import ./page { Page }
+import random { Rng }
+import ./page { Page, PagePath }
+
+// ## Sites
 
 // With few names, generated links often meet. The last is never a page, so a link to it is broken.
 pub type Name = a | b | c | d | e | f | g | missing
@@ -35,6 +38,35 @@ pub fn pages_of(sketches: [Sketch]) -> List<Page> {
   })
 }
 
+// Sketches are mostly sparse. Drawn pages have a link or two that work, so a site of them has long
+// routes, loops, and pages with one way in.
+const drawn_size = 9
+
+fn draw_path(edit rng: Rng) -> PagePath { "/{rng.below(drawn_size + 1)}" }
+
+pub fn draw_arrivals(edit rng: Rng) -> Int {
+  if rng.chance(0.25) { rng.between(1, 4) } else { 0 }
+}
+
+pub fn draw_page(edit rng: Rng, path: PagePath) -> Page {
+  Page {
+    path,
+    campaign: if rng.chance(0.3) { "spring" } else { none },
+    is_published: rng.chance(0.9),
+    has_signup_form: rng.chance(0.15),
+    link_limit: rng.between(1, 4),
+    topics: List.filled_by(rng.between(1, 2), _ => "topic {rng.below(3)}"),
+    links: List.filled_by(rng.between(1, 2), _ => draw_path(edit rng)),
+    arrivals: draw_arrivals(edit rng),
+  }
+}
+
+pub fn draw_site(edit rng: Rng) -> List<Page> {
+  List.filled_by(drawn_size, at => draw_page(edit rng, "/{at}"))
+}
+
+// ## The model
+
 // The fewest clicks from a published page that fits `is_first` to one that fits `is_last`.
 pub fn fewest_clicks(pages: [Page], is_first: fn(Page) -> Bool, is_last: fn(Page) -> Bool) -> Int? {
   published = pages.filter(page => page.is_published)
@@ -53,4 +85,11 @@ pub fn clicks_from_entrance(pages: [Page], path: Str) -> Int? {
 
 pub fn clicks_to_signup(pages: [Page], path: Str) -> Int? {
   fewest_clicks(pages, page => page.path == path, page => page.has_signup_form)
+}
+
+// The pages that are in both sites, and have a route in only the first.
+pub fn losses(before: [Page], after: [Page], clicks: fn([Page], Str) -> Int?) -> List<PagePath> {
+  after
+    .filter(page => clicks(before, page.path) is not none and clicks(after, page.path) is none)
+    .map(page => page.path)
 }
