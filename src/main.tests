@@ -6,7 +6,7 @@ import sql
 import tasks
 import server/access_test { Customer }
 import server/db { Schema }
-import server/scenarios { Reply, TestClient, anonymous, as_user }
+import server/scenarios { Reply, TestClient, anonymous, as_user, set_peer, wait }
 import server/test_db
 import ./model { Name, Sketches }
 import ./page { Page, PagePath }
@@ -375,6 +375,63 @@ test "whatever fails and however two removals overlap, the page keeps a way in" 
     // The calls may have been cut off, so they're tried again.
     for preview in previews { _ = admin().post("/removals", preview) }
     expect admin().get("/pages").int_at("pages.size") == 3 and unreachable().is_empty()
+  })
+}
+
+// Each of these makes it untrue that removing /0 strands nothing, by ending the way in through /1.
+type RivalUpload = pages | counts
+
+fn RivalUpload.send(self) -> Reply {
+  match self {
+    :pages => try_upload(`{"path":"/1"}`)
+    :counts => put_arrivals(`{"path":"/0","visitors":1}`)
+  }
+}
+
+// Sends a request after a delay, and returns its status and when that came.
+fn send_after(delay: Duration, send: fn() -> Reply) -> (Int, MonotonicTime) {
+  wait(delay)
+  (send().status(), Clock.monotonic())
+}
+
+// The database is slow, and the upload starts a little later each time. So it comes before, after
+// and between each of the removal's statements.
+test "a removal that overlaps an upload is made only if it finishes first" {
+  set_time_limit(120s)
+  rival = each(RivalUpload.all)
+  with_server(() => {
+    var statuses = List<Int>()
+    for step in 0..=24 {
+      upload_two_ways_in()
+      preview = admin().get("/removal-preview?path=/0").body
+      set_peer("sql", :slow(100ms))
+      ((removal_status, removed_at), (upload_status, uploaded_at)) = tasks.all(
+        () => send_after(600ms, () => admin().post("/removals", preview)),
+        () => send_after(50ms * step, () => rival.send()),
+      )
+
+      set_peer("sql", :ok)
+      expect upload_status == 204
+      expect removal_status == if removed_at < uploaded_at { 204 } else { 409 }
+      statuses.push_unique(removal_status)
+    }
+
+    expect statuses == [409, 204]
+  })
+}
+
+// If the removal is first, the upload brings /0 back. If it's second, it has to be refused.
+test "whatever fails and however a removal and an upload overlap, the page keeps a way in" {
+  set_time_limit(5m)
+  with_server(() => {
+    upload_two_ways_in()
+    preview = admin().get("/removal-preview?path=/0").body
+    pages = `{"path":"/0","links":["/prize"]}, {"path":"/1"}`
+    simulate(() => {
+      _ = tasks.all(() => admin().post("/removals", preview), () => try_upload(pages))
+    })
+
+    expect unreachable().is_empty()
   })
 }
 
