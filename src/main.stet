@@ -15,6 +15,16 @@ import ./removals
 import ./reports
 import ./uploads
 
+// Only these functions write to the database. One that changes pages or counts has to take the
+// site's lock first, and to claim that it does.
+claim never uses Db.write except [
+  accounts.add_account,
+  accounts.replace_token,
+  uploads.upload_pages,
+  uploads.replace_arrivals,
+  removals.delete_pages,
+]
+
 fn add_routes(edit router: http.Router<Text>) {
   accounts.add_routes(edit router)
   uploads.add_routes(edit router)

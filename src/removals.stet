@@ -60,7 +60,7 @@ fn remove(editor: Editor, edit tx: Tx, seen: Preview) {
     paths == seen.removed and any read_site(_, _) returned pages { seen.is_true_of(pages) }
   }
 
-  claim before read_site(_, _) { access.pages_to_remove(_, _) returned _ }
+  claim before read_site(_, _) { access.lock_site returned _ }
 
   // This takes the lock, so it has to come before the site is read.
   rows = access.pages_to_remove(editor, edit tx)

@@ -2,7 +2,7 @@
 import error
 import json { Json }
 import sql { Row }
-import server/db { Tx }
+import server/db { Db, Tx }
 import server/http
 import server/row
 import server/verbs { Verbs }
@@ -54,6 +54,8 @@ fn UploadedPage.text_bytes(self) -> Int {
 
 // Adds each page, or replaces the one that has its path.
 fn upload_pages(publisher: Publisher, edit tx: Tx, batch: PageBatch) {
+  claim before Db.write { access.lock_site returned _ }
+
   refuse_repeats(batch.pages.map(page => copy page.path))
 
   // A batch that's too large by itself is refused before it's copied for the database.
@@ -95,6 +97,8 @@ data AllArrivals is Json { arrivals: CountList }
 
 // The counts are for one period, so they replace all of the earlier ones.
 fn replace_arrivals(publisher: Publisher, edit tx: Tx, all: AllArrivals) {
+  claim before Db.write { access.lock_site returned _ }
+
   refuse_repeats(all.arrivals.map(count => copy count.path))
   counts = access.arrivals_to_upload(publisher, edit tx)
   tx.execute("delete from {counts}")
