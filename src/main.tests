@@ -257,6 +257,20 @@ test "dead ends are listed with the busiest first" {
   })
 }
 
+test "a dead end has the clicks of its nearest page, and the arrivals of all of them" {
+  with_server(() => {
+    upload(`{"path":"/","links":["/m"]}, {"path":"/a","links":["/z"]}`)
+    upload(`{"path":"/m","links":["/a"]}, {"path":"/z","links":["/m"]}`)
+    expect put_arrivals(`{"path":"/","visitors":1}`).status() == 204
+    expect admin().get("/dead-ends").json_at("clusters")
+      == `[{"pages":["/a","/m","/z"],"arrivals":0,"clicks_from_entrance":1}]`
+
+    expect put_arrivals(`{"path":"/m","visitors":2}, {"path":"/z","visitors":5}`).status() == 204
+    expect admin().get("/dead-ends").json_at("clusters")
+      == `[{"pages":["/a","/m","/z"],"arrivals":7,"clicks_from_entrance":0}]`
+  })
+}
+
 // Each is "FROM TO GOAL".
 fn suggested(query: Str) -> List<Text> {
   reply = admin().get("/suggestions{query}")
@@ -504,6 +518,31 @@ test "the server agrees with the model, before and after a removal" (
     expect_depths(after)
     stranded = unreachable().filter(path => not already.has(path))
     expect preview.json_at("stranded") == json.encode(stranded)
+  })
+}
+
+test "dead ends agree with the model" (seed: u64) {
+  set_time_limit(120s)
+  var rng = random.new(seed)
+  pages = model.draw_site(edit rng)
+  var expected = model.clusters(pages).map(
+    paths => (
+      paths,
+      pages.filter(page => paths.has(page.path)).sum(page => page.arrivals),
+      model.fewest_clicks(pages, page => page.arrivals > 0, page => paths.has(page.path)),
+    )
+  )
+
+  expected.sort_by(((_, arrivals, clicks)) => (-arrivals, clicks else pages.size))
+  with_server(() => {
+    upload_pages(pages)
+    reply = admin().get("/dead-ends")
+    expect reply.int_at("clusters.size") == expected.size
+    for at, (paths, arrivals, clicks) in expected {
+      expect reply.json_at("clusters.{at}.pages") == json.encode(paths)
+      expect reply.int_at("clusters.{at}.arrivals") == arrivals
+      expect reply.json_at("clusters.{at}.clicks_from_entrance") == json.encode(clicks)
+    }
   })
 }
 

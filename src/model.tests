@@ -93,3 +93,20 @@ pub fn losses(before: [Page], after: [Page], clicks: fn([Page], Str) -> Int?) ->
     .filter(page => clicks(before, page.path) is not none and clicks(after, page.path) is none)
     .map(page => page.path)
 }
+
+fn leads_to(pages: [Page], from: Page, to: Page) -> Bool {
+  fewest_clicks(pages, page => page.path == from.path, page => page.path == to.path) is not none
+}
+
+// A cluster is all that a visitor can reach from a page, when each of those pages leads back.
+pub fn clusters(pages: [Page]) -> List<List<PagePath>> {
+  var found = List<List<PagePath>>()
+  for page in pages.filter(page => page.is_published) {
+    onward = pages.filter(other => leads_to(pages, page, other))
+    if onward.all(other => leads_to(pages, other, page) and not other.has_signup_form) {
+      found.push_unique(onward.map(other => other.path))
+    }
+  }
+
+  found
+}

@@ -7,7 +7,7 @@ import server/db
 import server/http { Request }
 import server/verbs { Verbs }
 import ./access { Editor }
-import ./dead_ends
+import ./dead_ends { Cluster }
 import ./page { PagePath }
 import ./ranking { Help }
 import ./site { Goal, Site }
@@ -133,20 +133,12 @@ fn show_page(editor: Editor, request: Request, query: PageQuery) -> Details {
   })
 }
 
-data Cluster { pages: List<PagePath>, arrivals: Int, clicks_from_entrance: Size? }
-Cluster is Json { writes_null = true }
-
 data Clusters is Json { clusters: List<Cluster> }
 
 // The clusters that most visitors arrive in come first, and then the nearest to an entrance.
 fn list_dead_ends(editor: Editor, request: Request) -> Clusters {
   from_site(editor, request, site => {
-    clusters = dead_ends.clusters(site).map(members => Cluster {
-      pages: site.paths(members),
-      arrivals: members.sum(at => site.pages[at].arrivals),
-      clicks_from_entrance: members.filter_map(at => site.clicks(:from_entrance, at)).min(),
-    })
-
+    clusters = dead_ends.clusters(site).map(members => Cluster.of(site, members))
     Clusters {
       clusters: clusters.sorted_by(
         cluster => (-cluster.arrivals, rank(cluster.clicks_from_entrance))
