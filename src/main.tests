@@ -10,6 +10,7 @@ import server/scenarios { Reply, TestClient, anonymous, as_user, set_peer, wait 
 import server/test_db
 import ./model { Name, Sketches }
 import ./page { Page, PagePath }
+import ./site { Goal }
 
 with scenarios
 
@@ -615,6 +616,35 @@ test "an editor can add every suggested link" (sketches: Sketches) {
       expect not source.links.has(to) and source.links.size < source.link_limit
       source.links.push(to)
     }
+  })
+}
+
+test "each suggestion helps most once those above it are added, and none is missed" (seed: u64) {
+  set_time_limit(120s)
+  var rng = random.new(seed)
+  var pages = model.draw_site(edit rng)
+  goals = if rng.chance(0.6) { copy Goal.all[..] } else { rng.sample(Goal.all, 1) }
+  with_server(() => {
+    upload_pages(pages)
+    reply = admin().get("/suggestions?limit=20&goal={if goals is [only] { only.name } else { "" }}")
+    expect reply.json_at("is_exhaustive") == "true"
+    for at in 0..reply.int_at("suggestions.size") {
+      link = json.parse(reply.json_at("suggestions.{at}"))
+      from = pages.find_where(page => page.path == link.at("from").text()) else panic("no source")
+      to = pages.find_where(page => page.path == link.at("to").text()) else panic("no target")
+      goal = Goal.from_name(link.at("goal").text()) else panic("no goal")
+      help = (
+        link.at("help").at("visitors_connected").int(),
+        link.at("help").at("pages_connected").int(),
+        link.at("help").at("clicks_saved").int(),
+      )
+
+      expect goals.has(goal) and help == model.help(pages, goal, from, to)
+      expect help == model.most_help(pages, goals) and help > (0, 0, 0)
+      pages[from].links.push(pages[to].path)
+    }
+
+    expect reply.int_at("suggestions.size") == 20 or model.most_help(pages, goals) == (0, 0, 0)
   })
 }
 

@@ -2,6 +2,7 @@
 // and calls nothing of the service's.
 import random { Rng }
 import ./page { Page, PagePath }
+import ./site { Goal }
 
 // ## Sites
 
@@ -109,4 +110,44 @@ pub fn clusters(pages: [Page]) -> List<List<PagePath>> {
   }
 
   found
+}
+
+fn clicks_for(pages: [Page], goal: Goal, path: Str) -> Int? {
+  match goal {
+    :from_entrance => clicks_from_entrance(pages, path)
+    :to_signup => clicks_to_signup(pages, path)
+  }
+}
+
+// Adds the link, and compares every page before and after. Returns the visitors connected, the
+// pages connected and the clicks saved.
+pub fn help(pages: [Page], goal: Goal, from: Size, to: Size) -> (Int, Int, Int) {
+  var linked = copy pages, visitors = 0, connected = 0, saved = 0
+  linked[from].links.push(pages[to].path)
+  for page in pages {
+    after = clicks_for(linked, goal, page.path) else continue
+    if clicks_for(pages, goal, page.path) is some(before) {
+      saved += (before - after) * (page.arrivals + 1)
+    } else {
+      visitors += page.arrivals
+      connected += 1
+    }
+  }
+
+  (visitors, connected, saved)
+}
+
+// The most that any allowed link does for any of the goals.
+pub fn most_help(pages: [Page], goals: [Goal]) -> (Int, Int, Int) {
+  var most = (0, 0, 0)
+  for from, source in pages {
+    for to, target in pages {
+      if source.links.size < source.link_limit
+          and source.topics.any(topic => target.topics.has(topic)) {
+        for goal in goals { most = max(most, help(pages, goal, from, to)) }
+      }
+    }
+  }
+
+  most
 }

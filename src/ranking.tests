@@ -2,47 +2,14 @@ import random
 import ./model { Sketches }
 import ./page { Page }
 
-fn model_clicks(pages: [Page], goal: Goal, path: Str) -> Int? {
-  match goal {
-    :from_entrance => model.clicks_from_entrance(pages, path)
-    :to_signup => model.clicks_to_signup(pages, path)
-  }
-}
-
-// Adds the link, and compares every page before and after.
-fn model_help(pages: [Page], goal: Goal, from: Size, to: Size) -> (Int, Int, Int) {
-  var linked = copy pages, visitors = 0, connected = 0, saved = 0
-  linked[from].links.push(pages[to].path)
-  for page in pages {
-    after = model_clicks(linked, goal, page.path) else continue
-    if model_clicks(pages, goal, page.path) is some(before) {
-      saved += (before - after) * (page.arrivals + 1)
-    } else {
-      visitors += page.arrivals
-      connected += 1
-    }
-  }
-
-  (visitors, connected, saved)
-}
-
 // The best link has to help as much as it says, and no allowed link may help more.
 fn expect_best(pages: [Page], goal: Goal) {
-  var most = (0, 0, 0)
-  for from, source in pages {
-    for to, target in pages {
-      if source.links.size < source.link_limit
-          and source.topics.any(topic => target.topics.has(topic)) {
-        most = max(most, model_help(pages, goal, from, to))
-      }
-    }
-  }
-
+  most = model.most_help(pages, [goal])
   choice = best_link(Site(pages), goal, 1000)
   expect choice.is_exhaustive and (choice.best is none) == (most == (0, 0, 0))
   Ranked { link, help } = choice.best else return
   expect (help.visitors_connected, help.pages_connected, help.clicks_saved) == most
-  expect model_help(pages, goal, link.from, link.to) == most
+  expect model.help(pages, goal, link.from, link.to) == most
 }
 
 test "the best link agrees with the model" (sketches: Sketches, goal: Goal) {
