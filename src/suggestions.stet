@@ -13,7 +13,7 @@ spec fn added_to(links: [Ranked], page: Size) -> Int {
   links.count(ranked => ranked.link.from == page)
 }
 
-pub fn plan(site: Site, goals: [Goal], limit: Size) -> Plan {
+pub fn plan(site: Site, goals: [Goal], limit: Size, max_work: Size = work_per_choice) -> Plan {
   claim result.links.size <= limit
   claim every ranked in result.links { ranked.link.joins_related_pages(site.pages) }
   claim are_distinct(result.links)
@@ -22,6 +22,11 @@ pub fn plan(site: Site, goals: [Goal], limit: Size) -> Plan {
   claim every at in 0..site.pages.size {
     added_to(result.links, at) == 0
       or site.pages[at].links.size + added_to(result.links, at) <= site.pages[at].link_limit
+  }
+
+  // It's exhaustive only if no search was cut short, for any link or any goal.
+  claim if result.is_exhaustive {
+    every best_for_any(_, _, _) returned choice { choice.is_exhaustive }
   }
 
   var trial = copy site, links = List<Ranked>(), is_exhaustive = true
@@ -33,7 +38,7 @@ pub fn plan(site: Site, goals: [Goal], limit: Size) -> Plan {
       added_to(links, at) == 0 or trial.pages[at].links.size <= site.pages[at].link_limit
     }
 
-    choice = best_for_any(trial, goals)
+    choice = best_for_any(trial, goals, max_work)
     if not choice.is_exhaustive { is_exhaustive = false }
     best = choice.best else break
     trial = with_link(trial, best.link.from, best.link.to)
@@ -43,10 +48,17 @@ pub fn plan(site: Site, goals: [Goal], limit: Size) -> Plan {
   Plan { links, is_exhaustive }
 }
 
-fn best_for_any(site: Site, goals: [Goal]) -> Choice {
+fn best_for_any(site: Site, goals: [Goal], max_work: Size) -> Choice {
   claim if result.best is some(best) { best.link.is_allowed(site.pages) }
+  claim result.is_exhaustive
+    == every goal in goals { ranking.best_link(site, goal, max_work).is_exhaustive }
+  claim every goal in goals {
+    if ranking.best_link(site, goal, max_work).best is some(other) {
+      result.best is some(best) and best.help >= other.help
+    }
+  }
 
-  choices = goals.map(goal => ranking.best_link(site, goal, work_per_choice))
+  choices = goals.map(goal => ranking.best_link(site, goal, max_work))
   Choice {
     best: choices.filter_map(choice => choice.best).max_by(best => best.help),
     is_exhaustive: choices.all(choice => choice.is_exhaustive),

@@ -1,0 +1,45 @@
+import random
+import ./model
+
+// Every page of the archive can be reached, so it has several shortcuts to measure. There's no
+// form.
+fn archive() -> Site {
+  Site(List.filled_by(4, at => Page {
+    path: "/{at}",
+    arrivals: if at == 0 { 1 } else { 0 },
+    topics: ["archive"],
+    links: ["/{at + 1}"],
+  }))
+}
+
+test "a list isn't exhaustive if the search for one of its goals was cut short" {
+  expect plan(archive(), [:to_signup], 1, max_work: 0).is_exhaustive
+  expect not plan(archive(), [:from_entrance], 1, max_work: 0).is_exhaustive
+  expect not plan(archive(), Goal.all, 1, max_work: 0).is_exhaustive
+  expect plan(archive(), Goal.all, 1).is_exhaustive
+}
+
+test "a list isn't exhaustive if only its first search was cut short" {
+  cut_short = plan(archive(), [:from_entrance], 5, max_work: 0)
+  expect cut_short.links.size == 2 and not cut_short.is_exhaustive
+}
+
+type LittleWork = Int where 0 <= it <= 12
+
+test "with little work, each link helps as it says, and most if the list is exhaustive" (
+  seed: u64,
+  max_work: LittleWork,
+) {
+  set_time_limit(120s)
+  var rng = random.new(seed)
+  var pages = model.draw_site(edit rng)
+  planned = plan(Site(pages), Goal.all, 3, max_work)
+  for Ranked { link, help } in planned.links {
+    stated = (help.visitors_connected, help.pages_connected, help.clicks_saved)
+    expect stated == model.help(pages, link.goal, link.from, link.to) and stated > (0, 0, 0)
+    if planned.is_exhaustive { expect stated == model.most_help(pages, Goal.all) }
+    pages[link.from].links.push(pages[link.to].path)
+  }
+
+  expect planned.links.size == 3 or model.most_help(pages, Goal.all) == (0, 0, 0)
+}
