@@ -8,9 +8,9 @@ import server/http { Request }
 import server/verbs { Verbs }
 import ./access { Editor }
 import ./dead_ends { Cluster }
-import ./page { PagePath }
+import ./page { Page, PagePath }
 import ./ranking { Help }
-import ./site { Goal, Site }
+import ./site { Goal, Site, is_route }
 import ./suggestions
 
 pub fn add_routes(edit router: http.Router<Text>) {
@@ -55,11 +55,17 @@ data Summary {
 
 Summary is Json { writes_null = true }
 
+spec fn Summary.describes(self, site: Site, at: Size) -> Bool {
+  at < site.pages.size
+    and @path == site.pages[at].path
+    and @is_published == site.pages[at].is_published
+    and @clicks_from_entrance == site.clicks(:from_entrance, at)
+    and @clicks_to_signup == site.clicks(:to_signup, at)
+}
+
 fn summarize(site: Site, at: Size) -> Summary {
   require at < site.pages.size
-  claim result.path == site.pages[at].path
-  claim result.clicks_from_entrance == site.clicks(:from_entrance, at)
-  claim result.clicks_to_signup == site.clicks(:to_signup, at)
+  claim result.describes(site, at)
 
   page = site.pages[at]
   Summary {
@@ -74,6 +80,9 @@ fn summarize(site: Site, at: Size) -> Summary {
 }
 
 fn summarize_all(site: Site) -> List<Summary> {
+  claim result.size == site.pages.size
+  claim every at in 0..result.size { result[at].describes(site, at) }
+
   List.filled_by(site.pages.size, at => summarize(site, at))
 }
 
@@ -86,13 +95,31 @@ fn list_pages(editor: Editor, request: Request) -> Summaries {
 type Clicks = Int where 0 <= it <= page.max_pages
 data BuriedQuery is http.Query { deeper_than: Clicks = 3 }
 
-// Published pages that can't be reached come first, and then the deepest.
 fn list_buried(editor: Editor, request: Request, query: BuriedQuery) -> Summaries {
-  from_site(editor, request, site => {
-    buried = summarize_all(site)
-      .filter(page => page.is_published and rank(page.clicks_from_entrance) > query.deeper_than)
-    Summaries { pages: buried.sorted_by(page => -rank(page.clicks_from_entrance)) }
-  })
+  from_site(editor, request, site => Summaries { pages: buried(site, query.deeper_than) })
+}
+
+spec fn is_buried(site: Site, at: Size, deeper_than: Clicks) -> Bool {
+  at < site.pages.size
+    and site.pages[at].is_published
+    and not (site.clicks(:from_entrance, at) is some(clicks) and clicks <= deeper_than)
+}
+
+// Published pages that can't be reached come first, and then the deepest.
+fn buried(site: Site, deeper_than: Clicks) -> List<Summary> {
+  claim every listed in result {
+    any at in 0..site.pages.size {
+      listed.describes(site, at) and is_buried(site, at, deeper_than)
+    }
+  }
+
+  claim every at in 0..site.pages.size {
+    not is_buried(site, at, deeper_than) or any listed in result { listed.describes(site, at) }
+  }
+
+  summarize_all(site)
+    .filter(page => page.is_published and rank(page.clicks_from_entrance) > deeper_than)
+    .sorted_by(page => -rank(page.clicks_from_entrance))
 }
 
 // Having no route counts as deeper than any route.
@@ -116,21 +143,56 @@ Details is Json { writes_null = true }
 
 fn show_page(editor: Editor, request: Request, query: PageQuery) -> Details {
   from_site(editor, request, site => {
-    at = error.found(site.pages.find_where(page => page.path == query.path))
-    page = site.pages[at]
-    published =
-      Set.of(site.pages.filter_map(other => if other.is_published { other.path[..] } else { none }))
-    Details {
-      page: summarize(site, at),
-      route_from_entrance: site.route(:from_entrance, at).map(route => site.paths(route)),
-      route_to_signup: site.route(:to_signup, at).map(route => site.paths(route)),
-      has_signup_form: page.has_signup_form,
-      topics: page.topics,
-      link_limit: page.link_limit,
-      links: page.links,
-      broken_links: page.links.filter(link => not published.has(link)),
-    }
+    details(site, error.found(site.pages.find_where(page => page.path == query.path)))
   })
+}
+
+// Whether `shown` is the paths of a route that has this many clicks, and is none only if they are.
+spec fn shows_route(
+  pages: [Page],
+  goal: Goal,
+  at: Size,
+  clicks: Size?,
+  shown: List<PagePath>?,
+) -> Bool {
+  paths = shown else return clicks is none
+  clicks == paths.size - 1 and any route: List<Size> {
+    is_route(pages, goal, at, route)
+      and route.size == paths.size
+      and every step in 0..route.size { paths[step] == pages[route[step]].path }
+  }
+}
+
+fn route_paths(site: Site, goal: Goal, at: Size) -> List<PagePath>? {
+  require at < site.pages.size
+  claim shows_route(site.pages, goal, at, site.clicks(goal, at), result)
+
+  site.paths(try site.route(goal, at))
+}
+
+fn details(site: Site, at: Size) -> Details {
+  require at < site.pages.size
+  claim result.page.describes(site, at)
+  claim shows_route(
+    site.pages, :from_entrance, at, result.page.clicks_from_entrance, result.route_from_entrance,
+  )
+  claim shows_route(
+    site.pages, :to_signup, at, result.page.clicks_to_signup, result.route_to_signup,
+  )
+
+  page = site.pages[at]
+  published =
+    Set.of(site.pages.filter_map(other => if other.is_published { other.path[..] } else { none }))
+  Details {
+    page: summarize(site, at),
+    route_from_entrance: route_paths(site, :from_entrance, at),
+    route_to_signup: route_paths(site, :to_signup, at),
+    has_signup_form: page.has_signup_form,
+    topics: page.topics,
+    link_limit: page.link_limit,
+    links: page.links,
+    broken_links: page.links.filter(link => not published.has(link)),
+  }
 }
 
 data Clusters is Json { clusters: List<Cluster> }
