@@ -362,6 +362,24 @@ test "an upload that changes nothing in a preview leaves it good, for the pages 
   })
 }
 
+test "a removal can list every page of a full site, and no more" {
+  test_db.run(main, database.Migrations.steps, inserts: [nearly_full], () => {
+    upload(`{"path":"/0"}`)
+    paths = List.filled_by(20_000, n => "/{n}")
+    nothing = List<Text>()
+    long_list = each("removed", "stranded", "cut_off_from_signup")
+    var too_long = json.object(), whole_site = json.object()
+    for field in ["removed", "stranded", "cut_off_from_signup"] {
+      too_long = too_long.put(field, if field == long_list { paths + ["/0"] } else { nothing })
+      whole_site = whole_site.put(field, if field == "removed" { paths } else { nothing })
+    }
+
+    expect admin().post("/removals", too_long.finish()).status() == 400
+    expect admin().post("/removals", whole_site.finish()).status() == 204
+    expect test_db.rows("select path from page").is_empty()
+  })
+}
+
 fn upload_two_ways_in() {
   upload(`{"path":"/","links":["/0","/1"]}, {"path":"/prize"}`)
   upload(`{"path":"/0","links":["/prize"]}, {"path":"/1","links":["/prize"]}`)

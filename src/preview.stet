@@ -1,15 +1,19 @@
 // Works out what removing some pages would do to the rest.
 import json { Json }
-import ./page { Page, PagePath }
+import ./page { Page, PagePath, max_pages }
 import ./site { Goal, Site, is_route }
+
+// An editor sends a preview back, and this limit stops a far longer list from being read into
+// memory.
+type Paths = List<PagePath> where it.size <= max_pages
 
 // Each list is in the site's order.
 pub data Preview is Json {
-  removed: List<PagePath>,
+  removed: Paths,
   // The other pages that have a route from an entrance, and would have none.
-  stranded: List<PagePath>,
+  stranded: Paths,
   // The other pages that have a route to a signup form, and would have none.
-  cut_off_from_signup: List<PagePath>,
+  cut_off_from_signup: Paths,
 }
 
 // ## What a preview means

@@ -108,6 +108,8 @@ def check_routes():
         replies = pool.map(lambda _: call("GET", "/pages"), range(12))
         assert all(reply["pages"] == listed for reply in replies)
 
+    tiny_paths = {"removed": ["/"] * 25_000_000, "stranded": [], "cut_off_from_signup": []}
+    assert call("POST", "/removals", tiny_paths, 400)["field"] == "removed"
     preview = call("GET", "/removal-preview?campaign=c5")
     call("POST", "/removals", preview, 204)
     after = call("GET", "/pages")["pages"]
