@@ -209,6 +209,42 @@ test "a page shows its shortest routes and its broken links" {
   })
 }
 
+test "a page is shown as it was uploaded, with defaults for what was left out" {
+  with_server(() => {
+    // The count comes first, and is kept until its page is there.
+    expect put_arrivals(`{"path":"/a","visitors":1000000000}`).status() == 204
+    upload("""
+      \{"path":"/a","title":"A","campaign":"spring","has_signup_form":true,"link_limit":7},
+      \{"path":"/plain"}
+      """)
+
+    full = admin().get("/page?path=/a")
+    expect full.text_at("page.title") == "A" and full.text_at("page.campaign") == "spring"
+    expect full.int_at("page.arrivals") == 1_000_000_000 and full.int_at("link_limit") == 7
+    expect full.json_at("has_signup_form") == "true"
+
+    plain = admin().get("/page?path=/plain")
+    expect plain.text_at("page.title") == "" and plain.json_at("page.campaign") == "null"
+    expect plain.int_at("page.arrivals") == 0 and plain.int_at("link_limit") == 100
+    expect plain.json_at("has_signup_form") == "false"
+  })
+}
+
+test "unless it's asked for more, a report buries pages past three clicks, and suggests five links" {
+  with_server(() => {
+    upload_pages(List.filled_by(5, at => Page {
+      path: "/{at}",
+      arrivals: if at == 0 { 1 } else { 0 },
+      links: ["/{at + 1}"],
+    }))
+
+    expect listed_paths(admin().get("/buried")) == ["/4"]
+
+    upload(List.filled_by(8, at => page_json(Page { path: "/{at}", topics: ["seo"] })).join(","))
+    expect suggested("").size == 5 and suggested("?limit=20").size == 7
+  })
+}
+
 test "buried pages are listed worst first, without drafts" {
   with_server(() => {
     expect admin().get("/buried").body == `{"pages":[]}`
@@ -349,6 +385,27 @@ test "a removal is refused once it would strand more pages or fewer" {
     refused = admin().post("/removals", preview)
     expect refused.status() == 409 and refused.text_at("code") == "stale_preview"
     expect admin().get("/pages").int_at("pages.size") == 11
+  })
+}
+
+test "a removal is refused once it would cut other pages off from a signup form" {
+  with_server(() => {
+    upload_example()
+    preview = admin().get("/removal-preview?campaign=spring").body
+    upload(`{"path":"/flyer","links":["/spring"]}`)
+    expect admin().post("/removals", preview).status() == 409
+  })
+}
+
+test "paths and campaigns that are spelled almost alike are kept apart" {
+  with_server(() => {
+    upload(`{"path":"/a","campaign":"old"}, {"path":"/A","campaign":"Old"}, {"path":"/a/"}`)
+    expect put_arrivals(`{"path":"/a","visitors":1}`).status() == 204
+    expect unreachable() == ["/A", "/a/"]
+
+    preview = admin().get("/removal-preview?campaign=old").body
+    expect admin().post("/removals", preview).status() == 204
+    expect listed_paths(admin().get("/pages")) == ["/A", "/a/"]
   })
 }
 
