@@ -1,0 +1,95 @@
+#!/usr/bin/env python3
+"""Checks README.md's figures for memory, with the heaviest requests at once on the heaviest site.
+
+It needs Linux, and an empty database:
+
+    stet build && DATA=$(mktemp -d) kit/bin/with-database slow/heaviest-load.py tmp/main
+"""
+import json
+import os
+import random
+import subprocess
+import sys
+import time
+import urllib.request
+from concurrent.futures import ThreadPoolExecutor
+
+# The runtime begins to stop requests well before its limit, so that has to be above the peak.
+MEMORY_LIMIT, MAX_PEAK = "4G", 3 << 30
+TOKEN = "the-admin-token-for-this-script"
+URL = f"http://127.0.0.1:{os.environ.get('PORT', 8080)}"
+PAGES, BATCH = 20_000, 4_000
+
+
+def call(method, path, body=None):
+    """Raises an error unless the request succeeds."""
+    request = urllib.request.Request(
+        URL + path,
+        data=None if body is None else json.dumps(body).encode(),
+        method=method,
+        headers={"authorization": f"Bearer {TOKEN}", "content-type": "application/json"},
+    )
+    started = time.monotonic()
+    text = urllib.request.urlopen(request, timeout=120).read()
+    print(f"{time.monotonic() - started:6.2f} s  {method} {path[:50]}", flush=True)
+    return json.loads(text) if text else None
+
+
+def path_of(number):
+    return f"/{number:05}/".ljust(49, "x")
+
+
+def make_batches():
+    """The site has as many pages, links and topics as it can, and nearly as much text."""
+    rng = random.Random(1)
+    pages = [{
+        "path": path_of(number),
+        "campaign": f"c{number // 1000}",
+        "has_signup_form": number == 10_000,
+        "topics": [f"{rng.randrange(2_000_000)}".ljust(49, "t") for _ in range(50)],
+        "links": [path_of(number // 1000 * 1000 + at) for at in rng.sample(range(1000), 50)],
+    } for number in range(PAGES)]
+    return [{"pages": pages[first:first + BATCH]} for first in range(0, PAGES, BATCH)]
+
+
+def apply_load():
+    batches = make_batches()
+    for batch in batches:
+        call("POST", "/pages", batch)
+    call("PUT", "/arrivals", {"arrivals": [{"path": path_of(0), "visitors": 5}]})
+
+    # Freed memory isn't given back at once, so a later round can peak higher than the first.
+    for number in range(3):
+        preview = call("GET", f"/removal-preview?path={path_of(5000 + number)}")
+        requests = [("GET", "/suggestions?limit=20")] * 3
+        requests += [("GET", "/removal-preview?campaign=c5")] * 3
+        requests += [("POST", "/removals", preview)]
+        requests += [("POST", "/pages", batch) for batch in batches[2:]]
+        with ThreadPoolExecutor(len(requests)) as pool:
+            list(pool.map(lambda request: call(*request), requests))
+
+
+def peak_memory(process):
+    with open(f"/proc/{process.pid}/status") as status:
+        return next(int(line.split()[1]) << 10 for line in status if line.startswith("VmHWM"))
+
+
+def wait_until_up():
+    for _ in range(300):
+        try:
+            return urllib.request.urlopen(URL + "/healthz", timeout=5)
+        except OSError:
+            time.sleep(0.1)
+    raise SystemExit("the server didn't start")
+
+
+settings = {"ADMIN_TOKEN": TOKEN, "STET_MEMORY": MEMORY_LIMIT}
+server = subprocess.Popen([sys.argv[1]], env={**os.environ, **settings})
+try:
+    wait_until_up()
+    apply_load()
+    print(f"The server peaked at {peak_memory(server) >> 20} MiB.")
+    assert peak_memory(server) <= MAX_PEAK
+finally:
+    server.terminate()
+    server.wait()
