@@ -86,7 +86,6 @@ proof fn root_is_joined(pages: [Page], roots: [Size?], page: Size, root: Size) {
     }
   } by {
     root_is_kept(pages, roots, page, other)
-    root_is_kept(pages, roots, other, page)
   }
 }
 
@@ -112,6 +111,7 @@ proof fn cluster_is_kept(pages: [Page], members: [Size], from: Size, to: Size) {
   require is_closed(pages, members), members.has(from), leads_to(pages, from, to)
   claim members.has(to)
 
+  // No click leaves the cluster, so no trail does.
   prove every trail: Trail {
     if is_trail(pages, from, to, trail.pages) { members.has(to) }
   } by {
@@ -123,6 +123,7 @@ proof fn cluster_has_one_root(pages: [Page], roots: [Size?], members: [Size]) {
   require are_roots(pages, roots), has_no_way_out(pages, members)
   claim any root in 0..pages.size { is_group(roots, root, members) }
 
+  // The first page leads to some root, and the cluster is that root's group.
   prove leads_to_a_root(pages, roots, members[0])
   prove every root in 0..pages.size {
     if roots[root] == root and leads_to(pages, members[0], root) { is_group(roots, root, members) }
@@ -136,7 +137,6 @@ proof fn cluster_has_one_root(pages: [Page], roots: [Size?], members: [Size]) {
       if roots[page] == root { members.has(page) }
     } by {
       root_is_joined(pages, roots, page, root)
-      cluster_is_kept(pages, members, root, page)
     }
   }
 }
@@ -169,7 +169,6 @@ proof fn groups_are_the_clusters(
         stuck.has(groups[root]) and has_same_pages(groups[root], members)
       }
     } by {
-      prove has_same_pages(groups[root], members)
       prove groups[root].has(members[0])
       prove is_published_without_form(pages, groups[root])
     }
