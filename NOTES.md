@@ -23,6 +23,7 @@
 - A count for an unknown path is kept, and applies once that page is uploaded.
 - The service never adds a suggested link. The editor adds it to the real page, and the publishing tool uploads that.
 - A removal deletes the pages that its preview listed, and not any that have joined the campaign since. Links to them stay, as broken links, and a later upload brings a page back.
-- A preview that names an unknown path or campaign gets 404.
+- A preview that names an unknown path or campaign gets 404. A removal with more than 20,000 paths in one of its lists gets 400.
+- A cluster's clicks from an entrance are to its nearest page, and its arrivals are those on all of its pages.
 - A publisher can unpublish a page by uploading it, with no preview, since that reports what has already happened on the site.
 - Three reports run at once on each server. The rest wait, and are refused if that takes 30 seconds.

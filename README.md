@@ -59,15 +59,24 @@ A site can have 20,000 pages, 1,000,000 links and 100 MB of text, and an upload 
 
 ## What's proved
 These hold for the pages as they were read from the database, whenever a request gets an answer.
-- A page's number of clicks is the length of a real route through published pages, and no route is shorter. It's null only if there's no route. The route that's found for a page is one of those shortest ones.
+- A page's number of clicks is the length of a real route through published pages, and no route is shorter. It's null only if there's no route. The route that's shown for a page is the paths of one of those shortest ones.
+- The buried pages are exactly the published pages that have no route from an entrance, or only longer ones than was asked.
+- A cluster's number of clicks is the length of a shortest route from an entrance to any of its pages, and its arrivals are the sum over its pages.
 - A suggested link is new, joins two different published pages that both have its topic, and is in its list only once.
 - Adding all of a list's links takes no page over its link limit.
+- A list says that it's exhaustive only if every search behind it, for each link and each goal, said so. Of the links that are found for the two goals, the one with more stated help is chosen. The searches themselves are only tested.
 - A preview lists exactly the remaining pages that have a route, but only by way of a removed page.
 - A removal's delete step is given just the paths in the editor's preview, and runs only if that preview is true of the pages that the removal has just read.
+- An upload writes, and a removal reads the site, only after the step that takes the writers' lock. Nothing else writes, apart from the two routes for accounts and the library's own records.
+
+The proofs stop at the functions that work out each answer. They don't see what a SQL statement does, or that a handler passes on the right query and sends the answer unchanged.
+
+## What's checked on every call
+- The clusters that are found are exactly those with no way out. A library that isn't proved proposes them, and a check decides. It's proved that the check passes only a right answer, with no cluster missing. If it ever failed, the request would get a 500. That it passes is only tested.
 
 ## What's only tested
-- Saving, reading and deleting the rows, and turning the answers into paths and JSON. The whole server is compared with a slow model on generated sites, and with a separate search on the largest site.
-- That nothing changes the site between a removal's check and its delete. Writers take turns by a lock, and tests race them.
-- That the clusters are the right ones, that a helpful link is suggested if there is one, and that it's the one that helps most. These are compared with the model.
-- Which pages count as buried, the order of each list, which pages a campaign selects, and that a true preview is accepted.
+- Saving, replacing, reading and deleting the rows, turning a suggestion's pages into paths, and the JSON. The whole server is compared with a slow model on generated sites, with uploads between a preview and its removal, and with a separate search on the largest site.
+- That the lock makes writers take turns, so that nothing changes the site between a removal's check and its delete. Tests race a removal against another, against an upload of pages and against an upload of counts.
+- That each link in a list helps as much as it says, that no link helps more if the list is exhaustive, and that a list ends early only when no link would help. These are compared with the model.
+- The order of each list, that no page or cluster is listed twice, a page's broken links, which pages a campaign selects, and that a true preview is accepted.
 - Who may call each route, and the limits on a site's size.
