@@ -55,6 +55,19 @@ test "only an admin manages accounts, and a new token ends the last one" {
   })
 }
 
+test "a token that's ended while its request is still arriving can't add an account" {
+  with_server(() => {
+    thief = add_account("stolen", "admin").with_slow_body(2s)
+    ((late, _), (ended, _)) = tasks.all(
+      () => send_after(0s, () => thief.post("/accounts", `{"name":"eve","role":"admin"}`)),
+      () => send_after(1s, () => admin().post("/accounts/2/token", "")),
+    )
+
+    expect ended == 201 and late == 401
+    expect test_db.rows("select name from account where name = 'eve'").is_empty()
+  })
+}
+
 test "an editor can't upload" {
   with_server(() => {
     editor = add_account("ann", "editor")
