@@ -549,6 +549,64 @@ test "a removal whose reply is lost can be sent again" {
   })
 }
 
+// ## Ending a token
+
+// There's one for each route that writes.
+type Write = add_account | replace_token | upload_pages | upload_counts | remove
+
+fn Write.send(self, client: TestClient, preview: Str) -> Reply {
+  match self {
+    :add_account => client.post("/accounts", `{"name":"eve","role":"admin"}`)
+    :replace_token => client.post("/accounts/2/token", "")
+    :upload_pages => client.post("/pages", `{"pages":[{"path":"/1"}]}`)
+    :upload_counts => client.put("/arrivals", `{"arrivals":[]}`)
+    :remove => client.post("/removals", preview)
+  }
+}
+
+fn saved_rows() -> List<List<Text?>> {
+  test_db.rows("""
+    select page::text from page union all select arrival::text from arrival
+    union all select id::text from account order by 1
+    """)
+}
+
+// The database is slow, and the token is replaced a little later each time. So that comes before,
+// after and between each of the write's statements, and while it waits for another upload's lock.
+test "once a token has been replaced, no write that it began changes anything" {
+  set_time_limit(120s)
+  write = each(Write.all)
+  with_server(() => {
+    var holder = add_account("stolen", "admin"), outcomes = List<Bool>()
+    for step in 0..=20 {
+      upload_two_ways_in()
+      preview = holder.get("/removal-preview?path=/0").body
+      before = saved_rows()
+      set_peer("sql", :slow(100ms))
+      (_, (status, _), (token, when_ended)) = tasks.all(
+        () => send_after(300ms, () => try_upload(`{"path":"/prize"}`)),
+        () => send_after(400ms, () => write.send(holder, preview)),
+        () => {
+          wait(75ms * step)
+          (admin().post("/accounts/2/token", "").text_at("token"), saved_rows())
+        },
+      )
+
+      set_peer("sql", :ok)
+      was_made = status is 201 | 204
+      expect saved_rows() == when_ended
+      expect was_made or status == 401 and when_ended == before
+      outcomes.push_unique(was_made)
+
+      // The admin's new token is the one that lasts.
+      holder = with_token("stolen", token)
+      expect holder.get("/pages").status() == 200
+    }
+
+    expect outcomes == [false, true]
+  })
+}
+
 // ## The whole server
 
 fn page_json(page: Page) -> Text {
