@@ -13,6 +13,7 @@
 4. Removing pages strands exactly the pages that the preview listed, whatever was uploaded in between.
 5. A cluster is listed as having no way out exactly when its pages all lead to each other, none has a signup form, and no link leads from it to another published page.
 6. Only a publisher changes pages or counts by uploading them, and a stranger can't see or change anything.
+7. Once I'm told that a token has been replaced, it changes nothing more, even by a request that had already begun.
 
 ## Other rules
 - Paths, topics and campaigns are compared exactly, so `/a` isn't `/a/`, and `SEO` isn't `seo`. The publishing tool resolves redirects, and leaves out `#` parts and links to other sites, which are refused.
@@ -26,4 +27,5 @@
 - A preview that names an unknown path or campaign gets 404. A removal with more than 20,000 paths in one of its lists gets 400.
 - A cluster's clicks from an entrance are to its nearest page, and its arrivals are those on all of its pages.
 - A publisher can unpublish a page by uploading it, with no preview, since that reports what has already happened on the site.
+- A report that was asked for before its token was replaced may still be answered.
 - Three reports run at once on each server. The rest wait, and are refused if that takes 30 seconds.

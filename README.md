@@ -68,6 +68,7 @@ These hold for the pages as they were read from the database, whenever a request
 - A preview lists exactly the remaining pages that have a route, but only by way of a removed page.
 - A removal's delete step is given just the paths in the editor's preview, and runs only if that preview is true of the pages that the removal has just read.
 - An upload writes, and a removal reads the site, only after the step that takes the writers' lock. Nothing else writes, apart from the two routes for accounts and the library's own records.
+- Every write follows the step that checks its caller's token again, in the same transaction.
 
 The proofs stop at the functions that work out each answer. They don't see what a SQL statement does, or that a handler passes on the right query and sends the answer unchanged.
 
@@ -77,6 +78,7 @@ The proofs stop at the functions that work out each answer. They don't see what 
 ## What's only tested
 - Saving, replacing, reading and deleting the rows, turning a suggestion's pages into paths, and the JSON. The whole server is compared with a slow model on generated sites, with uploads between a preview and its removal, and with a separate search on the largest site.
 - That the lock makes writers take turns, so that nothing changes the site between a removal's check and its delete. Tests race a removal against another, against an upload of pages and against an upload of counts.
+- That the second check refuses a token that has been replaced, and makes a replacement wait for a write that has passed it. A test races each route that writes against a replacement.
 - That each link in a list helps as much as it says, that no link helps more if the list is exhaustive, and that a list ends early only when no link would help. These are compared with the model.
 - The order of each list, that no page or cluster is listed twice, a page's broken links, which pages a campaign selects, and that a true preview is accepted.
 - Who may call each route, and the limits on a site's size.

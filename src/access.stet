@@ -1,6 +1,7 @@
 // Who is calling, and which rows they may reach. A statement takes each table from one of these
 // functions, so a handler can't forget a check.
 
+import error
 import json { Json }
 import keys
 import sql { Row }
@@ -20,30 +21,49 @@ pub type Role = editor | publisher | admin
 pub Role is Json
 pub Role is Row
 
-pub type Editor = SignedIn<Text>
-pub type Publisher = verbs.HasRole<Text, 1>
+// Whose token a request came with. There's no hash if it's the ADMIN_TOKEN setting.
+pub type Bearer { account_id: Int, token_hash: [u8; 32]? }
+
+pub type Editor = SignedIn<Bearer>
+pub type Publisher = verbs.HasRole<Bearer, 1>
+pub type Admin = Staff<Bearer>
 
 expect Int(Role.publisher) == 1
 
 // The first account, which a migration adds.
-const admin_id: Str = "1"
+const admin_id = 1
 
 data TokenOwner is Row { id: Int, role: Role }
 
 // The admin's token is a setting. Every other is stored, as its hash.
-pub fn sign_in(request: http.SignInRequest, admin_token: keys.Key) -> auth.SignIn<Text> {
+pub fn sign_in(request: http.SignInRequest, admin_token: keys.Key) -> auth.SignIn<Bearer> {
   proof = auth.verify_key("ADMIN_TOKEN", request.bearer(), admin_token) catch e {
     return auth.key_unavailable(e)
   }
 
   if proof is not none {
-    return auth.by_proof_lookup(proof, _ => :found(copy admin_id, Int(Role.admin)))
+    admin = Bearer { account_id: admin_id, token_hash: none }
+    return auth.by_proof_lookup_with_id(proof, _ => :found(admin, Int(Role.admin)), account_name)
   }
 
-  auth.by_hash(request.bearer(), hash => {
-    owner = Accounts.whole().find_by_token<TokenOwner>("token_hash", hash) else return :unknown
-    :found("{owner.id}", Int(owner.role))
-  })
+  auth.by_hash_with_id(request.bearer(), find_bearer, account_name)
+}
+
+fn find_bearer(take hash: [u8; 32]) -> auth.LookupResult<Bearer> {
+  owner = Accounts.whole().find_by_token<TokenOwner>("token_hash", hash) else return :unknown
+  :found(Bearer { account_id: owner.id, token_hash: hash }, Int(owner.role))
+}
+
+fn account_name(bearer: Bearer) -> Text { "{bearer.account_id}" }
+
+// A token can be ended after its request has signed in, so every write has to call this first.
+// Ending the token then waits for the write to finish.
+fn hold_token(caller: SignedIn<Bearer>, edit tx: Tx) {
+  hash = caller.id.token_hash else return
+  account = Accounts.writable(caller.owner())
+  if tx.one<Int>("select id from {account} where token_hash = {hash} for update") is none {
+    fail error.new(401, "That token has been replaced.", code: "token_ended")
+  }
 }
 
 // ## Tables
@@ -64,7 +84,8 @@ ArrivalCounts is tables.Shared { name = "arrival" }
 type SiteLock {}
 SiteLock is tables.Shared { name = "site_lock" }
 
-pub fn accounts_for_admin(admin: Staff<Text>) -> sql.Writable<Accounts, sql.Everyone> {
+pub fn accounts_for_admin(admin: Admin, edit tx: Tx) -> sql.Writable<Accounts, sql.Everyone> {
+  hold_token(http.caller_of_staff(admin), edit tx)
   Accounts.whole().for_staff(admin)
 }
 
@@ -77,23 +98,29 @@ pub fn select_site(_: Editor) -> sql.Statement<Page> {
     """
 }
 
-pub fn pages_to_upload(_: Publisher, edit tx: Tx) -> sql.Writable<Pages, sql.Everyone> {
-  lock_site(edit tx)
+pub fn pages_to_upload(publisher: Publisher, edit tx: Tx) -> sql.Writable<Pages, sql.Everyone> {
+  lock_site(publisher.caller, edit tx)
   Pages.rows()
 }
 
-pub fn pages_to_remove(_: Editor, edit tx: Tx) -> sql.Writable<Pages, sql.Everyone> {
-  lock_site(edit tx)
+pub fn pages_to_remove(editor: Editor, edit tx: Tx) -> sql.Writable<Pages, sql.Everyone> {
+  lock_site(editor, edit tx)
   Pages.rows()
 }
 
-pub fn arrivals_to_upload(_: Publisher, edit tx: Tx) -> sql.Writable<ArrivalCounts, sql.Everyone> {
-  lock_site(edit tx)
+pub fn arrivals_to_upload(
+  publisher: Publisher,
+  edit tx: Tx,
+) -> sql.Writable<ArrivalCounts, sql.Everyone> {
+  lock_site(publisher.caller, edit tx)
   ArrivalCounts.rows()
 }
 
 // Every function that lets a caller change the site has to call this first. Then what the caller
 // reads afterward is still true when it commits.
-fn lock_site(edit tx: Tx) {
+fn lock_site(caller: SignedIn<Bearer>, edit tx: Tx) {
   _ = row.required(tx.one<Int>("select id from {SiteLock.rows()} for update"))
+
+  // This comes second, so that ending a token doesn't wait for writes that are still in line.
+  hold_token(caller, edit tx)
 }

@@ -25,7 +25,10 @@ claim never uses Db.write except [
   removals.delete_pages,
 ]
 
-fn add_routes(edit router: http.Router<Text>) {
+// No write is made with a token that has been ended.
+claim before Db.write inside db.change { access.hold_token returned _ }
+
+fn add_routes(edit router: http.Router<access.Bearer>) {
   accounts.add_routes(edit router)
   uploads.add_routes(edit router)
   reports.add_routes(edit router)

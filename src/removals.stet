@@ -10,7 +10,7 @@ import ./preview { Preview }
 import ./reports
 import ./site { Site }
 
-pub fn add_routes(edit router: http.Router<Text>) {
+pub fn add_routes(edit router: http.Router<access.Bearer>) {
   // The body is a preview, which may list every path on the site twice.
   router.with(http.Options { max_body: 128 << 20, cpu: 10s, memory: 1 << 30 }, group => {
     group.read("GET /removal-preview", show_preview)

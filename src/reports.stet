@@ -13,7 +13,7 @@ import ./ranking { Help }
 import ./site { Goal, Site, is_route }
 import ./suggestions
 
-pub fn add_routes(edit router: http.Router<Text>) {
+pub fn add_routes(edit router: http.Router<access.Bearer>) {
   router.with(http.Options { cpu: 10s, memory: 1 << 30 }, group => {
     group.read("GET /pages", list_pages)
     group.read("GET /page", show_page)
