@@ -43,3 +43,17 @@ test "with little work, each link helps as it says, and most if the list is exha
 
   expect planned.links.size == 3 or model.most_help(pages, Goal.all) == (0, 0, 0)
 }
+
+fn ring(name: Str, size: Size) -> List<Page> {
+  List.filled_by(size, at => Page {
+    path: "/{name}/{at}",
+    topics: ["seo"],
+    links: ["/{name}/{(at + 1) % size}"],
+  })
+}
+
+test "a lost section isn't passed over for a smaller one that comes before it" {
+  home = Page { path: "/", arrivals: 1, topics: ["seo"] }
+  site = Site(ring("campaign", 4000) + ring("resources", 12_000) + [home])
+  expect plan(site, Goal.all, 1).links[0].help.pages_connected == 12_000
+}
