@@ -48,3 +48,40 @@ test "a search that runs out of work says so, and still has a link" {
   choice = best_link(chain(10), :from_entrance, 0)
   expect not choice.is_exhaustive and choice.best?.link.to == 9
 }
+
+// One page of the section leads to all of the others, or for a signup form, they all lead to it.
+fn draw_section(edit rng: random.Rng, name: Size, goal: Goal) -> List<Page> {
+  var pages = List.filled_by(rng.between(1, 8), at => Page {
+    path: "/{name}/{at}",
+    topics: ["seo"],
+    arrivals: if goal is :to_signup { model.draw_arrivals(edit rng) } else { 0 },
+  })
+
+  for later in 1..pages.size {
+    earlier = rng.below(later)
+    (from, to) = if goal is :from_entrance { (earlier, later) } else { (later, earlier) }
+    pages[from].links.push(pages[to].path)
+    if rng.chance(0.4) { pages[rng.below(pages.size)].links.push(pages[later].path) }
+    if rng.chance(0.4) { pages[to].links.push(pages[from].path) }
+  }
+
+  pages
+}
+
+type LittleWork = Int where 0 <= it <= 30
+
+test "however little work it has, a search connects all of the lost section that matters most" (
+  seed: u64,
+  goal: Goal,
+  max_work: LittleWork,
+) {
+  var rng = random.new(seed)
+  sections = List.filled_by(rng.between(1, 5), name => draw_section(edit rng, name, goal))
+  var pages = sections.flat_map(section => section)
+  pages.push(Page { path: "/", arrivals: 1, has_signup_form: true, topics: ["seo"] })
+  rng.shuffle(edit pages)
+
+  best = best_link(Site(pages), goal, max_work).best else panic("a link would help")
+  expect (best.help.visitors_connected, best.help.pages_connected)
+    == sections.map(section => (section.sum(page => page.arrivals), Int(section.size))).max()
+}
