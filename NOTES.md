@@ -22,6 +22,7 @@
 - Every uploaded link counts toward its page's limit, even one that's repeated or broken. A page that's over its limit is accepted, and gets no suggested links of its own.
 - A link to a draft or to an unknown path is broken, and leads nowhere. A draft is never an entrance or a signup form.
 - A count for an unknown path is kept, and applies once that page is uploaded.
+- Of two links that do as much for a goal, the one that makes the shorter route is suggested.
 - The service never adds a suggested link. The editor adds it to the real page, and the publishing tool uploads that.
 - A removal deletes the pages that its preview listed, and not any that have joined the campaign since. Links to them stay, as broken links, and a later upload brings a page back.
 - A preview that names an unknown path or campaign gets 404. A removal with more than 20,000 paths in one of its lists gets 400.
