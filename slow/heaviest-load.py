@@ -1,5 +1,5 @@
 #!/usr/bin/env python3
-"""Checks README.md's figures for memory, with the heaviest requests at once on the heaviest site.
+"""Checks README.md's figures for time and memory, with the heaviest requests on the heaviest site.
 
 It needs Linux, and an empty database:
 
@@ -57,6 +57,10 @@ def apply_load():
     for batch in batches:
         call("POST", "/pages", batch)
     call("PUT", "/arrivals", {"arrivals": [{"path": path_of(0), "visitors": 5}]})
+
+    # Six of these have to wait for their turns.
+    with ThreadPoolExecutor(9) as pool:
+        list(pool.map(lambda _: call("GET", "/suggestions?limit=20"), range(9)))
 
     # Freed memory isn't given back at once, so a later round can peak higher than the first.
     for number in range(3):
