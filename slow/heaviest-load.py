@@ -39,24 +39,40 @@ def path_of(number):
     return f"/{number:05}/".ljust(49, "x")
 
 
-def make_batches():
-    """The site has as many pages, links and topics as it can, and nearly as much text."""
+def make_batches(topics_each, topic_count):
+    """The site has as many pages and links as it can, and with 50 topics, nearly as much text."""
     rng = random.Random(1)
     pages = [{
         "path": path_of(number),
         "campaign": f"c{number // 1000}",
         "has_signup_form": number == 10_000,
-        "topics": [f"{rng.randrange(2_000_000)}".ljust(49, "t") for _ in range(50)],
+        "topics": [f"{rng.randrange(topic_count)}".ljust(49, "t") for _ in range(topics_each)],
         "links": [path_of(number // 1000 * 1000 + at) for at in rng.sample(range(1000), 50)],
     } for number in range(PAGES)]
     return [{"pages": pages[first:first + BATCH]} for first in range(0, PAGES, BATCH)]
 
 
-def apply_load():
-    batches = make_batches()
+def time_suggestions(batches):
+    """Uploads the site, and returns the seconds that each suggestion after the first adds."""
     for batch in batches:
         call("POST", "/pages", batch)
+    seconds = []
+    for limit in (1, 20):
+        started = time.monotonic()
+        assert len(call("GET", f"/suggestions?limit={limit}")["suggestions"]) == limit
+        seconds.append(time.monotonic() - started)
+    return (seconds[1] - seconds[0]) / 19
+
+
+def apply_load():
     call("PUT", "/arrivals", {"arrivals": [{"path": path_of(0), "visitors": 5}]})
+
+    # Topics add little to the cost of a further suggestion, whether they're common or rare.
+    with_one_topic = time_suggestions(make_batches(topics_each=1, topic_count=1))
+    for topic_count in (50, 2_000, 2_000_000):
+        batches = make_batches(topics_each=50, topic_count=topic_count)
+        ratio = time_suggestions(batches) / with_one_topic
+        assert ratio < 2, f"{topic_count} topics make a suggestion {ratio:.1f} times as slow"
 
     # Six of these have to wait for their turns.
     with ThreadPoolExecutor(9) as pool:
