@@ -53,7 +53,7 @@ A page has a `path`, and may have a `title`, a `campaign`, `topics`, `links` (th
 - A page is **stranded** if it had a route from an entrance and loses it. A preview also lists the pages that lose their route to a signup form.
 - A suggestion's **help** is what it does for its `goal`, once the suggestions above it have been added. Links are ranked by `visitors_connected`, then `pages_connected`, and then `clicks_saved`. A page is connected if it gets a route where it had none, and its visitors are its arrivals. Saved clicks count once for each page, and once more for each arrival on it. On a large site the search may stop before it has measured every link, and then `is_exhaustive` is false. It begins with a link for each section of pages that have no route, best first, so it's mostly shortcuts that it misses.
 
-A site can have 20,000 pages, 1,000,000 links and 100 MB of text, and an upload can be 24 MiB. At that size, on four cores, a report takes up to a second, and 20 suggestions take from 2 seconds to about 15 if every page has 50 topics.
+A site can have 20,000 pages, 1,000,000 links and 100 MB of text, and an upload can be 24 MiB. At that size, on four cores, a report takes about a second, and 20 suggestions take 3 to 6.
 
 **Give the server 4 GB for a site of that size.** With 50 topics on every page, a report takes 0.4 to 0.7 GB. Three run at once, and with uploads and removals beside them the server has peaked at 2.6 GB. Under a limit of 3 GB, some of those uploads got a 500. Nothing but memory and the limit on all requests bounds how many uploads are read at once, and each can take 0.3 GB, so send large ones a few at a time. slow/heaviest-load.py measures the peak.
 

@@ -25,17 +25,50 @@ pub spec fn Candidate.is_allowed(self, pages: [Page]) -> Bool {
   @joins_related_pages(pages) and pages[@from].links.size < pages[@from].link_limit
 }
 
+// The published pages that have each topic. Adding a link doesn't change these, so a whole list of
+// suggestions only has to compare the topics' names once.
+pub type TopicGroups = Map<Label, List<Size>>
+
+pub spec fn are_groups_of(pages: [Page], groups: TopicGroups) -> Bool {
+  every topic, members in groups {
+    every at in members { is_about(pages, at, topic) }
+  }
+}
+
+spec fn is_about(pages: [Page], at: Size, topic: Label) -> Bool {
+  at < pages.size and pages[at].is_published and pages[at].topics.has(topic)
+}
+
+// A link needs two pages, so this leaves out a topic that's only on one.
+pub fn group_by_topic(pages: [Page]) -> TopicGroups {
+  claim are_groups_of(pages, result)
+
+  var groups = TopicGroups()
+  for at, page in pages {
+    invariant are_groups_of(pages, groups)
+
+    if not page.is_published { continue }
+    for topic in page.topics {
+      invariant are_groups_of(pages, groups)
+
+      groups.get_or_insert(topic, []).push(at)
+    }
+  }
+
+  groups.retain((_, members) => members.size > 1)
+  groups
+}
+
 // The best link for each page that one would help. Any other link for that page gives it a route
 // that's at least as long, and so helps no page more.
-pub fn find(site: Site, goal: Goal) -> List<Candidate> {
+pub fn find(site: Site, groups: TopicGroups, goal: Goal) -> List<Candidate> {
+  proved require are_groups_of(site.pages, groups)
   claim every link in result { link.is_allowed(site.pages) }
 
-  anchors = anchors_by_topic(site, goal)
   var found = List<Candidate>()
-  for at, page in site.pages {
-    if not page.is_published or goal is :to_signup and not has_room(page) { continue }
-    topic = best_topic(page.topics, anchors) else continue
-    anchor = anchors[topic]
+  for at, offer in best_offers(site, groups, goal) {
+    if goal is :to_signup and not has_room(site.pages[at]) { continue }
+    Offer { anchor, topic } = offer else continue
     if site.clicks(goal, at) is some(now) and now <= anchor.clicks + 1 { continue }
 
     (from, to) = if goal is :from_entrance { (anchor.page, at) } else { (at, anchor.page) }
@@ -54,35 +87,43 @@ data Anchor { page: Size, clicks: Size, arrivals: Int }
 // The shorter route is better, and then the page that more visitors arrive on.
 fn Anchor.rank(self) -> (Int, Int) { (@clicks, -@arrivals) }
 
-fn anchors_by_topic(site: Site, goal: Goal) -> Map<Label, Anchor> {
-  claim every topic, anchor in result { anchor.fits(site, goal, topic) }
+fn anchor_at(site: Site, goal: Goal, at: Size) -> Anchor? {
+  require at < site.pages.size
 
-  var anchors = Map<Label, Anchor>()
-  for at, page in site.pages {
-    if not page.is_published or goal is :from_entrance and not has_room(page) { continue }
-    clicks = site.clicks(goal, at) else continue
-    anchor = Anchor { page: at, clicks, arrivals: page.arrivals }
-    for topic in page.topics {
-      if anchors.get(topic) is some(best) and best.rank() <= anchor.rank() { continue }
-      anchors[topic] = anchor
+  page = site.pages[at]
+  if goal is :from_entrance and not has_room(page) { return none }
+  Anchor { page: at, clicks: try site.clicks(goal, at), arrivals: page.arrivals }
+}
+
+// An anchor that a page could be linked with, and a topic that they share.
+data Offer { anchor: Anchor, topic: Label }
+
+spec fn Offer.fits(self, site: Site, goal: Goal, at: Size) -> Bool {
+  is_about(site.pages, at, @topic)
+    and is_about(site.pages, @anchor.page, @topic)
+    and site.clicks(goal, @anchor.page) == @anchor.clicks
+    and (goal is :to_signup or has_room(site.pages[@anchor.page]))
+}
+
+// For each page, the best anchor among all of its topics.
+fn best_offers(site: Site, groups: TopicGroups, goal: Goal) -> List<Offer?> {
+  proved require are_groups_of(site.pages, groups)
+  claim result.size == site.pages.size
+  claim every at in 0..result.size {
+    if result[at] is some(offer) { offer.fits(site, goal, at) }
+  }
+
+  anchors = List.filled_by(site.pages.size, at => anchor_at(site, goal, at))
+  var offers: List<Offer?> = List.filled(site.pages.size, none)
+  for topic, members in groups {
+    anchor = members.filter_map(at => anchors[at]).min_by(anchor => anchor.rank()) else continue
+    for at in members {
+      if offers[at] is some(best) and best.anchor.rank() <= anchor.rank() { continue }
+      offers[at] = Offer { anchor, topic }
     }
   }
 
-  anchors
-}
-
-spec fn Anchor.fits(self, site: Site, goal: Goal, topic: Label) -> Bool {
-  @page < site.pages.size
-    and site.pages[@page].is_published
-    and site.pages[@page].topics.has(topic)
-    and site.clicks(goal, @page) == @clicks
-    and (goal is :to_signup or has_room(site.pages[@page]))
-}
-
-fn best_topic(topics: [Label], anchors: Map<Label, Anchor>) -> Label? {
-  claim if result is some(topic) { topics.has(topic) and anchors.has(topic) }
-
-  topics.filter(topic => anchors.has(topic)).min_by(topic => anchors[topic].rank())
+  offers
 }
 
 test "a link comes from the nearest related page that has room, and then the busiest" {
@@ -96,7 +137,7 @@ test "a link comes from the nearest related page that has room, and then the bus
     Page { path: "/unrelated", topics: ["jobs"] },
   ])
 
-  expect find(site, :from_entrance)
+  expect find(site, group_by_topic(site.pages), :from_entrance)
     == [Candidate { from: 3, to: 5, topic: "seo", goal: :from_entrance, clicks: 1 }]
 }
 
@@ -107,6 +148,6 @@ test "a link toward a signup form goes on the stuck page, if that has room" {
     Page { path: "/full", topics: ["seo"], link_limit: 1, links: ["/broken"] },
   ])
 
-  expect find(site, :to_signup)
+  expect find(site, group_by_topic(site.pages), :to_signup)
     == [Candidate { from: 1, to: 0, topic: "seo", goal: :to_signup, clicks: 1 }]
 }

@@ -1,6 +1,6 @@
 // Measures how much a link would help, and picks the one that helps most.
 import json { Json }
-import ./candidates { Candidate }
+import ./candidates { Candidate, TopicGroups, are_groups_of }
 import ./site { Goal, Site }
 
 // What one link does for one goal. These are compared in the order of their fields.
@@ -39,12 +39,14 @@ pub data Choice { best: Ranked?, is_exhaustive: Bool }
 
 // Measuring one link can follow every link on the site, so measuring all of them could take hours.
 // This starts with those that are known to help most, and stops after about `max_work` steps.
-pub fn best_link(site: Site, goal: Goal, max_work: Size) -> Choice {
+pub fn best_link(site: Site, groups: TopicGroups, goal: Goal, max_work: Size) -> Choice {
+  proved require are_groups_of(site.pages, groups)
   claim if result.best is some(best) { best.link.is_allowed(site.pages) }
 
   steps = site.search(goal).steps
   var meter = Meter(site, goal)
-  var links = candidates.find(site, goal).map(link => Ranked { link, help: meter.own_help(link) })
+  var links =
+    candidates.find(site, groups, goal).map(link => Ranked { link, help: meter.own_help(link) })
   links.sort_with(is_better)
   sections = meter.lost_sections(steps, links.map(ranked => ranked.link.helped()))
   links = links.map(ranked => Ranked {

@@ -2,10 +2,14 @@ import random
 import ./model { Sketches }
 import ./page { Page }
 
+fn search(site: Site, goal: Goal, max_work: Size) -> Choice {
+  best_link(site, candidates.group_by_topic(site.pages), goal, max_work)
+}
+
 // The best link has to help as much as it says, and no allowed link may help more.
 fn expect_best(pages: [Page], goal: Goal) {
   most = model.most_help(pages, [goal])
-  choice = best_link(Site(pages), goal, 1000)
+  choice = search(Site(pages), goal, 1000)
   expect choice.is_exhaustive and (choice.best is none) == (most == (0, 0, 0))
   Ranked { link, help } = choice.best else return
   expect (help.visitors_connected, help.pages_connected, help.clicks_saved) == most
@@ -40,12 +44,12 @@ fn chain(length: Size) -> Site {
 }
 
 test "the best link into a long archive goes to its middle" {
-  best = best_link(chain(10), :from_entrance, 1000).best else panic("a link would help")
+  best = search(chain(10), :from_entrance, 1000).best else panic("a link would help")
   expect best.link.from == 0 and best.link.to == 6 and best.help == Help { clicks_saved: 20 }
 }
 
 test "a search that runs out of work says so, and still has a link" {
-  choice = best_link(chain(10), :from_entrance, 0)
+  choice = search(chain(10), :from_entrance, 0)
   expect not choice.is_exhaustive and choice.best?.link.to == 9
 }
 
@@ -81,7 +85,7 @@ test "however little work it has, a search connects all of the lost section that
   pages.push(Page { path: "/", arrivals: 1, has_signup_form: true, topics: ["seo"] })
   rng.shuffle(edit pages)
 
-  best = best_link(Site(pages), goal, max_work).best else panic("a link would help")
+  best = search(Site(pages), goal, max_work).best else panic("a link would help")
   expect (best.help.visitors_connected, best.help.pages_connected)
     == sections.map(section => (section.sum(page => page.arrivals), Int(section.size))).max()
 }

@@ -1,4 +1,5 @@
 // Suggests a few links, each the one that helps most once those before it have been added.
+import ./candidates { TopicGroups, are_groups_of }
 import ./page { Page }
 import ./ranking { Choice, Ranked }
 import ./site { Goal, Site }
@@ -26,9 +27,10 @@ pub fn plan(site: Site, goals: [Goal], limit: Size, max_work: Size = work_per_ch
 
   // It's exhaustive only if no search was cut short, for any link or any goal.
   claim if result.is_exhaustive {
-    every best_for_any(_, _, _) returned choice { choice.is_exhaustive }
+    every best_for_any(_, _, _, _) returned choice { choice.is_exhaustive }
   }
 
+  groups = candidates.group_by_topic(site.pages)
   var trial = copy site, links = List<Ranked>(), is_exhaustive = true
   while links.size < limit {
     invariant links.size <= limit and has_links(site.pages, links, trial.pages)
@@ -38,7 +40,7 @@ pub fn plan(site: Site, goals: [Goal], limit: Size, max_work: Size = work_per_ch
       added_to(links, at) == 0 or trial.pages[at].links.size <= site.pages[at].link_limit
     }
 
-    choice = best_for_any(trial, goals, max_work)
+    choice = best_for_any(trial, groups, goals, max_work)
     if not choice.is_exhaustive { is_exhaustive = false }
     best = choice.best else break
     trial = with_link(trial, best.link.from, best.link.to)
@@ -48,17 +50,20 @@ pub fn plan(site: Site, goals: [Goal], limit: Size, max_work: Size = work_per_ch
   Plan { links, is_exhaustive }
 }
 
-fn best_for_any(site: Site, goals: [Goal], max_work: Size) -> Choice {
+fn best_for_any(site: Site, groups: TopicGroups, goals: [Goal], max_work: Size) -> Choice {
+  proved require are_groups_of(site.pages, groups)
   claim if result.best is some(best) { best.link.is_allowed(site.pages) }
-  claim result.is_exhaustive
-    == every goal in goals { ranking.best_link(site, goal, max_work).is_exhaustive }
+  claim result.is_exhaustive == every goal in goals {
+    ranking.best_link(site, groups, goal, max_work).is_exhaustive
+  }
+
   claim every goal in goals {
-    if ranking.best_link(site, goal, max_work).best is some(other) {
+    if ranking.best_link(site, groups, goal, max_work).best is some(other) {
       result.best is some(best) and best.help >= other.help
     }
   }
 
-  choices = goals.map(goal => ranking.best_link(site, goal, max_work))
+  choices = goals.map(goal => ranking.best_link(site, groups, goal, max_work))
   Choice {
     best: choices.filter_map(choice => choice.best).max_by(best => best.help),
     is_exhaustive: choices.all(choice => choice.is_exhaustive),
