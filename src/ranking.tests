@@ -89,3 +89,38 @@ test "however little work it has, a search connects all of the lost section that
   expect (best.help.visitors_connected, best.help.pages_connected)
     == sections.map(section => (section.sum(page => page.arrivals), Int(section.size))).max()
 }
+
+// The section's pages all link to each other. Between it and the home page is a corridor of pages
+// that have no topic, so a link that skips those saves as many clicks for each page of the section.
+fn add_deep_section(edit pages: List<Page>, goal: Goal, size: Size, corridor: Size) {
+  first = pages.size
+  for _ in 0..corridor + size { pages.push(Page { path: "/{pages.size}" }) }
+  for at in first..=first + corridor {
+    nearer = if at == first { 0 } else { at - 1 }
+    (from, to) = if goal is :from_entrance { (nearer, at) } else { (at, nearer) }
+    pages[from].links.push("/{to}")
+  }
+
+  for at in first + corridor..pages.size {
+    pages[at].topics = ["seo"]
+    for to in first + corridor..pages.size { pages[at].links.push("/{to}") }
+  }
+}
+
+test "however little work it has, a search finds a shortcut for the deep section that gains most" (
+  seed: u64,
+  goal: Goal,
+  max_work: LittleWork,
+) {
+  var rng = random.new(seed), most = 0
+  var pages: List<Page> = [Page { path: "/0", arrivals: 1, has_signup_form: true, topics: ["seo"] }]
+  for _ in 0..rng.between(1, 5) {
+    (size, corridor) = (rng.between(1, 8), rng.between(1, 5))
+    add_deep_section(edit pages, goal, size, corridor)
+    most = max(most, size * corridor)
+  }
+
+  rng.shuffle(edit pages)
+  expect search(Site(pages), goal, 1_000_000).best?.help.clicks_saved == most
+  expect search(Site(pages), goal, max_work).best?.help.clicks_saved == most
+}
