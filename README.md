@@ -51,7 +51,7 @@ A page has a `path`, and may have a `title`, a `campaign`, `topics`, `links` (th
 - An **entrance** is a published page with at least one arrival.
 - A **cluster with no way out** is published pages that all lead to each other, have no signup form, and link to no other published page. It may be a single page.
 - A page is **stranded** if it had a route from an entrance and loses it. A preview also lists the pages that lose their route to a signup form.
-- A suggestion's **help** is what it does for its `goal`, once the suggestions above it have been added. Links are ranked by `visitors_connected`, then `pages_connected`, and then `clicks_saved`. A page is connected if it gets a route where it had none, and its visitors are its arrivals. Saved clicks count once for each page, and once more for each arrival on it. On a large site the search may stop before it has measured every link, and then `is_exhaustive` is false. It begins with a link for each section of pages that have no route, best first, so it's mostly shortcuts that it misses.
+- A suggestion's **help** is what it does for its `goal`, once the suggestions above it have been added. Links are ranked by `visitors_connected`, then `pages_connected`, and then `clicks_saved`. A page is connected if it gets a route where it had none, and its visitors are its arrivals. Saved clicks count once for each page, and once more for each arrival on it. On a large site the search may stop before it has measured every link, and then `is_exhaustive` is false. It begins with one link for each section of the site, and with the section that gains most. Where sections overlap, it can still miss a better link.
 
 A site can have 20,000 pages, 1,000,000 links and 100 MB of text, and an upload can be 24 MiB. At that size, on four cores, a report takes about a second, and 20 suggestions take 3 to 6.
 
@@ -79,6 +79,6 @@ The proofs stop at the functions that work out each answer. They don't see what 
 - Saving, replacing, reading and deleting the rows, turning a suggestion's pages into paths, and the JSON. The whole server is compared with a slow model on generated sites, with uploads between a preview and its removal, and with a separate search on the largest site.
 - That the lock makes writers take turns, so that nothing changes the site between a removal's check and its delete. Tests race a removal against another, against an upload of pages and against an upload of counts.
 - That the second check refuses a token that has been replaced, and makes a replacement wait for a write that has passed it. A test races each route that writes against a replacement.
-- That each link in a list helps as much as it says, that no link helps more if the list is exhaustive, and that a list ends early only when no link would help. These are compared with the model. A search that's cut short is tested to connect the best of several separate sections.
+- That each link in a list helps as much as it says, that no link helps more if the list is exhaustive, and that a list ends early only when no link would help. These are compared with the model. A search that's cut short is tested to help the best of several separate sections, whether they're lost or just deep.
 - The order of each list, that no page or cluster is listed twice, a page's broken links, which pages a campaign selects, and that a true preview is accepted.
 - Who may call each route, and the limits on a site's size.

@@ -18,13 +18,9 @@ fn Help.add_page(edit self, arrivals: Int, now: Size?, offered: Size) {
   if now is some(clicks) {
     @clicks_saved += (clicks - offered) * (1 + arrivals)
   } else {
-    @connect_page(arrivals)
+    @visitors_connected += arrivals
+    @pages_connected += 1
   }
-}
-
-fn Help.connect_page(edit self, arrivals: Int) {
-  @visitors_connected += arrivals
-  @pages_connected += 1
 }
 
 pub data Ranked { link: Candidate, help: Help }
@@ -48,7 +44,7 @@ pub fn best_link(site: Site, groups: TopicGroups, goal: Goal, max_work: Size) ->
   var links =
     candidates.find(site, groups, goal).map(link => Ranked { link, help: meter.own_help(link) })
   links.sort_with(is_better)
-  sections = meter.lost_sections(steps, links.map(ranked => ranked.link.helped()))
+  sections = meter.sections(steps, links)
   links = links.map(ranked => Ranked {
     ..ranked,
     help: sections.get(ranked.link.helped()) else ranked.help,
@@ -94,37 +90,41 @@ fn Meter.own_help(self, link: Candidate) -> Help {
   help
 }
 
-// Divides the pages that have no route into sections, each headed by one of `starts` that leads to
-// all of it. Returns what a link for each head would connect, at the least.
-fn Meter.lost_sections(self, steps: [List<Size>], starts: [Size]) -> Map<Size, Help> {
-  // A head may lead to an earlier one, but never to a later one. So going through them again,
-  // backward, leaves just those that no other leads to.
-  @divide(steps, @divide(steps, starts).keys().reversed())
-}
+// Links into one section of a site help about equally, and measuring them all could use up the
+// work. So this picks a link for each section, and returns the least that it does, by its page.
+fn Meter.sections(self, steps: [List<Size>], links: [Ranked]) -> Map<Size, Help> {
+  first = @divide(steps, links)
 
-// Each start that isn't in a section yet heads a new one, of the pages it leads to that are left.
-fn Meter.divide(self, steps: [List<Size>], starts: [Size]) -> Map<Size, Help> {
-  var sections = Map<Size, Help>(), is_left = @clicks.map(clicks => clicks is none)
-  for head in starts {
-    if not is_left[head] { continue }
-    var help = Help {}, waiting: List<Size> = [head]
-    is_left[head] = false
-    while waiting.pop() is some(page) {
-      help.connect_page(@arrivals[page])
-      for next in steps[page] {
-        if is_left[next] { waiting.push(next) }
-        is_left[next] = false
-      }
-    }
-
-    sections[head] = help
+  // A link may also help the section of an earlier one, which shows when they go in reverse.
+  var sections = Map<Size, Help>()
+  for Ranked { link, help } in first + @divide(steps, first.reversed()) {
+    sections[link.helped()] = max(help, sections.get(link.helped()) else help)
   }
 
   sections
 }
 
-// Searches onward from the helped page, through just the pages whose routes get better.
+// Gives each link in turn the pages that it helps and that are still left, unless its own is gone.
+fn Meter.divide(self, steps: [List<Size>], links: [Ranked]) -> List<Ranked> {
+  var scratch = copy self, heads = List<Ranked>()
+  for Ranked { link, .. } in links {
+    if scratch.is_seen[link.helped()] { continue }
+    (help, _) = scratch.spread(steps, link)
+    heads.push(Ranked { link, help })
+  }
+
+  heads
+}
+
 fn Meter.help(edit self, steps: [List<Size>], link: Candidate) -> Help {
+  (help, improved) = @spread(steps, link)
+  for (page, _) in improved { @is_seen[page] = false }
+  help
+}
+
+// Searches onward from the helped page, through just the unseen pages whose routes get better.
+// Marks those as seen, and returns them with their new clicks.
+fn Meter.spread(edit self, steps: [List<Size>], link: Candidate) -> (Help, List<(Size, Size)>) {
   var help = Help {}, improved: List<(Size, Size)> = [(link.helped(), link.clicks)], done = 0
   @is_seen[link.helped()] = true
   while done < improved.size {
@@ -139,6 +139,5 @@ fn Meter.help(edit self, steps: [List<Size>], link: Candidate) -> Help {
     }
   }
 
-  for (page, _) in improved { @is_seen[page] = false }
-  help
+  (help, improved)
 }

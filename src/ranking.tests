@@ -123,4 +123,8 @@ test "however little work it has, a search finds a shortcut for the deep section
   rng.shuffle(edit pages)
   expect search(Site(pages), goal, 1_000_000).best?.help.clicks_saved == most
   expect search(Site(pages), goal, max_work).best?.help.clicks_saved == most
+
+  // Allowing links for the corridors too mustn't hide that shortcut.
+  for edit page in pages { page.topics = ["seo"] }
+  expect search(Site(pages), goal, max_work).best is some(best) and best.help.clicks_saved >= most
 }
