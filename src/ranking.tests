@@ -128,3 +128,16 @@ test "however little work it has, a search finds a shortcut for the deep section
   for edit page in pages { page.topics = ["seo"] }
   expect search(Site(pages), goal, max_work).best is some(best) and best.help.clicks_saved >= most
 }
+
+test "of two links that connect as much, the one that makes the shorter route is best" {
+  (near, far) = each(("seo", "ads"), ("ads", "seo"))
+  site = Site([
+    Page { path: "/", arrivals: 1, topics: [near], links: ["/inner"] },
+    Page { path: "/inner", topics: [far] },
+    Page { path: "/a", topics: ["seo"], links: ["/shared"] },
+    Page { path: "/b", topics: ["ads"], links: ["/shared"] },
+    Page { path: "/shared" },
+  ])
+
+  expect search(site, :from_entrance, 1000).best?.link.from == 0
+}
