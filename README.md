@@ -30,12 +30,12 @@ That starts a development database, unless `DATABASE_URL` names one. The server 
     api /buried                # /guide
 
 ## Routes
-Each needs a bearer token, apart from `GET /healthz`. A publisher may also do what an editor may, and an admin may do everything.
+Each needs a bearer token, apart from `GET /healthz`. `ADMIN_TOKEN` belongs to account 1, and only changing that setting ends it. A publisher may also do what an editor may, and an admin may do everything.
 
 | Route | Who | What it does |
 |-|-|-|
 | `POST /accounts` | admin | Adds `{"name", "role"}`, where the role is `editor`, `publisher` or `admin`, and returns its `id` |
-| `POST /accounts/:id/token` | admin | Returns a new token, and ends the account's last one |
+| `POST /accounts/:id/token` | admin | Returns a new token, and ends the last one that it returned for that account |
 | `POST /pages` | publisher | Adds or replaces each of `{"pages": […]}`, all or none |
 | `PUT /arrivals` | publisher | Replaces all of the counts with `{"arrivals": [{"path", "visitors"}]}` |
 | `GET /pages` | editor | Every page, with `clicks_from_entrance` and `clicks_to_signup`, which are null if there's no route |
@@ -55,7 +55,7 @@ A page has a `path`, and may have a `title`, a `campaign`, `topics`, `links` (th
 
 A site can have 20,000 pages, 1,000,000 links and 100 MB of text, and an upload can be 24 MiB. At that size, on four cores, a report takes about a second, and 20 suggestions take 3 to 6.
 
-**Give the server 4 GB for a site of that size.** With 50 topics on every page, a report takes 0.4 to 0.7 GB. Three run at once, and with uploads and removals beside them the server has peaked at 2.6 GB. Under a limit of 3 GB, some of those uploads got a 500. Nothing but memory and the limit on all requests bounds how many uploads are read at once, and each can take 0.3 GB, so send large ones a few at a time. slow/heaviest-load.py measures the peak.
+**Give the server 4 GB for a site of that size.** With 50 topics on every page, a report takes 0.4 to 0.7 GB. Three run at once, and with uploads and removals beside them the server has peaked at 2.6 GB. Under a limit of 3 GB, some of those uploads got a 500. Nothing but memory and the limit on all requests bounds how many uploads are read at once, and each can take 0.3 GB, so send large ones a few at a time. Even with 4 GB, eight at once beside three reports have led to a 500, and more have led to 503s for the reports. slow/heaviest-load.py measures the peak.
 
 ## What's proved
 These hold for the pages as they were read from the database, whenever a request gets an answer.
@@ -68,7 +68,7 @@ These hold for the pages as they were read from the database, whenever a request
 - A preview lists exactly the remaining pages that have a route, but only by way of a removed page.
 - A removal's delete step is given just the paths in the editor's preview, and runs only if that preview is true of the pages that the removal has just read.
 - An upload writes, and a removal reads the site, only after the step that takes the writers' lock. Nothing else writes, apart from the two routes for accounts and the library's own records.
-- Every write follows the step that checks its caller's token again, in the same transaction.
+- Every change to pages, counts or accounts follows the step that checks its caller's token again, in the same transaction.
 
 The proofs stop at the functions that work out each answer. They don't see what a SQL statement does, or that a handler passes on the right query and sends the answer unchanged.
 
