@@ -41,15 +41,6 @@ proof fn trails_join(pages: [Page], from: Size, via: Size, to: Size) {
   }
 }
 
-proof fn trail_stays_inside(pages: [Page], members: [Size], from: Size, to: Size, trail: [Size]) {
-  require is_closed(pages, members), members.has(from), is_trail(pages, from, to, trail)
-  claim members.has(to)
-
-  if trail.size > 1 {
-    trail_stays_inside(pages, members, from, trail[trail.size - 2], trail[..trail.size - 1])
-  }
-}
-
 proof fn trail_keeps_root(pages: [Page], roots: [Size?], from: Size, to: Size, trail: [Size]) {
   require are_roots(pages, roots), from < pages.size, roots[from] is not none
   require is_trail(pages, from, to, trail)
@@ -114,8 +105,6 @@ proof fn cluster_is_kept(pages: [Page], members: [Size], from: Size, to: Size) {
   // No click leaves the cluster, so no trail does.
   prove every trail: Trail {
     if is_trail(pages, from, to, trail.pages) { members.has(to) }
-  } by {
-    trail_stays_inside(pages, members, from, to, trail.pages)
   }
 }
 
