@@ -1,13 +1,7 @@
 # Notes
 
 ## Open questions
-- **Which way do the clicks to a signup form go?** SPEC.md says how many clicks a page is "from a signup form". This counts the clicks that a visitor on the page needs to get to a form.
-- **How many arrivals make an entrance?** Here one is enough. A tool that wants stray visits ignored has to leave them out of its upload.
-- **Is there more than one site?** Here a database holds one.
-- **What if the site changes between a preview and its removal?** The removal is refused if it would now strand or cut off other pages, or if one of its pages is gone, and the editor previews again. It isn't refused if a page has left the campaign since, so that page is still deleted. To refuse that, a preview would have to carry its campaign.
-- **Should a link that no visitor can reach be suggested?** Here it is, and only visitors who arrive on a page count for it. So a link to a signup form for two pages that nobody can get to comes before one for a dead end that's a click from a busy home page. The alternative is to rank pages that can be reached first.
-- **Should an admin be able to list accounts, and close them?** Here they can only replace a token, by its account's id. So an account that a thief added can only be found in the database or the log.
-- **Should large uploads wait for turns, as reports do?** Here they don't, so a burst of them on a full site can run the server short of memory (README.md has the figures). Turns would make small uploads wait too.
+There are none.
 
 ## Rules that must always hold
 1. Every depth that I'm told is the length of a real shortest path through published pages. If I'm told that there's no path, there's none.
@@ -16,9 +10,13 @@
 4. Removing pages strands exactly the pages that the preview listed, whatever was uploaded in between.
 5. A cluster is listed as having no way out exactly when its pages all lead to each other, none has a signup form, and no link leads from it to another published page.
 6. Only a publisher changes pages or counts by uploading them, and a stranger can't see or change anything.
-7. Once I'm told that a token has been replaced, it changes nothing more, even by a request that had already begun.
+7. Once I'm told that a token has been ended, by either route, it changes nothing more, even by a request that had already begun.
+8. Every suggested link is on a page that a visitor can reach, once I've added the links above it.
 
 ## Other rules
+- A database holds one site.
+- Clicks to a signup form run from the page to the form.
+- One arrival makes an entrance. A tool that wants stray visits ignored has to leave them out of its upload.
 - Paths, topics and campaigns are compared exactly, so `/a` isn't `/a/`, and `SEO` isn't `seo`. The publishing tool resolves redirects, and leaves out `#` parts and links to other sites, which are refused.
 - A path has at most 1,000 bytes, a title 300 characters, and a topic or a campaign 100. A page has at most 50 topics and 20,000 links. An upload has at most 100,000 counts, each up to 1,000,000,000.
 - Text can't contain a NUL character. An upload that has one gets 400, which may not say where it is.
@@ -26,11 +24,18 @@
 - Every uploaded link counts toward its page's limit, even one that's repeated or broken. A page that's over its limit is accepted, and gets no suggested links of its own.
 - A link to a draft or to an unknown path is broken, and leads nowhere. A draft is never an entrance or a signup form.
 - A count for an unknown path is kept, and applies once that page is uploaded.
+- For `to_signup`, all three numbers of a link's help count only the pages that have a route from an entrance, with the suggestions above it added and before the link itself is. The page that it leads to needn't have one yet.
+- A link that helps nothing is never suggested, so a site with no entrances gets an empty list.
 - Of two links that do as much for a goal, the one that makes the shorter route is suggested.
 - The service never adds a suggested link. The editor adds it to the real page, and the publishing tool uploads that.
-- A removal deletes the pages that its preview listed, and not any that have joined the campaign since. Links to them stay, as broken links, and a later upload brings a page back.
+- A removal gets 409 if its preview is no longer true: it would now strand or cut off other pages, or one of its pages is gone.
+- A removal deletes the pages that its preview listed, even one that has left the campaign since, because the editor agreed to that path. It deletes none that have joined the campaign since. Links to them stay, as broken links, and a later upload brings a page back.
 - A preview that names an unknown path or campaign gets 404. A removal with more than 20,000 paths in one of its lists gets 400.
 - A cluster's clicks from an entrance are to its nearest page, and its arrivals are those on all of its pages.
 - A publisher can unpublish a page by uploading it, with no preview, since that reports what has already happened on the site.
-- A report that was asked for before its token was replaced may still be answered.
+- Only an admin lists accounts or ends a token. The list never shows a token or a hash, and `ADMIN_TOKEN` doesn't count toward `has_token`.
+- Ending a token gets 204 even if there was none, and 404 for an unknown account. The account stays listed, and a new token opens it again. An admin may end their own token.
+- Both routes that end a token ignore an `idempotency-key`, so a repeat also ends a token that was handed out in between.
+- A report or a list of accounts that was asked for before its token was ended may still be answered.
 - Three reports run at once on each server. The rest wait, and a report gets 504 if its wait and its work take 30 seconds in all.
+- Uploads don't wait for turns. README.md gives the memory that they need.
