@@ -34,6 +34,7 @@ Each needs a bearer token, apart from `GET /healthz`. `ADMIN_TOKEN` belongs to a
 
 | Route | Who | What it does |
 |-|-|-|
+| `GET /accounts` | admin | Every account's `id`, `name` and `role`, by rising id. `has_token` says whether a token that was handed out for it still works, which leaves out `ADMIN_TOKEN` |
 | `POST /accounts` | admin | Adds `{"name", "role"}`, where the role is `editor`, `publisher` or `admin`, and returns its `id` |
 | `POST /accounts/:id/token` | admin | Returns a new token, and ends the last one that it returned for that account |
 | `POST /pages` | publisher | Adds or replaces each of `{"pages": […]}`, all or none |

@@ -89,6 +89,10 @@ pub fn accounts_for_admin(admin: Admin, edit tx: Tx) -> sql.Writable<Accounts, s
   Accounts.whole().for_staff(admin)
 }
 
+pub fn accounts_to_list(admin: Admin) -> sql.Rows<Accounts> {
+  Accounts.whole().for_staff(admin).read_only()
+}
+
 // Every page, in order of path. It's one statement, so it never sees half of an upload.
 pub fn select_site(_: Editor) -> sql.Statement<Page> {
   """

@@ -1,4 +1,4 @@
-// An admin adds accounts, and hands out their tokens.
+// An admin adds and lists accounts, and hands out their tokens.
 import json { Json }
 import sql { Row }
 import server/auth
@@ -9,6 +9,7 @@ import server/verbs { Verbs }
 import ./access { Admin, Role }
 
 pub fn add_routes(edit router: http.Router<access.Bearer>) {
+  router.query("GET /accounts", list_accounts)
   router.change("POST /accounts", add_account)
 
   // A token is never stored, so a retry can't be sent the same one. It gets a new one.
@@ -16,6 +17,19 @@ pub fn add_routes(edit router: http.Router<access.Bearer>) {
 }
 
 type Name = Text where 1 <= it.char_count() <= 100
+
+data Account is Json, Row { id: Int, name: Text, role: Role, has_token: Bool }
+data AllAccounts is Json { accounts: List<Account> }
+
+fn list_accounts(admin: Admin, edit tx: Tx) -> AllAccounts {
+  AllAccounts {
+    accounts: tx.all<Account>("""
+      select id, name, role, token_hash is not null as has_token
+      from {access.accounts_to_list(admin)}
+      order by id
+      """),
+  }
+}
 
 data NewAccount is Json { name: Name, role: Role }
 data Added is Json, Row { id: Int }

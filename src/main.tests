@@ -55,6 +55,31 @@ test "only an admin manages accounts, and a new token ends the last one" {
   })
 }
 
+test "an admin sees every account by rising id, and whether it has a token" {
+  with_server(() => {
+    _ = add_account("ann", "editor")
+    expect admin().get("/accounts").body
+      == `{"accounts":[{"id":1,"name":"admin","role":"admin","has_token":false},`
+        + `{"id":2,"name":"ann","role":"editor","has_token":true}]}`
+
+    // Giving account 1 a token moves its row to the end of the table.
+    expect admin().post("/accounts", `{"name":"a tool","role":"publisher"}`).status() == 201
+    expect admin().post("/accounts/1/token", "").status() == 201
+    expect admin().get("/accounts").body
+      == `{"accounts":[{"id":1,"name":"admin","role":"admin","has_token":true},`
+        + `{"id":2,"name":"ann","role":"editor","has_token":true},`
+        + `{"id":3,"name":"a tool","role":"publisher","has_token":false}]}`
+  })
+}
+
+test "only an admin lists accounts" {
+  with_server(() => {
+    expect add_account("ann", each("editor", "publisher")).get("/accounts").status() == 403
+    expect anonymous().get("/accounts").status() == 401
+    expect add_account("bo", "admin").get("/accounts").status() == 200
+  })
+}
+
 test "a token that's ended while its request is still arriving can't add an account" {
   with_server(() => {
     thief = add_account("stolen", "admin").with_slow_body(2s)
