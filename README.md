@@ -37,6 +37,7 @@ Each needs a bearer token, apart from `GET /healthz`. `ADMIN_TOKEN` belongs to a
 | `GET /accounts` | admin | Every account's `id`, `name` and `role`, by rising id. `has_token` says whether a token that was handed out for it still works, which leaves out `ADMIN_TOKEN` |
 | `POST /accounts` | admin | Adds `{"name", "role"}`, where the role is `editor`, `publisher` or `admin`, and returns its `id` |
 | `POST /accounts/:id/token` | admin | Returns a new token, and ends the last one that it returned for that account |
+| `DELETE /accounts/:id/token` | admin | Ends that token, if there is one, and makes no other. The account stays, and a new token opens it again |
 | `POST /pages` | publisher | Adds or replaces each of `{"pages": […]}`, all or none |
 | `PUT /arrivals` | publisher | Replaces all of the counts with `{"arrivals": [{"path", "visitors"}]}` |
 | `GET /pages` | editor | Every page, with `clicks_from_entrance` and `clicks_to_signup`, which are null if there's no route |
@@ -68,7 +69,7 @@ These hold for the pages as they were read from the database, whenever a request
 - A list says that it's exhaustive only if every search behind it, for each link and each goal, said so. Of the links that are found for the two goals, the one with more stated help is chosen. The searches themselves are only tested.
 - A preview lists exactly the remaining pages that have a route, but only by way of a removed page.
 - A removal's delete step is given just the paths in the editor's preview, and runs only if that preview is true of the pages that the removal has just read.
-- An upload writes, and a removal reads the site, only after the step that takes the writers' lock. Nothing else writes, apart from the two routes for accounts and the library's own records.
+- An upload writes, and a removal reads the site, only after the step that takes the writers' lock. Nothing else writes, apart from the three routes that change accounts and the library's own records.
 - Every change to pages, counts or accounts follows the step that checks its caller's token again, in the same transaction.
 
 The proofs stop at the functions that work out each answer. They don't see what a SQL statement does, or that a handler passes on the right query and sends the answer unchanged.
@@ -79,7 +80,7 @@ The proofs stop at the functions that work out each answer. They don't see what 
 ## What's only tested
 - Saving, replacing, reading and deleting the rows, turning a suggestion's pages into paths, and the JSON. The whole server is compared with a slow model on generated sites, with uploads between a preview and its removal, and with a separate search on the largest site.
 - That the lock makes writers take turns, so that nothing changes the site between a removal's check and its delete. Tests race a removal against another, against an upload of pages and against an upload of counts.
-- That the second check refuses a token that has been replaced, and makes a replacement wait for a write that has passed it. A test races each route that writes against a replacement.
+- That the second check refuses a token that has been ended, and that ending one waits for a write that has passed it. A test races each route that writes against both routes that end a token.
 - That each link in a list helps as much as it says, that no link helps more if the list is exhaustive, and that a list ends early only when no link would help. These are compared with the model. A search that's cut short is tested to help the best of several separate sections, whether they're lost or just deep.
 - The order of each list, that no page or cluster is listed twice, a page's broken links, which pages a campaign selects, and that a true preview is accepted.
 - Who may call each route, and the limits on a site's size.

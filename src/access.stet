@@ -62,7 +62,7 @@ fn hold_token(caller: SignedIn<Bearer>, edit tx: Tx) {
   hash = caller.id.token_hash else return
   account = Accounts.writable(caller.owner())
   if tx.one<Int>("select id from {account} where token_hash = {hash} for update") is none {
-    fail error.new(401, "That token has been replaced.", code: "token_ended")
+    fail error.new(401, "That token has been ended.", code: "token_ended")
   }
 }
 

@@ -1,4 +1,4 @@
-// An admin adds and lists accounts, and hands out their tokens.
+// An admin adds and lists accounts, and hands out and ends their tokens.
 import json { Json }
 import sql { Row }
 import server/auth
@@ -14,6 +14,9 @@ pub fn add_routes(edit router: http.Router<access.Bearer>) {
 
   // A token is never stored, so a retry can't be sent the same one. It gets a new one.
   router.change("POST /accounts/:id/token", replace_token, key: :ignored)
+
+  // A repeat has to run too, or it would say 204 while a token that was made since still works.
+  router.change("DELETE /accounts/:id/token", end_token, key: :ignored)
 }
 
 type Name = Text where 1 <= it.char_count() <= 100
@@ -48,4 +51,10 @@ fn replace_token(admin: Admin, edit tx: Tx, id: Int) -> http.Response {
   token = auth.new_token()
   tx.must_change("update {accounts} set token_hash = {token.hash} where id = {id}")
   http.json_with_token(201, "token", token)
+}
+
+// The account stays, and a new token opens it again.
+fn end_token(admin: Admin, edit tx: Tx, id: Int) {
+  accounts = access.accounts_for_admin(admin, edit tx)
+  tx.must_change("update {accounts} set token_hash = null where id = {id}")
 }

@@ -20,6 +20,7 @@ import ./uploads
 claim never uses Db.write except [
   accounts.add_account,
   accounts.replace_token,
+  accounts.end_token,
   uploads.upload_pages,
   uploads.replace_arrivals,
   removals.delete_pages,

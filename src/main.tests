@@ -72,23 +72,80 @@ test "an admin sees every account by rising id, and whether it has a token" {
   })
 }
 
-test "only an admin lists accounts" {
+// The ids of the accounts that are listed as having a token.
+fn open_accounts() -> List<Int> {
+  listed = json.parse(admin().get("/accounts").body)
+  var ids = List<Int>()
+  for account in listed.at("accounts").items() {
+    if account.at("has_token").bool() { ids.push(account.at("id").int()) }
+  }
+
+  ids
+}
+
+test "only an admin lists accounts or ends a token" {
   with_server(() => {
-    expect add_account("ann", each("editor", "publisher")).get("/accounts").status() == 403
-    expect anonymous().get("/accounts").status() == 401
-    expect add_account("bo", "admin").get("/accounts").status() == 200
+    ann = add_account("ann", each("editor", "publisher"))
+    for (caller, refusal) in [(ann, 403), (anonymous(), 401)] {
+      expect caller.get("/accounts").status() == refusal
+      expect caller.delete("/accounts/2/token").status() == refusal
+    }
+
+    expect open_accounts() == [2]
+    bo = add_account("bo", "admin")
+    expect bo.get("/accounts").status() == 200 and bo.delete("/accounts/2/token").status() == 204
+    expect open_accounts() == [3]
+  })
+}
+
+test "ending a token shuts its account, until that gets a new one" {
+  with_server(() => {
+    ann = add_account("ann", "editor")
+    expect ann.get("/pages").status() == 200
+    for _ in 0..2 {
+      expect admin().delete("/accounts/2/token").status() == 204
+      expect ann.get("/pages").status() == 401
+      expect admin().get("/accounts").json_at("accounts.1")
+        == `{"id":2,"name":"ann","role":"editor","has_token":false}`
+    }
+
+    expect admin().delete("/accounts/99/token").status() == 404
+    reopened = with_token("ann", admin().post("/accounts/2/token", "").text_at("token"))
+    expect reopened.get("/pages").status() == 200 and ann.get("/pages").status() == 401
+  })
+}
+
+test "an admin can end their own token, and ADMIN_TOKEN keeps working" {
+  with_server(() => {
+    first = with_token("first", admin().post("/accounts/1/token", "").text_at("token"))
+    expect open_accounts() == [1]
+    caller = if each(true, false) { first } else { admin() }
+    expect caller.delete("/accounts/1/token").status() == 204
+    expect first.get("/pages").status() == 401 and open_accounts().is_empty()
+    expect admin().post("/pages", `{"pages":[]}`).status() == 204
+  })
+}
+
+test "ending a token under a key that was used before still ends it" {
+  with_server(() => {
+    keyed = admin().with_header("idempotency-key", "k")
+    for _ in 0..2 {
+      expect admin().post("/accounts/1/token", "").status() == 201
+      expect keyed.delete("/accounts/1/token").status() == 204 and open_accounts().is_empty()
+    }
   })
 }
 
 test "a token that's ended while its request is still arriving can't add an account" {
+  ending = each(Ending.all)
   with_server(() => {
     thief = add_account("stolen", "admin").with_slow_body(2s)
     ((late, _), (ended, _)) = tasks.all(
       () => send_after(0s, () => thief.post("/accounts", `{"name":"eve","role":"admin"}`)),
-      () => send_after(1s, () => admin().post("/accounts/2/token", "")),
+      () => send_after(1s, () => ending.send()),
     )
 
-    expect ended == 201 and late == 401
+    expect ended == ending.status and late == 401
     expect test_db.rows("select name from account where name = 'eve'").is_empty()
   })
 }
@@ -576,13 +633,27 @@ test "a removal whose reply is lost can be sent again" {
 
 // ## Ending a token
 
+// The two routes by which the admin ends account 2's token.
+table Ending | status: Int {
+  replaced   | 201
+  shut       | 204
+}
+
+fn Ending.send(self) -> Reply {
+  match self {
+    :replaced => admin().post("/accounts/2/token", "")
+    :shut => admin().delete("/accounts/2/token")
+  }
+}
+
 // There's one for each route that writes.
-type Write = add_account | replace_token | upload_pages | upload_counts | remove
+type Write = add_account | replace_token | end_token | upload_pages | upload_counts | remove
 
 fn Write.send(self, client: TestClient, preview: Str) -> Reply {
   match self {
     :add_account => client.post("/accounts", `{"name":"eve","role":"admin"}`)
     :replace_token => client.post("/accounts/2/token", "")
+    :end_token => client.delete("/accounts/1/token")
     :upload_pages => client.post("/pages", `{"pages":[{"path":"/1"}]}`)
     :upload_counts => client.put("/arrivals", `{"arrivals":[]}`)
     :remove => client.post("/removals", preview)
@@ -592,43 +663,60 @@ fn Write.send(self, client: TestClient, preview: Str) -> Reply {
 fn saved_rows() -> List<List<Text?>> {
   test_db.rows("""
     select page::text from page union all select arrival::text from arrival
-    union all select id::text from account order by 1
+    union all select id::text from account
+    union all select account::text from account where id <> 2 order by 1
     """)
 }
 
-// The database is slow, and the token is replaced a little later each time. So that comes before,
+// The database is slow, and the token is ended a little later each time. So that comes before,
 // after and between each of the write's statements, and while it waits for another upload's lock.
-test "once a token has been replaced, no write that it began changes anything" {
+test "once a token has been ended, no write that it began changes anything" {
   set_time_limit(120s)
-  write = each(Write.all)
+  (ending, write) = (each(Ending.all), each(Write.all))
   with_server(() => {
     var holder = add_account("stolen", "admin"), outcomes = List<Bool>()
     for step in 0..=20 {
       upload_two_ways_in()
+      expect admin().post("/accounts/1/token", "").status() == 201
       preview = holder.get("/removal-preview?path=/0").body
       before = saved_rows()
       set_peer("sql", :slow(100ms))
-      (_, (status, _), (token, when_ended)) = tasks.all(
+      (_, (status, _), (ended, when_ended)) = tasks.all(
         () => send_after(300ms, () => try_upload(`{"path":"/prize"}`)),
         () => send_after(400ms, () => write.send(holder, preview)),
         () => {
           wait(75ms * step)
-          (admin().post("/accounts/2/token", "").text_at("token"), saved_rows())
+          (ending.send(), saved_rows())
         },
       )
 
       set_peer("sql", :ok)
       was_made = status is 201 | 204
-      expect saved_rows() == when_ended
+      expect ended.status() == ending.status and saved_rows() == when_ended
       expect was_made or status == 401 and when_ended == before
       outcomes.push_unique(was_made)
 
-      // The admin's new token is the one that lasts.
-      holder = with_token("stolen", token)
+      // What the admin did is what lasts, even if the write made the account a new token.
+      expect open_accounts().has(2) == (ending is :replaced)
+      reopened = if ending is :replaced { ended } else { admin().post("/accounts/2/token", "") }
+      holder = with_token("stolen", reopened.text_at("token"))
       expect holder.get("/pages").status() == 200
     }
 
     expect outcomes == [false, true]
+  })
+}
+
+// Each holds their own account's row and waits for the other's, so the database has to stop one.
+test "when two admins end each other's tokens at once, only one succeeds" {
+  set_time_limit(120s)
+  with_server(() => {
+    admins = [add_account("ann", "admin"), add_account("bo", "admin")]
+    set_peer("sql", :slow(100ms))
+    statuses = tasks.map_index(2, i => admins[i].delete("/accounts/{3 - i}/token").status())
+    set_peer("sql", :ok)
+    expect statuses.sorted() == [204, 401]
+    expect open_accounts() == [if statuses[0] == 204 { 2 } else { 3 }]
   })
 }
 
