@@ -67,6 +67,7 @@ pub fn find(site: Site, groups: TopicGroups, goal: Goal) -> List<Candidate> {
 
   var found = List<Candidate>()
   for at, offer in best_offers(site, groups, goal) {
+    if not counts_for(site, goal, at) { continue }
     if goal is :to_signup and not has_room(site.pages[at]) { continue }
     Offer { anchor, topic } = offer else continue
     if site.clicks(goal, at) is some(now) and now <= anchor.clicks + 1 { continue }
@@ -77,6 +78,14 @@ pub fn find(site: Site, groups: TopicGroups, goal: Goal) -> List<Candidate> {
   }
 
   found
+}
+
+// A route to a signup form helps nobody on a page that no visitor can reach. Nor can one reach a
+// page that leads to it, so a link that's on it helps no page that counts.
+pub fn counts_for(site: Site, goal: Goal, at: Size) -> Bool {
+  require at < site.pages.size
+
+  goal is :from_entrance or site.clicks(:from_entrance, at) is not none
 }
 
 fn has_room(page: Page) -> Bool { page.links.size < page.link_limit }
@@ -141,11 +150,12 @@ test "a link comes from the nearest related page that has room, and then the bus
     == [Candidate { from: 3, to: 5, topic: "seo", goal: :from_entrance, clicks: 1 }]
 }
 
-test "a link toward a signup form goes on the stuck page, if that has room" {
+test "a link toward a signup form goes on the stuck page, if that has room and can be reached" {
   site = Site([
     Page { path: "/join", has_signup_form: true, topics: ["seo"], link_limit: 0 },
-    Page { path: "/stuck", topics: ["seo"] },
-    Page { path: "/full", topics: ["seo"], link_limit: 1, links: ["/broken"] },
+    Page { path: "/stuck", arrivals: 1, topics: ["seo"] },
+    Page { path: "/full", arrivals: 1, topics: ["seo"], link_limit: 1, links: ["/broken"] },
+    Page { path: "/lost", topics: ["seo"], links: ["/stuck"] },
   ])
 
   expect find(site, group_by_topic(site.pages), :to_signup)

@@ -434,6 +434,100 @@ test "suggestions go by a page's latest limit and topics" {
   })
 }
 
+// ## Links that visitors can reach
+
+// Visitors arrive at /, and /webinar is a dead end. Nothing leads to /old.
+fn upload_forgotten_campaign() {
+  upload_pages([
+    Page { path: "/", topics: ["crm"], arrivals: 900, links: ["/signup", "/webinar"] },
+    Page { path: "/signup", topics: ["crm"], has_signup_form: true },
+    Page { path: "/webinar", topics: ["crm"] },
+    Page { path: "/old", topics: ["crm"], links: ["/old/2"] },
+    Page { path: "/old/2", topics: ["crm"] },
+  ])
+}
+
+// Each is "FROM TO GOAL", and then the visitors connected, the pages connected and the clicks
+// saved.
+fn suggested_with_help(query: Str) -> List<Text> {
+  reply = admin().get("/suggestions{query}")
+  var links = suggested(query)
+  for at in 0..links.size {
+    for field in ["visitors_connected", "pages_connected", "clicks_saved"] {
+      links[at].add(" {reply.int_at("suggestions.{at}.help.{field}")}")
+    }
+  }
+
+  links
+}
+
+test "a page that nobody can reach gets no link to a form, and adds nothing to another's help" {
+  with_server(() => {
+    upload_forgotten_campaign()
+    expect suggested_with_help("?goal=to_signup") == ["/webinar /signup to_signup 0 1 0"]
+    upload(`{"path":"/old/2","topics":["crm"],"links":["/webinar"]}`)
+    expect suggested_with_help("?goal=to_signup") == ["/webinar /signup to_signup 0 1 0"]
+  })
+}
+
+test "a page counts once a suggestion above has connected it" {
+  with_server(() => {
+    upload_forgotten_campaign()
+    expect suggested_with_help("?limit=3") == [
+      "/ /old from_entrance 0 2 0",
+      "/old/2 /signup to_signup 0 2 0",
+      "/webinar /signup to_signup 0 1 0",
+    ]
+  })
+}
+
+test "a forgotten campaign counts if visitors still arrive on it" {
+  with_server(() => {
+    upload_forgotten_campaign()
+    expect put_arrivals(`{"path":"/","visitors":900}, {"path":"/old","visitors":4}`).status() == 204
+    expect suggested_with_help("?goal=to_signup") == [
+      "/old/2 /signup to_signup 4 2 0",
+      "/webinar /signup to_signup 0 1 0",
+      "/old /signup to_signup 0 0 5",
+    ]
+  })
+}
+
+test "a site with no entrances gets no suggestions" {
+  with_server(() => {
+    upload_forgotten_campaign()
+    expect put_arrivals("").status() == 204
+    for query in ["", "?goal=from_entrance", "?goal=to_signup"] {
+      expect admin().get("/suggestions{query}").body == `{"suggestions":[],"is_exhaustive":true}`
+    }
+  })
+}
+
+test "a link may lead to a form that nobody can reach yet, and the pages past it then count" {
+  with_server(() => {
+    upload_pages([
+      Page { path: "/", topics: ["crm"], arrivals: 900 },
+      Page { path: "/form", topics: ["crm"], has_signup_form: true, links: ["/help"] },
+      Page { path: "/help", topics: ["crm"] },
+    ])
+
+    expect suggested_with_help("?goal=to_signup")
+      == ["/ /form to_signup 900 1 0", "/help /form to_signup 0 1 0"]
+  })
+}
+
+test "a page that only the link itself lets visitors reach doesn't count toward it" {
+  with_server(() => {
+    upload_pages([
+      Page { path: "/", topics: ["crm"], arrivals: 900 },
+      Page { path: "/form", topics: ["crm"], has_signup_form: true, links: ["/help"] },
+      Page { path: "/help", links: ["/"] },
+    ])
+
+    expect suggested_with_help("?goal=to_signup") == ["/ /form to_signup 900 1 0"]
+  })
+}
+
 // ## Removals
 
 fn unreachable() -> List<Text> { listed_paths(admin().get("/buried?deeper_than=20000")) }
@@ -858,7 +952,7 @@ test "whatever is uploaded after a preview, its removal is made exactly if it's 
   })
 }
 
-test "an editor can add every suggested link" (sketches: Sketches) {
+test "an editor can add every suggested link, and visitors can then see it" (sketches: Sketches) {
   set_time_limit(120s)
   with_server(() => {
     var pages = model.pages_of(sketches)
@@ -868,6 +962,7 @@ test "an editor can add every suggested link" (sketches: Sketches) {
       from = reply.text_at("suggestions.{at}.from")
       to = reply.text_at("suggestions.{at}.to")
       topic = reply.text_at("suggestions.{at}.topic")
+      expect model.clicks_from_entrance(pages, from) is not none
       target = pages.first_where(page => page.path == to) else panic("a link leads nowhere")
       edit source = pages.first_where(page => page.path == from) else panic("a link has no page")
       expect source.is_published and target.is_published and from != to

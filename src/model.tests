@@ -120,11 +120,13 @@ fn clicks_for(pages: [Page], goal: Goal, path: Str) -> Int? {
 }
 
 // Adds the link, and compares every page before and after. Returns the visitors connected, the
-// pages connected and the clicks saved.
+// pages connected and the clicks saved. Toward a signup form, a page counts only if it had a route
+// from an entrance before the link was added.
 pub fn help(pages: [Page], goal: Goal, from: Size, to: Size) -> (Int, Int, Int) {
   var linked = copy pages, visitors = 0, connected = 0, saved = 0
   linked[from].links.push(pages[to].path)
   for page in pages {
+    if goal is :to_signup and clicks_from_entrance(pages, page.path) is none { continue }
     after = clicks_for(linked, goal, page.path) else continue
     if clicks_for(pages, goal, page.path) is some(before) {
       saved += (before - after) * (page.arrivals + 1)

@@ -3,7 +3,8 @@ import json { Json }
 import ./candidates { Candidate, TopicGroups, are_groups_of }
 import ./site { Goal, Site }
 
-// What one link does for one goal. These are compared in the order of their fields.
+// What one link does for one goal, over the pages that count for it. These are compared in the
+// order of their fields.
 pub data Help is Json, Ordered {
   // The arrivals on the pages that are connected.
   visitors_connected: Int = 0,
@@ -71,7 +72,8 @@ pub fn best_link(site: Site, groups: TopicGroups, goal: Goal, max_work: Size) ->
 type Meter {
   clicks: List<Size?>,
   arrivals: List<Int>,
-  // Between measurements, these are all false.
+  // A page that doesn't count starts as seen, so that no search enters it. Between measurements,
+  // no other is.
   is_seen: List<Bool>,
   work: Int = 0,
 }
@@ -80,7 +82,7 @@ fn Meter.new(site: Site, goal: Goal) -> Meter {
   Meter {
     clicks: List.filled_by(site.pages.size, at => site.clicks(goal, at)),
     arrivals: site.pages.map(page => Int(page.arrivals)),
-    is_seen: List.filled(site.pages.size, false),
+    is_seen: List.filled_by(site.pages.size, at => not candidates.counts_for(site, goal, at)),
   }
 }
 

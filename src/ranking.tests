@@ -82,12 +82,25 @@ test "however little work it has, a search connects all of the lost section that
   var rng = random.new(seed)
   sections = List.filled_by(rng.between(1, 5), name => draw_section(edit rng, name, goal))
   var pages = sections.flat_map(section => section)
-  pages.push(Page { path: "/", arrivals: 1, has_signup_form: true, topics: ["seo"] })
+  var home = Page { path: "/", arrivals: 1, has_signup_form: true, topics: ["seo"] }
+
+  // Visitors can reach some of each section that has no way to the form, and often not all of it.
+  if goal is :to_signup {
+    home.links = sections.map(section => section[rng.below(section.size)].path)
+  }
+
+  pages.push(home)
   rng.shuffle(edit pages)
+
+  counted = sections.map(
+    section => section.filter(
+      page => goal is :from_entrance or model.clicks_from_entrance(pages, page.path) is not none
+    )
+  )
 
   best = search(Site(pages), goal, max_work).best else panic("a link would help")
   expect (best.help.visitors_connected, best.help.pages_connected)
-    == sections.map(section => (section.sum(page => page.arrivals), Int(section.size))).max()
+    == counted.map(section => (section.sum(page => page.arrivals), Int(section.size))).max()
 }
 
 // The section's pages all link to each other. Between it and the home page is a corridor of pages
@@ -105,6 +118,9 @@ fn add_deep_section(edit pages: List<Page>, goal: Goal, size: Size, corridor: Si
     pages[at].topics = ["seo"]
     for to in first + corridor..pages.size { pages[at].links.push("/{to}") }
   }
+
+  // A shortcut to the form helps only if visitors can get into the section.
+  if goal is :to_signup { pages[0].links.push("/{first + corridor}") }
 }
 
 test "however little work it has, a search finds a shortcut for the deep section that gains most" (
@@ -140,4 +156,16 @@ test "of two links that connect as much, the one that makes the shorter route is
   ])
 
   expect search(site, :from_entrance, 1000).best?.link.from == 0
+}
+
+test "clicks that are saved on a page that nobody can reach count for nothing" {
+  site = Site([
+    Page { path: "/", arrivals: 2, topics: ["seo"], links: ["/middle"] },
+    Page { path: "/middle", links: ["/join"] },
+    Page { path: "/join", has_signup_form: true, topics: ["seo"] },
+    Page { path: "/lost", topics: ["seo"], links: ["/"] },
+  ])
+
+  best = search(site, :to_signup, 1000).best else panic("a link would help")
+  expect best.link.from == 0 and best.help == Help { clicks_saved: 3 }
 }

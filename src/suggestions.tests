@@ -35,6 +35,7 @@ test "with little work, each link helps as it says, and most if the list is exha
   var pages = model.draw_site(edit rng)
   planned = plan(Site(pages), Goal.all, 3, max_work)
   for Ranked { link, help } in planned.links {
+    expect model.clicks_from_entrance(pages, pages[link.from].path) is not none
     stated = (help.visitors_connected, help.pages_connected, help.clicks_saved)
     expect stated == model.help(pages, link.goal, link.from, link.to) and stated > (0, 0, 0)
     if planned.is_exhaustive { expect stated == model.most_help(pages, Goal.all) }
