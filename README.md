@@ -65,6 +65,7 @@ These hold for the pages as they were read from the database, whenever a request
 - The buried pages are exactly the published pages that have no route from an entrance, or only longer ones than was asked.
 - A cluster's number of clicks is the length of a shortest route from an entrance to any of its pages, and its arrivals are the sum over its pages.
 - A suggested link is new, joins two different published pages that both have its topic, and is in its list only once.
+- A suggested link is on a page that has a route from an entrance, once the links above it have been added.
 - Adding all of a list's links takes no page over its link limit.
 - A list says that it's exhaustive only if every search behind it, for each link and each goal, said so. Of the links that are found for the two goals, the one with more stated help is chosen. The searches themselves are only tested.
 - A preview lists exactly the remaining pages that have a route, but only by way of a removed page.
@@ -81,6 +82,7 @@ The proofs stop at the functions that work out each answer. They don't see what 
 - Saving, replacing, reading and deleting the rows, turning a suggestion's pages into paths, and the JSON. The whole server is compared with a slow model on generated sites, with uploads between a preview and its removal, and with a separate search on the largest site.
 - That the lock makes writers take turns, so that nothing changes the site between a removal's check and its delete. Tests race a removal against another, against an upload of pages and against an upload of counts.
 - That the second check refuses a token that has been ended, and that ending one waits for a write that has passed it. A test races each route that writes against both routes that end a token.
-- That each link in a list helps as much as it says, that no link helps more if the list is exhaustive, and that a list ends early only when no link would help. These are compared with the model. A search that's cut short is tested to help the best of several separate sections, whether they're lost or just deep.
+- Which accounts are listed, their `has_token`, that the list shows no token or hash, and that ending a token leaves `ADMIN_TOKEN` working.
+- That each link in a list helps as much as it says, counting only the pages that can be reached for `to_signup`, that no link helps more if the list is exhaustive, and that a list ends early only when no link would help. These are compared with the model. A search that's cut short is tested to help the best of several separate sections, whether they're lost or just deep.
 - The order of each list, that no page or cluster is listed twice, a page's broken links, which pages a campaign selects, and that a true preview is accepted.
 - Who may call each route, and the limits on a site's size.

@@ -25,6 +25,11 @@ pub spec fn Candidate.is_allowed(self, pages: [Page]) -> Bool {
   @joins_related_pages(pages) and pages[@from].links.size < pages[@from].link_limit
 }
 
+// Whether a visitor can get to the page that it's on.
+pub spec fn Candidate.is_reachable(self, site: Site) -> Bool {
+  @from < site.pages.size and site.clicks(:from_entrance, @from) is not none
+}
+
 // The published pages that have each topic. Adding a link doesn't change these, so a whole list of
 // suggestions only has to compare the topics' names once.
 pub type TopicGroups = Map<Label, List<Size>>
@@ -63,7 +68,7 @@ pub fn group_by_topic(pages: [Page]) -> TopicGroups {
 // that's at least as long, and so helps no page more.
 pub fn find(site: Site, groups: TopicGroups, goal: Goal) -> List<Candidate> {
   proved require are_groups_of(site.pages, groups)
-  claim every link in result { link.is_allowed(site.pages) }
+  claim every link in result { link.is_allowed(site.pages) and link.is_reachable(site) }
 
   var found = List<Candidate>()
   for at, offer in best_offers(site, groups, goal) {

@@ -39,6 +39,7 @@ pub data Choice { best: Ranked?, is_exhaustive: Bool }
 pub fn best_link(site: Site, groups: TopicGroups, goal: Goal, max_work: Size) -> Choice {
   proved require are_groups_of(site.pages, groups)
   claim if result.best is some(best) { best.link.is_allowed(site.pages) }
+  claim if result.best is some(best) { best.link.is_reachable(site) }
 
   steps = site.search(goal).steps
   var meter = Meter(site, goal)

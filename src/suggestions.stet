@@ -1,6 +1,6 @@
 // Suggests a few links, each the one that helps most once those before it have been added.
 import ./candidates { TopicGroups, are_groups_of }
-import ./page { Page }
+import ./page { Page, PagePath }
 import ./ranking { Choice, Ranked }
 import ./site { Goal, Site }
 
@@ -14,10 +14,33 @@ spec fn added_to(links: [Ranked], page: Size) -> Int {
   links.count(ranked => ranked.link.from == page)
 }
 
+// Whether a visitor can follow `route` from an entrance to `page`, once these links are added.
+spec fn is_way_in(pages: [Page], added: [Ranked], page: Size, route: [Size]) -> Bool {
+  route.size > 0
+    and (every at in 0..route.size { route[at] < pages.size and pages[route[at]].is_published })
+    and pages[route[0]].arrivals > 0
+    and route[route.size - 1] == page
+    and every at in 1..route.size { has_link(pages, added, route[at - 1], pages[route[at]].path) }
+}
+
+spec fn has_link(pages: [Page], added: [Ranked], from: Size, path: PagePath) -> Bool {
+  from < pages.size and pages[from].links.has(path) or any ranked in added {
+    ranked.link.from == from and ranked.link.to < pages.size and pages[ranked.link.to].path == path
+  }
+}
+
+// Whether each link is on a page that a visitor can reach, once those above it are added.
+spec fn are_reachable(pages: [Page], links: [Ranked]) -> Bool {
+  every at in 0..links.size {
+    any route: List<Size> { is_way_in(pages, links[..at], links[at].link.from, route) }
+  }
+}
+
 pub fn plan(site: Site, goals: [Goal], limit: Size, max_work: Size = work_per_choice) -> Plan {
   claim result.links.size <= limit
   claim every ranked in result.links { ranked.link.joins_related_pages(site.pages) }
   claim are_distinct(result.links)
+  claim are_reachable(site.pages, result.links)
 
   // Adding all of the links takes no page over its limit.
   claim every at in 0..site.pages.size {
@@ -36,6 +59,7 @@ pub fn plan(site: Site, goals: [Goal], limit: Size, max_work: Size = work_per_ch
     invariant links.size <= limit and has_links(site.pages, links, trial.pages)
     invariant every ranked in links { ranked.link.joins_related_pages(site.pages) }
     invariant are_distinct(links)
+    invariant are_reachable(site.pages, links)
     invariant every at in 0..site.pages.size {
       added_to(links, at) == 0 or trial.pages[at].links.size <= site.pages[at].link_limit
     }
@@ -43,6 +67,7 @@ pub fn plan(site: Site, goals: [Goal], limit: Size, max_work: Size = work_per_ch
     choice = best_for_any(trial, groups, goals, max_work)
     if not choice.is_exhaustive { is_exhaustive = false }
     best = choice.best else break
+    proof next_is_reachable(site.pages, links, trial, best)
     trial = with_link(trial, best.link.from, best.link.to)
     links.push(best)
   }
@@ -53,6 +78,7 @@ pub fn plan(site: Site, goals: [Goal], limit: Size, max_work: Size = work_per_ch
 fn best_for_any(site: Site, groups: TopicGroups, goals: [Goal], max_work: Size) -> Choice {
   proved require are_groups_of(site.pages, groups)
   claim if result.best is some(best) { best.link.is_allowed(site.pages) }
+  claim if result.best is some(best) { best.link.is_reachable(site) }
   claim result.is_exhaustive == every goal in goals {
     ranking.best_link(site, groups, goal, max_work).is_exhaustive
   }
@@ -92,16 +118,31 @@ spec fn has_links(before: [Page], links: [Ranked], after: [Page]) -> Bool {
     and (every at in 0..before.size {
       after[at].path == before[at].path
         and after[at].is_published == before[at].is_published
+        and after[at].arrivals == before[at].arrivals
         and after[at].topics == before[at].topics
         and after[at].link_limit == before[at].link_limit
         and after[at].links.size == before[at].links.size + added_to(links, at)
-        and every path in before[at].links { after[at].links.has(path) }
+        and (every path in before[at].links { after[at].links.has(path) })
+        and every path in after[at].links { has_link(before, links, at, path) }
     })
     and every ranked in links {
       ranked.link.from < after.size
         and ranked.link.to < after.size
         and after[ranked.link.from].links.has(after[ranked.link.to].path)
     }
+}
+
+// A route on the site that has the links is a way in on the one that doesn't.
+proof fn next_is_reachable(pages: [Page], links: [Ranked], trial: Site, next: Ranked) {
+  require has_links(pages, links, trial.pages), are_reachable(pages, links)
+  require next.link.is_reachable(trial)
+  claim are_reachable(pages, links + [next])
+
+  if trial.route(:from_entrance, next.link.from) is some(route) {
+    prove is_way_in(pages, links, next.link.from, route)
+    prove (links + [next])[..links.size] == links
+    prove every at in 0..links.size { (links + [next])[..at] == links[..at] }
+  }
 }
 
 test "a page with room for one link gets one, and a later link may build on an earlier one" {
