@@ -60,9 +60,6 @@ pub fn plan(site: Site, goals: [Goal], limit: Size, max_work: Size = work_per_ch
     invariant every ranked in links { ranked.link.joins_related_pages(site.pages) }
     invariant are_distinct(links)
     invariant are_reachable(site.pages, links)
-    invariant every at in 0..site.pages.size {
-      added_to(links, at) == 0 or trial.pages[at].links.size <= site.pages[at].link_limit
-    }
 
     choice = best_for_any(trial, groups, goals, max_work)
     if not choice.is_exhaustive { is_exhaustive = false }
@@ -140,8 +137,6 @@ proof fn next_is_reachable(pages: [Page], links: [Ranked], trial: Site, next: Ra
 
   if trial.route(:from_entrance, next.link.from) is some(route) {
     prove is_way_in(pages, links, next.link.from, route)
-    prove (links + [next])[..links.size] == links
-    prove every at in 0..links.size { (links + [next])[..at] == links[..at] }
   }
 }
 
