@@ -72,6 +72,41 @@ def depths(pages, starts, backward=False):
     return found
 
 
+def check_links_to_signup(pages, arrivals):
+    """Each link has to be on a page that can be reached, and its help may count only those."""
+    links = call("GET", "/suggestions?limit=20&goal=to_signup")["suggestions"]
+    assert len(links) == 20
+    by_path = {page["path"]: {**page, "links": list(page["links"])} for page in pages}
+    before = depths(pages, [path_of(10_000)], backward=True)
+    for link in links[:6]:  # Each takes this script a second.
+        reachable = depths(by_path.values(), arrivals)
+        assert link["from"] in reachable
+        by_path[link["from"]]["links"].append(link["to"])
+        after = depths(by_path.values(), [path_of(10_000)], backward=True)
+        connected = [path for path in reachable if path in after and path not in before]
+        assert link["help"] == {
+            "visitors_connected": sum(arrivals.get(path, 0) for path in connected),
+            "pages_connected": len(connected),
+            "clicks_saved": sum(
+                (before[path] - after[path]) * (1 + arrivals.get(path, 0))
+                for path in reachable if path in before
+            ),
+        }
+        before = after
+
+
+def check_accounts():
+    """Nothing limits their number, and the list has to have them all."""
+    account = {"name": "x" * 100, "role": "editor"}
+    with ThreadPoolExecutor(8) as pool:
+        list(pool.map(lambda _: call("POST", "/accounts", account, 201), range(2000)))
+    for number in (1000, 2001):
+        call("POST", f"/accounts/{number}/token", status=201)
+    call("DELETE", "/accounts/1000/token", status=204)
+    listed = call("GET", "/accounts")["accounts"]
+    assert [(a["id"], a["has_token"]) for a in listed] == [(n, n == 2001) for n in range(1, 2002)]
+
+
 def check_routes():
     pages = make_pages()
     by_path = {page["path"]: page for page in pages}
@@ -103,6 +138,7 @@ def check_routes():
         source, target = by_path[link["from"]], by_path[link["to"]]
         assert link["topic"] in source["topics"] and link["topic"] in target["topics"]
         assert len(source["links"]) < source["link_limit"]
+    check_links_to_signup(pages, dict.fromkeys(entrances, 10**9))
 
     with ThreadPoolExecutor(12) as pool:
         replies = pool.map(lambda _: call("GET", "/pages"), range(12))
@@ -129,6 +165,7 @@ def wait_until_up():
 server = subprocess.Popen([os.environ["PROGRAM"]], env={**os.environ, "ADMIN_TOKEN": TOKEN})
 try:
     wait_until_up()
+    check_accounts()
     check_routes()
 finally:
     server.terminate()
