@@ -1,7 +1,7 @@
 # Notes
 
 ## Open questions
-There are none.
+- **Should there be a limit on accounts?** Here there's none, and the list comes in one reply. So a thief who added millions could make it fail (README.md has the figures), though a token could still be ended by its account's id.
 
 ## Rules that must always hold
 1. Every depth that I'm told is the length of a real shortest path through published pages. If I'm told that there's no path, there's none.

@@ -59,6 +59,8 @@ A site can have 20,000 pages, 1,000,000 links and 100 MB of text, and an upload 
 
 **Give the server 4 GB for a site of that size.** With 50 topics on every page, a report takes 0.4 to 0.7 GB. Three run at once, and with uploads and removals beside them the server has peaked at 2.6 GB. Under a limit of 3 GB, some of those uploads got a 500. Nothing but memory and the limit on all requests bounds how many uploads are read at once, and each can take 0.3 GB, so send large ones a few at a time. Even with 4 GB, eight at once beside three reports have led to a 500, and more have led to 503s for the reports. slow/heaviest-load.py measures the peak.
 
+Nothing limits the number of accounts. With names of 200 bytes, a list of two million took 4 seconds, and one of three million got a 507.
+
 ## What's proved
 These hold for the pages as they were read from the database, whenever a request gets an answer.
 - A page's number of clicks is the length of a real route through published pages, and no route is shorter. It's null only if there's no route. The route that's shown for a page is the paths of one of those shortest ones.

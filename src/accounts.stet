@@ -9,7 +9,11 @@ import server/verbs { Verbs }
 import ./access { Admin, Role }
 
 pub fn add_routes(edit router: http.Router<access.Bearer>) {
-  router.query("GET /accounts", list_accounts)
+  // Nothing limits how many accounts a thief can add, and the list has to show them all.
+  router.with(http.Options { cpu: 10s, memory: 1 << 30 }, group => {
+    group.query("GET /accounts", list_accounts)
+  })
+
   router.change("POST /accounts", add_account)
 
   // A token is never stored, so a retry can't be sent the same one. It gets a new one.
