@@ -1,17 +1,20 @@
 # Notes
 
 ## Open questions
-- **Should there be a limit on accounts?** Here there's none, and the list comes in one reply. So a thief who added millions could make it fail (README.md has the figures), though a token could still be ended by its account's id.
+None.
 
 ## Rules that must always hold
 1. Every depth that I'm told is the length of a real shortest path through published pages. If I'm told that there's no path, there's none.
 2. A suggested link is a new one, between two published pages that share a topic.
 3. If I add every link in a list of suggestions, none of them takes a page over its link limit.
 4. Removing pages strands exactly the pages that the preview listed, whatever was uploaded in between.
-5. A cluster is listed as having no way out exactly when its pages all lead to each other, none has a signup form, and no link leads from it to another published page.
+5. A cluster is listed as having no way out exactly when its pages all lead to each other, none has a signup form, no link leads from it to another published page, and at least one of them isn't final.
 6. Only a publisher changes pages or counts by uploading them, and a stranger can't see or change anything.
 7. Once I'm told that a token has been ended, by either route, it changes nothing more, even by a request that had already begun.
 8. Every suggested link is on a page that a visitor can reach, once I've added the links above it.
+9. I'm never suggested a link that's declined, that leads to a hidden page, or that's on a final page.
+10. Marks and declined links change only by their own routes, whatever is uploaded or removed.
+11. Marking a page never changes a depth, or what a preview says will be stranded.
 
 ## Other rules
 - A database holds one site.
@@ -25,6 +28,8 @@
 - A link to a draft or to an unknown path is broken, and leads nowhere. A draft is never an entrance or a signup form.
 - A count for an unknown path is kept, and applies once that page is uploaded.
 - For `to_signup`, all three numbers of a link's help count only the pages that have a route from an entrance, with the suggestions above it added and before the link itself is. The page that it leads to needn't have one yet.
+- A hidden page counts for nothing in a link's help for `from_entrance`, and a final page and its arrivals count for nothing for `to_signup`. Each still counts for the other goal, and the pages beyond it count as before.
+- When a link is declined, the best one that's allowed takes its place, even if that helps the same page by a longer route. The link in the other direction may still be suggested.
 - A link that helps nothing is never suggested, so a site with no entrances gets an empty list.
 - Of two links that do as much for a goal, the one that makes the shorter route is suggested.
 - The service never adds a suggested link. The editor adds it to the real page, and the publishing tool uploads that.
@@ -32,7 +37,11 @@
 - A removal deletes the pages that its preview listed, even one that has left the campaign since, because the editor agreed to that path. It deletes none that have joined the campaign since. Links to them stay, as broken links, and a later upload brings a page back.
 - A preview that names an unknown path or campaign gets 404. A removal with more than 20,000 paths in one of its lists gets 400.
 - A cluster's clicks from an entrance are to its nearest page, and its arrivals are those on all of its pages.
+- Marks and declined links belong to paths, and all editors share them. They stay when a page is uploaded again, unpublished or removed, count toward their limits meanwhile, and apply if it comes back.
+- Setting a mark or declining a link gets 404 if a path has no page, even if it's marked or declined already. A draft is a page. Clearing and taking back work on any well-formed path.
+- There can be 20,000 marked paths and 20,000 declined links, and a request that would leave more gets 409. One with more than 20,000 entries gets 400, even if some are repeats or only clear marks. A 400 comes before a 404, and that before a 409.
 - A publisher can unpublish a page by uploading it, with no preview, since that reports what has already happened on the site.
+- Nothing limits the number of accounts, and their list comes in one reply. If it's too long to send, a token can still be ended by its account's id.
 - Only an admin lists accounts or ends a token. The list never shows a token or a hash, and `ADMIN_TOKEN` doesn't count toward `has_token`.
 - Ending a token gets 204 even if there was none, and 404 for an unknown account. The account stays listed, and a new token opens it again. An admin may end their own token.
 - Both routes that end a token ignore an `idempotency-key`, so a repeat also ends a token that was handed out in between.
