@@ -47,6 +47,8 @@ Each needs a bearer token, apart from `GET /healthz`. `ADMIN_TOKEN` belongs to a
 | `GET /suggestions?limit=5&goal=` | editor | Up to 20 new links. Set `goal` to `from_entrance` or `to_signup` to get only that kind |
 | `GET /removal-preview?campaign=&path=` | editor | What removing a campaign, some paths or both would do. `path` may be repeated |
 | `POST /removals` | editor | Takes a preview as it was returned, and removes its pages. It's 409 if the preview is no longer true |
+| `POST /marks` | editor | Replaces both marks of each of `{"marks": [{"path", "is_hidden", "is_final"}]}`, all or none. A mark that's left out is false, so a bare path clears both |
+| `GET /marks` | editor | The paths that have a mark, in that form and in order of path |
 
 A page has a `path`, and may have a `title`, a `campaign`, `topics`, `links` (the paths that it links to), `is_published` (true), `has_signup_form` (false) and a `link_limit` (100).
 

@@ -81,6 +81,9 @@ Pages is tables.Shared { name = "page" }
 pub type ArrivalCounts {}
 ArrivalCounts is tables.Shared { name = "arrival" }
 
+pub type Marks {}
+Marks is tables.Shared { name = "mark" }
+
 type SiteLock {}
 SiteLock is tables.Shared { name = "site_lock" }
 
@@ -102,6 +105,8 @@ pub fn select_site(_: Editor) -> sql.Statement<Page> {
     """
 }
 
+pub fn pages_to_look_up(_: Editor) -> sql.Rows<Pages> { Pages.rows().read_only() }
+
 pub fn pages_to_upload(publisher: Publisher, edit tx: Tx) -> sql.Writable<Pages, sql.Everyone> {
   lock_site(publisher.caller, edit tx)
   Pages.rows()
@@ -118,6 +123,13 @@ pub fn arrivals_to_upload(
 ) -> sql.Writable<ArrivalCounts, sql.Everyone> {
   lock_site(publisher.caller, edit tx)
   ArrivalCounts.rows()
+}
+
+pub fn marks_to_list(_: Editor) -> sql.Rows<Marks> { Marks.rows().read_only() }
+
+pub fn marks_to_change(editor: Editor, edit tx: Tx) -> sql.Writable<Marks, sql.Everyone> {
+  lock_site(editor, edit tx)
+  Marks.rows()
 }
 
 // Every function that lets a caller change the site has to call this first. Then what the caller

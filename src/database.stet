@@ -63,5 +63,16 @@ pub Migrations is db.Schema {
           add column text_bytes integer not null default 0
         """,
     ),
+    // A mark has no foreign key, since it stays when its page is removed.
+    db.step(
+      "create_mark",
+      """
+        create table mark (
+          path text collate "C" primary key,
+          is_hidden boolean not null,
+          is_final boolean not null,
+          check (is_hidden or is_final))
+        """,
+    ),
   ]
 }

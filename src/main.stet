@@ -11,12 +11,13 @@ import server/http
 import ./access { Role }
 import ./accounts
 import ./database
+import ./marks
 import ./removals
 import ./reports
 import ./uploads
 
-// Only these functions write to the database. One that changes pages or counts has to take the
-// site's lock first, and to claim that it does.
+// Only these functions write to the database. One that changes anything but accounts has to take
+// the site's lock first, and to claim that it does.
 claim never uses Db.write except [
   accounts.add_account,
   accounts.replace_token,
@@ -24,6 +25,7 @@ claim never uses Db.write except [
   uploads.upload_pages,
   uploads.replace_arrivals,
   removals.delete_pages,
+  marks.set_marks,
 ]
 
 // No write is made with a token that has been ended.
@@ -34,6 +36,7 @@ fn add_routes(edit router: http.Router<access.Bearer>) {
   uploads.add_routes(edit router)
   reports.add_routes(edit router)
   removals.add_routes(edit router)
+  marks.add_routes(edit router)
   router.health("/healthz", () => true)
 }
 

@@ -725,6 +725,118 @@ test "a removal whose reply is lost can be sent again" {
   })
 }
 
+// ## Marks
+
+// `marks` is JSON objects with commas between them.
+fn try_mark(marks: Str) -> Reply { admin().post("/marks", "\{\"marks\":[{marks}]}") }
+
+fn mark(marks: Str) { expect try_mark(marks).status() == 204 }
+
+fn listed_marks() -> Text { admin().get("/marks").json_at("marks") }
+
+// Gives every page the topic crm, and / 900 arrivals.
+fn upload_crm(pages: [Page]) {
+  upload_pages(pages.map(page => Page {
+    ..page,
+    topics: ["crm"],
+    arrivals: if page.path == "/" { 900 } else { page.arrivals },
+  }))
+}
+
+fn upload_loop() {
+  upload_crm([
+    Page { path: "/", links: ["/x"] },
+    Page { path: "/x", links: ["/y"] },
+    Page { path: "/y", links: ["/x"] },
+  ])
+}
+
+fn remove_page(path: Str) {
+  expect admin().post("/removals", admin().get("/removal-preview?path={path}").body).status() == 204
+}
+
+test "a request replaces both marks of each path that it lists, for every editor" {
+  with_server(() => {
+    upload_loop()
+    upload(`{"path":"/Z","is_published":false}`)
+    ann = add_account("ann", "editor")
+    expect ann.get("/marks").body == `{"marks":[]}`
+    mark(`{"path":"/y","is_hidden":true}, {"path":"/x","is_hidden":true,"is_final":true}`)
+    mark("")
+    changes = `{"marks":[{"path":"/y","is_final":true}, {"path":"/Z","is_hidden":true}]}`
+    expect ann.post("/marks", changes).status() == 204
+    expect ann.get("/marks").body
+      == `{"marks":[{"path":"/Z","is_hidden":true,"is_final":false},`
+        + `{"path":"/x","is_hidden":true,"is_final":true},`
+        + `{"path":"/y","is_hidden":false,"is_final":true}]}`
+
+    mark(`{"path":"/x"}, {"path":"/y","is_hidden":false,"is_final":false}`)
+    expect listed_marks() == `[{"path":"/Z","is_hidden":true,"is_final":false}]`
+  })
+}
+
+test "a request with an unknown or a repeated path changes no mark" {
+  with_server(() => {
+    upload_loop()
+    mark(`{"path":"/y","is_final":true}`)
+    for (bad, status) in [
+      (`{"path":"/typo","is_hidden":true}`, 404),
+      (`{"path":"/typo","is_final":true}`, 404),
+      (`{"path":"/x","is_hidden":true}`, 400),
+      (`{"path":"/x"}`, 400),
+      (`{"path":"typo"}`, 400),
+      (`{"path":"/","hidden":true}`, 400),
+    ] {
+      expect try_mark(`{"path":"/x","is_hidden":true}, {"path":"/y"},` + bad).status() == status
+    }
+
+    mark(`{"path":"/typo"}`)
+    expect listed_marks() == `[{"path":"/y","is_hidden":false,"is_final":true}]`
+  })
+}
+
+test "a mark outlasts an upload and a removal, and can be cleared without its page" {
+  with_server(() => {
+    upload_loop()
+    mark(`{"path":"/y","is_hidden":true}`)
+    before = listed_marks()
+    upload(`{"path":"/y","is_published":false}`)
+    expect put_arrivals("").status() == 204
+    remove_page("/y")
+    expect try_mark(`{"path":"/y","is_final":true}`).status() == 404 and listed_marks() == before
+    mark(`{"path":"/y"}`)
+    expect listed_marks() == "[]"
+  })
+}
+
+const nearly_all_marks: Sql = """
+  insert into mark select '/' || n, true, false from generate_series(1, 19999) n
+  """
+
+test "when two editors want the last mark, only one gets it" {
+  test_db.run(main, database.Migrations.steps, inserts: [nearly_all_marks], () => {
+    upload(`{"path":"/new0"}, {"path":"/new1"}, {"path":"/1"}, {"path":"/late"}`)
+    set_peer("sql", :slow(100ms))
+    statuses =
+      tasks.map_index(2, i => try_mark("\{\"path\":\"/new{i}\",\"is_final\":true}").status())
+    set_peer("sql", :ok)
+    expect statuses.sorted() == [204, 409]
+
+    // What counts is how many a request would leave.
+    mark(`{"path":"/1","is_final":true}`)
+    mark(`{"path":"/late","is_final":true}, {"path":"/2"}`)
+    expect test_db.rows("select count(*) from mark") == [["20000"]]
+  })
+}
+
+test "a request can list 20,000 marks, and no more" {
+  with_server(() => {
+    marks = List.filled_by(20_001, n => "\{\"path\":\"/{n}\"}")
+    expect try_mark(marks.join(",")).status() == 400
+    mark(marks[1..].join(","))
+  })
+}
+
 // ## Ending a token
 
 // The two routes by which the admin ends account 2's token.
@@ -741,7 +853,7 @@ fn Ending.send(self) -> Reply {
 }
 
 // There's one for each route that writes.
-type Write = add_account | replace_token | end_token | upload_pages | upload_counts | remove
+type Write = add_account | replace_token | end_token | upload_pages | upload_counts | remove | mark
 
 fn Write.send(self, client: TestClient, preview: Str) -> Reply {
   match self {
@@ -751,12 +863,14 @@ fn Write.send(self, client: TestClient, preview: Str) -> Reply {
     :upload_pages => client.post("/pages", `{"pages":[{"path":"/1"}]}`)
     :upload_counts => client.put("/arrivals", `{"arrivals":[]}`)
     :remove => client.post("/removals", preview)
+    :mark => client.post("/marks", `{"marks":[{"path":"/0","is_hidden":true}]}`)
   }
 }
 
 fn saved_rows() -> List<List<Text?>> {
   test_db.rows("""
     select page::text from page union all select arrival::text from arrival
+    union all select mark::text from mark
     union all select id::text from account
     union all select account::text from account where id <> 2 order by 1
     """)
@@ -771,6 +885,7 @@ test "once a token has been ended, no write that it began changes anything" {
     var holder = add_account("stolen", "admin"), outcomes = List<Bool>()
     for step in 0..=20 {
       upload_two_ways_in()
+      mark(`{"path":"/0"}`)
       expect admin().post("/accounts/1/token", "").status() == 201
       preview = holder.get("/removal-preview?path=/0").body
       before = saved_rows()
@@ -1012,11 +1127,13 @@ fn set_up_team(name: Str) -> Customer {
   expect editor.get("/removal-preview?path=/{name}").status() == 200
   expect editor.post("/removals", editor.get("/removal-preview?path=/{name}/old").body).status()
     == 204
+  expect editor.post("/marks", "\{\"marks\":[\{\"path\":\"/{name}\",\"is_final\":true}]}").status()
+    == 204
   Customer {
     people: [tool, editor],
     staff: [admin()],
     staff_only: ["/accounts/*"],
-    refused: [(editor, "POST PUT PATCH DELETE /* except /removals")],
+    refused: [(editor, "POST PUT PATCH DELETE /* except /removals /marks")],
   }
 }
 
@@ -1033,12 +1150,13 @@ test "a stranger can't read or change the site" {
     for stranger in [anonymous(), with_token("eve", "a token that was never issued")] {
       for route in [
         "/pages", "/page?path=/", "/buried", "/dead-ends", "/suggestions",
-        "/removal-preview?path=/",
+        "/removal-preview?path=/", "/marks",
       ] {
         expect stranger.get(route).status() == 401
       }
 
       expect stranger.post("/removals", preview).status() == 401
+      expect stranger.post("/marks", `{"marks":[]}`).status() == 401
       expect stranger.put("/arrivals", `{"arrivals":[]}`).status() == 401
     }
   })

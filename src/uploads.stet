@@ -105,7 +105,7 @@ fn replace_arrivals(publisher: Publisher, edit tx: Tx, all: AllArrivals) {
   _ = tx.insert_all(counts, all.arrivals)
 }
 
-fn refuse_repeats(paths: [PagePath]) {
+pub fn refuse_repeats(paths: [PagePath]) {
   if Set.of(paths).size < paths.size {
     fail error.bad_request("A path is listed twice.", code: "repeated_path")
   }
