@@ -40,10 +40,10 @@ Each needs a bearer token, apart from `GET /healthz`. `ADMIN_TOKEN` belongs to a
 | `DELETE /accounts/:id/token` | admin | Ends that token, if there is one, and makes no other. The account stays, and a new token opens it again |
 | `POST /pages` | publisher | Adds or replaces each of `{"pages": […]}`, all or none |
 | `PUT /arrivals` | publisher | Replaces all of the counts with `{"arrivals": [{"path", "visitors"}]}` |
-| `GET /pages` | editor | Every page, with `clicks_from_entrance` and `clicks_to_signup`, which are null if there's no route |
+| `GET /pages` | editor | Every page, with `clicks_from_entrance` and `clicks_to_signup`, which are null if there's no route, and `is_hidden` and `is_final` |
 | `GET /page?path=` | editor | One page, with a shortest route of each kind, and its broken links |
-| `GET /buried?deeper_than=3` | editor | The published pages that can't be reached, and then those that are deeper than that, deepest first |
-| `GET /dead-ends` | editor | The clusters with no way out, with the most arrivals first, and then the nearest to an entrance |
+| `GET /buried?deeper_than=3` | editor | The published pages that can't be reached, and then those that are deeper than that, deepest first. `left_out` counts those that aren't listed because they're hidden |
+| `GET /dead-ends` | editor | The clusters with no way out, with the most arrivals first, and then the nearest to an entrance. `left_out` counts those that aren't listed because all of their pages are final |
 | `GET /suggestions?limit=5&goal=` | editor | Up to 20 new links. Set `goal` to `from_entrance` or `to_signup` to get only that kind |
 | `GET /removal-preview?campaign=&path=` | editor | What removing a campaign, some paths or both would do. `path` may be repeated |
 | `POST /removals` | editor | Takes a preview as it was returned, and removes its pages. It's 409 if the preview is no longer true |

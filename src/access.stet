@@ -99,8 +99,11 @@ pub fn accounts_to_list(admin: Admin) -> sql.Rows<Accounts> {
 // Every page, in order of path. It's one statement, so it never sees half of an upload.
 pub fn select_site(_: Editor) -> sql.Statement<Page> {
   """
-    select page.*, coalesce(arrival.visitors, 0) as arrivals
-    from {Pages.rows()} left join {ArrivalCounts.rows()} on arrival.path = page.path
+    select page.*, coalesce(arrival.visitors, 0) as arrivals,
+      coalesce(mark.is_hidden, false) as is_hidden, coalesce(mark.is_final, false) as is_final
+    from {Pages.rows()}
+      left join {ArrivalCounts.rows()} on arrival.path = page.path
+      left join {Marks.rows()} on mark.path = page.path
     order by page.path
     """
 }

@@ -113,6 +113,17 @@ pub fn clusters(site: Site) -> List<List<Size>> {
   stuck
 }
 
+// Leaves out the clusters where every visit is meant to end, and keeps the others whole.
+pub fn unintended(pages: [Page], found: [List<Size>]) -> List<List<Size>> {
+  claim every members: List<Size> {
+    result.has(members)
+      == (found.has(members)
+        and any page in members { page < pages.size and not pages[page].is_final })
+  }
+
+  found.filter(members => not members.all(page => pages[page].is_final))
+}
+
 fn is_stuck(pages: [Page], members: [Size]) -> Bool {
   claim result == is_published_without_form(pages, members)
 

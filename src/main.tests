@@ -342,7 +342,7 @@ test "unless it's asked for more, a report buries pages past three clicks, and s
 
 test "buried pages are listed worst first, without drafts" {
   with_server(() => {
-    expect admin().get("/buried").body == `{"pages":[]}`
+    expect admin().get("/buried").body == `{"pages":[],"left_out":0}`
     upload_example()
     expect listed_paths(admin().get("/buried")) == ["/story"]
     expect listed_paths(admin().get("/buried?deeper_than=1"))
@@ -809,6 +809,61 @@ test "a mark outlasts an upload and a removal, and can be cleared without its pa
   })
 }
 
+// Nothing leads to /guide or /thanks.
+fn upload_thank_you_page() {
+  upload_crm([
+    Page { path: "/", links: ["/signup", "/blog"] },
+    Page { path: "/signup", has_signup_form: true, link_limit: 0 },
+    Page { path: "/blog", links: ["/signup"] },
+    Page { path: "/guide", links: ["/signup"] },
+    Page { path: "/thanks" },
+  ])
+
+  mark(`{"path":"/thanks","is_hidden":true,"is_final":true}`)
+}
+
+test "a thank-you page isn't listed as buried or as a dead end, but is still a page" {
+  with_server(() => {
+    upload_thank_you_page()
+    buried = admin().get("/buried")
+    expect listed_paths(buried) == ["/guide"] and buried.int_at("left_out") == 1
+    expect admin().get("/dead-ends").body == `{"clusters":[],"left_out":1}`
+
+    thanks = `{"path":"/thanks","title":"","campaign":null,"is_published":true,"is_hidden":true,`
+      + `"is_final":true,"arrivals":0,"clicks_from_entrance":null,"clicks_to_signup":null}`
+    expect admin().get("/pages").json_at("pages.4") == thanks
+    expect admin().get("/page?path=/thanks").json_at("page") == thanks
+  })
+}
+
+test "a cluster is left out only if all of its pages are final" {
+  with_server(() => {
+    upload_loop()
+    mark(`{"path":"/x","is_final":true}`)
+    expect admin().get("/dead-ends").body
+      == `{"clusters":[{"pages":["/x","/y"],"arrivals":0,"clicks_from_entrance":1}],"left_out":0}`
+    mark(`{"path":"/y","is_final":true}`)
+    expect admin().get("/dead-ends").body == `{"clusters":[],"left_out":1}`
+  })
+}
+
+test "a hidden page keeps its depth, can be stranded, and is still hidden when it comes back" {
+  with_server(() => {
+    upload_loop()
+    mark(`{"path":"/y","is_hidden":true}`)
+    expect admin().get("/page?path=/y").int_at("page.clicks_from_entrance") == 2
+    expect admin().get("/removal-preview?path=/x").json_at("stranded") == `["/y"]`
+
+    remove_page("/y")
+    expect listed_marks() == `[{"path":"/y","is_hidden":true,"is_final":false}]`
+    expect try_mark(`{"path":"/y","is_final":true}`).status() == 404
+    upload_loop()
+    expect admin().get("/buried?deeper_than=1").body == `{"pages":[],"left_out":1}`
+    mark(`{"path":"/y"}`)
+    expect listed_paths(admin().get("/buried?deeper_than=1")) == ["/y"] and listed_marks() == "[]"
+  })
+}
+
 const nearly_all_marks: Sql = """
   insert into mark select '/' || n, true, false from generate_series(1, 19999) n
   """
@@ -954,6 +1009,20 @@ fn upload_pages(pages: [Page]) {
   upload_counts(pages)
 }
 
+// Draws marks for pages that the server has, and sets them there and in `pages`.
+fn set_drawn_marks(edit rng: random.Rng, edit pages: List<Page>) {
+  model.draw_marks(edit rng, edit pages)
+  marks = pages.map(page => {
+    json.object()
+      .put("path", page.path)
+      .put("is_hidden", page.is_hidden)
+      .put("is_final", page.is_final)
+      .finish()
+  })
+
+  mark(marks.join(","))
+}
+
 fn expect_depths(pages: [Page]) {
   reply = admin().get("/pages")
   expect listed_paths(reply) == pages.map(page => Text(page.path))
@@ -990,10 +1059,30 @@ test "the server agrees with the model, before and after a removal" (
   })
 }
 
+test "buried pages agree with the model, and marks change no depth" (seed: u64) {
+  set_time_limit(120s)
+  with_server(() => {
+    var rng = random.new(seed)
+    var pages = model.draw_site(edit rng)
+    upload_pages(pages)
+    set_drawn_marks(edit rng, edit pages)
+    expect_depths(pages)
+
+    deep = pages.filter(
+      page => page.is_published and model.clicks_from_entrance(pages, page.path) is not some(0 | 1)
+    )
+
+    reply = admin().get("/buried?deeper_than=1")
+    expect listed_paths(reply).sorted()
+      == deep.filter(page => not page.is_hidden).map(page => Text(page.path))
+    expect reply.int_at("left_out") == deep.count(page => page.is_hidden)
+  })
+}
+
 test "dead ends agree with the model" (seed: u64) {
   set_time_limit(120s)
   var rng = random.new(seed)
-  pages = model.draw_site(edit rng)
+  var pages = model.draw_site(edit rng)
   var expected = model.clusters(pages).map(
     paths => (
       paths,
@@ -1005,9 +1094,15 @@ test "dead ends agree with the model" (seed: u64) {
   expected.sort_by(((_, arrivals, clicks)) => (-arrivals, clicks else pages.size))
   with_server(() => {
     upload_pages(pages)
+    set_drawn_marks(edit rng, edit pages)
+    listed = expected.filter(
+      ((paths, _, _)) => pages.any(page => paths.has(page.path) and not page.is_final)
+    )
+
     reply = admin().get("/dead-ends")
-    expect reply.int_at("clusters.size") == expected.size
-    for at, (paths, arrivals, clicks) in expected {
+    expect reply.int_at("clusters.size") == listed.size
+    expect reply.int_at("left_out") == expected.size - listed.size
+    for at, (paths, arrivals, clicks) in listed {
       expect reply.json_at("clusters.{at}.pages") == json.encode(paths)
       expect reply.int_at("clusters.{at}.arrivals") == arrivals
       expect reply.json_at("clusters.{at}.clicks_from_entrance") == json.encode(clicks)
@@ -1050,12 +1145,14 @@ test "whatever is uploaded after a preview, its removal is made exactly if it's 
     var pages = model.draw_site(edit rng)
     pages[rng.below(pages.size)].campaign = "spring"
     upload_pages(pages)
+    set_drawn_marks(edit rng, edit pages)
 
     removed = pages.filter(page => page.campaign == "spring").map(page => page.path)
     preview = admin().get("/removal-preview?campaign=spring").body
     expect preview == model_preview(pages, removed)
 
     for _ in 0..rng.between(1, 3) { upload_a_change(edit rng, edit pages) }
+    set_drawn_marks(edit rng, edit pages)
     status = admin().post("/removals", preview).status()
     if preview == model_preview(pages, removed) {
       expect status == 204

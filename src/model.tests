@@ -66,6 +66,15 @@ pub fn draw_site(edit rng: Rng) -> List<Page> {
   List.filled_by(drawn_size, at => draw_page(edit rng, "/{at}"))
 }
 
+// Marks none of the pages, some of them or most.
+pub fn draw_marks(edit rng: Rng, edit pages: List<Page>) {
+  share = 0.3 * F64(rng.below(3))
+  for edit page in pages {
+    page.is_hidden = rng.chance(share)
+    page.is_final = rng.chance(share)
+  }
+}
+
 // ## The model
 
 // The fewest clicks from a published page that fits `is_first` to one that fits `is_last`.

@@ -36,6 +36,10 @@ pub data Page is Row {
   // These are as uploaded, so they may repeat, or lead to a draft or to nothing.
   links: Links = [],
   arrivals: Arrivals = 0,
+  // An editor's mark that no new link should lead to this page.
+  is_hidden: Bool = false,
+  // An editor's mark that a visit is meant to end on this page.
+  is_final: Bool = false,
 }
 
 expect is_page_path("/") and is_page_path("/blog/café?p=2")

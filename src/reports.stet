@@ -48,6 +48,8 @@ data Summary {
   title: Text,
   campaign: Text?,
   is_published: Bool,
+  is_hidden: Bool,
+  is_final: Bool,
   arrivals: Int,
   clicks_from_entrance: Size?,
   clicks_to_signup: Size?,
@@ -59,6 +61,8 @@ spec fn Summary.describes(self, site: Site, at: Size) -> Bool {
   at < site.pages.size
     and @path == site.pages[at].path
     and @is_published == site.pages[at].is_published
+    and @is_hidden == site.pages[at].is_hidden
+    and @is_final == site.pages[at].is_final
     and @clicks_from_entrance == site.clicks(:from_entrance, at)
     and @clicks_to_signup == site.clicks(:to_signup, at)
 }
@@ -73,6 +77,8 @@ fn summarize(site: Site, at: Size) -> Summary {
     title: page.title,
     campaign: page.campaign,
     is_published: page.is_published,
+    is_hidden: page.is_hidden,
+    is_final: page.is_final,
     arrivals: page.arrivals,
     clicks_from_entrance: site.clicks(:from_entrance, at),
     clicks_to_signup: site.clicks(:to_signup, at),
@@ -95,8 +101,11 @@ fn list_pages(editor: Editor, request: Request) -> Summaries {
 type Clicks = Int where 0 <= it <= page.max_pages
 data BuriedQuery is http.Query { deeper_than: Clicks = 3 }
 
-fn list_buried(editor: Editor, request: Request, query: BuriedQuery) -> Summaries {
-  from_site(editor, request, site => Summaries { pages: buried(site, query.deeper_than) })
+// `left_out` is how many more pages would be listed if they weren't hidden.
+data Buried is Json { pages: List<Summary>, left_out: Int }
+
+fn list_buried(editor: Editor, request: Request, query: BuriedQuery) -> Buried {
+  from_site(editor, request, site => buried(site, query.deeper_than))
 }
 
 spec fn is_buried(site: Site, at: Size, deeper_than: Clicks) -> Bool {
@@ -106,20 +115,29 @@ spec fn is_buried(site: Site, at: Size, deeper_than: Clicks) -> Bool {
 }
 
 // Published pages that can't be reached come first, and then the deepest.
-fn buried(site: Site, deeper_than: Clicks) -> List<Summary> {
-  claim every listed in result {
+fn buried(site: Site, deeper_than: Clicks) -> Buried {
+  claim every listed in result.pages {
     any at in 0..site.pages.size {
-      listed.describes(site, at) and is_buried(site, at, deeper_than)
+      listed.describes(site, at)
+        and is_buried(site, at, deeper_than)
+        and not site.pages[at].is_hidden
     }
   }
 
   claim every at in 0..site.pages.size {
-    not is_buried(site, at, deeper_than) or any listed in result { listed.describes(site, at) }
+    if is_buried(site, at, deeper_than) and not site.pages[at].is_hidden {
+      any listed in result.pages { listed.describes(site, at) }
+    }
   }
 
-  summarize_all(site)
+  deep = summarize_all(site)
     .filter(page => page.is_published and rank(page.clicks_from_entrance) > deeper_than)
-    .sorted_by(page => -rank(page.clicks_from_entrance))
+  Buried {
+    pages: deep
+      .filter(page => not page.is_hidden)
+      .sorted_by(page => -rank(page.clicks_from_entrance)),
+    left_out: deep.count(page => page.is_hidden),
+  }
 }
 
 // Having no route counts as deeper than any route.
@@ -195,16 +213,19 @@ fn details(site: Site, at: Size) -> Details {
   }
 }
 
-data Clusters is Json { clusters: List<Cluster> }
+// `left_out` is how many more clusters would be listed if their pages weren't all final.
+data Clusters is Json { clusters: List<Cluster>, left_out: Int }
 
 // The clusters that most visitors arrive in come first, and then the nearest to an entrance.
 fn list_dead_ends(editor: Editor, request: Request) -> Clusters {
   from_site(editor, request, site => {
-    clusters = dead_ends.clusters(site).map(members => Cluster.of(site, members))
+    found = dead_ends.clusters(site)
+    clusters = dead_ends.unintended(site.pages, found).map(members => Cluster.of(site, members))
     Clusters {
       clusters: clusters.sorted_by(
         cluster => (-cluster.arrivals, rank(cluster.clicks_from_entrance))
       ),
+      left_out: found.size - clusters.size,
     }
   })
 }
