@@ -21,8 +21,15 @@ pub spec fn Candidate.joins_related_pages(self, pages: [Page]) -> Bool {
     and not pages[@from].links.has(pages[@to].path)
 }
 
+// Whether it goes against nothing that the editors have said.
+pub spec fn Candidate.is_wanted(self, pages: [Page]) -> Bool {
+  @from < pages.size and @to < pages.size and not pages[@from].is_final and not pages[@to].is_hidden
+}
+
 pub spec fn Candidate.is_allowed(self, pages: [Page]) -> Bool {
-  @joins_related_pages(pages) and pages[@from].links.size < pages[@from].link_limit
+  @joins_related_pages(pages)
+    and @is_wanted(pages)
+    and pages[@from].links.size < pages[@from].link_limit
 }
 
 // Whether a visitor can get to the page that it's on.
@@ -72,7 +79,7 @@ pub fn find(site: Site, groups: TopicGroups, goal: Goal) -> List<Candidate> {
 
   var found = List<Candidate>()
   for at, offer in best_offers(site, groups, goal) {
-    if not counts_for(site, goal, at) { continue }
+    if not counts_for(site, goal, at) or not needs_route(site.pages[at], goal) { continue }
     if goal is :to_signup and not has_room(site.pages[at]) { continue }
     Offer { anchor, topic } = offer else continue
     if site.clicks(goal, at) is some(now) and now <= anchor.clicks + 1 { continue }
@@ -93,6 +100,14 @@ pub fn counts_for(site: Site, goal: Goal, at: Size) -> Bool {
   goal is :from_entrance or site.clicks(:from_entrance, at) is not none
 }
 
+// A page that doesn't need a route gains nothing from one, but the pages beyond it still may.
+pub fn needs_route(page: Page, goal: Goal) -> Bool {
+  match goal {
+    :from_entrance => not page.is_hidden
+    :to_signup => not page.is_final
+  }
+}
+
 fn has_room(page: Page) -> Bool { page.links.size < page.link_limit }
 
 // A page that has a route already, which a new link would extend.
@@ -101,11 +116,19 @@ data Anchor { page: Size, clicks: Size, arrivals: Int }
 // The shorter route is better, and then the page that more visitors arrive on.
 fn Anchor.rank(self) -> (Int, Int) { (@clicks, -@arrivals) }
 
+// The link would be on the anchor for a route from an entrance, and lead to it for one to a form.
+fn can_anchor(page: Page, goal: Goal) -> Bool {
+  match goal {
+    :from_entrance => has_room(page) and not page.is_final
+    :to_signup => not page.is_hidden
+  }
+}
+
 fn anchor_at(site: Site, goal: Goal, at: Size) -> Anchor? {
   require at < site.pages.size
 
   page = site.pages[at]
-  if goal is :from_entrance and not has_room(page) { return none }
+  if not can_anchor(page, goal) { return none }
   Anchor { page: at, clicks: try site.clicks(goal, at), arrivals: page.arrivals }
 }
 
@@ -116,7 +139,7 @@ spec fn Offer.fits(self, site: Site, goal: Goal, at: Size) -> Bool {
   is_about(site.pages, at, @topic)
     and is_about(site.pages, @anchor.page, @topic)
     and site.clicks(goal, @anchor.page) == @anchor.clicks
-    and (goal is :to_signup or has_room(site.pages[@anchor.page]))
+    and can_anchor(site.pages[@anchor.page], goal)
 }
 
 // For each page, the best anchor among all of its topics.

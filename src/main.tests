@@ -864,6 +864,69 @@ test "a hidden page keeps its depth, can be stranded, and is still hidden when i
   })
 }
 
+test "no link is suggested to or from a thank-you page" {
+  with_server(() => {
+    upload_thank_you_page()
+    expect suggested_with_help("") == ["/ /guide from_entrance 0 1 0"]
+  })
+}
+
+test "a route from an entrance passes through a hidden page, which adds nothing to its help" {
+  with_server(() => {
+    upload_crm([
+      Page { path: "/" },
+      Page { path: "/a", links: ["/h"] },
+      Page { path: "/h", links: ["/b"] },
+      Page { path: "/b" },
+    ])
+
+    mark(`{"path":"/h","is_hidden":true}`)
+    expect suggested_with_help("?goal=from_entrance")
+      == ["/ /a from_entrance 0 2 0", "/ /b from_entrance 0 0 2"]
+  })
+}
+
+test "a route to a form passes through a final page, whose arrivals add nothing to its help" {
+  with_server(() => {
+    upload_crm([
+      Page { path: "/", links: ["/f"] },
+      Page { path: "/f", arrivals: 7, links: ["/b"] },
+      Page { path: "/b" },
+      Page { path: "/signup", has_signup_form: true },
+    ])
+
+    expect suggested_with_help("?goal=to_signup")[0] == "/b /signup to_signup 907 3 0"
+    mark(`{"path":"/f","is_final":true}`)
+    expect suggested_with_help("?goal=to_signup")
+      == ["/b /signup to_signup 900 2 0", "/ /signup to_signup 0 0 1802"]
+  })
+}
+
+fn upload_landing_page() {
+  upload_crm([
+    Page { path: "/" },
+    Page { path: "/lp", links: ["/offer"] },
+    Page { path: "/offer", has_signup_form: true },
+  ])
+}
+
+test "a hidden form is reached by way of a page that leads to it" {
+  with_server(() => {
+    upload_landing_page()
+    mark(`{"path":"/offer","is_hidden":true}`)
+    expect suggested_with_help("?goal=to_signup") == ["/ /lp to_signup 900 1 0"]
+  })
+}
+
+test "a link may be on a hidden page, and may lead to a final one" {
+  goal = each(Goal.all)
+  with_server(() => {
+    upload_crm([Page { path: "/" }, Page { path: "/signup", has_signup_form: true }])
+    mark(`{"path":"/","is_hidden":true}, {"path":"/signup","is_final":true}`)
+    expect suggested("?goal={goal.name}") == ["/ /signup {goal.name}"]
+  })
+}
+
 const nearly_all_marks: Sql = """
   insert into mark select '/' || n, true, false from generate_series(1, 19999) n
   """
@@ -1192,6 +1255,7 @@ test "each suggestion helps most once those above it are added, and none is miss
   goals = if rng.chance(0.6) { copy Goal.all[..] } else { rng.sample(Goal.all, 1) }
   with_server(() => {
     upload_pages(pages)
+    set_drawn_marks(edit rng, edit pages)
     reply = admin().get("/suggestions?limit=20&goal={if goals is [only] { only.name } else { "" }}")
     expect reply.json_at("is_exhaustive") == "true"
     for at in 0..reply.int_at("suggestions.size") {
@@ -1205,6 +1269,7 @@ test "each suggestion helps most once those above it are added, and none is miss
         link.at("help").at("clicks_saved").int(),
       )
 
+      expect not pages[from].is_final and not pages[to].is_hidden
       expect goals.has(goal) and help == model.help(pages, goal, from, to)
       expect help == model.most_help(pages, goals) and help > (0, 0, 0)
       pages[from].links.push(pages[to].path)

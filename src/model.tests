@@ -130,12 +130,17 @@ fn clicks_for(pages: [Page], goal: Goal, path: Str) -> Int? {
 
 // Adds the link, and compares every page before and after. Returns the visitors connected, the
 // pages connected and the clicks saved. Toward a signup form, a page counts only if it had a route
-// from an entrance before the link was added.
+// from an entrance before the link was added, and isn't final. From an entrance, a hidden page
+// doesn't count.
 pub fn help(pages: [Page], goal: Goal, from: Size, to: Size) -> (Int, Int, Int) {
   var linked = copy pages, visitors = 0, connected = 0, saved = 0
   linked[from].links.push(pages[to].path)
   for page in pages {
     if goal is :to_signup and clicks_from_entrance(pages, page.path) is none { continue }
+    if goal is :to_signup and page.is_final or goal is :from_entrance and page.is_hidden {
+      continue
+    }
+
     after = clicks_for(linked, goal, page.path) else continue
     if clicks_for(pages, goal, page.path) is some(before) {
       saved += (before - after) * (page.arrivals + 1)
@@ -153,6 +158,7 @@ pub fn most_help(pages: [Page], goals: [Goal]) -> (Int, Int, Int) {
   var most = (0, 0, 0)
   for from, source in pages {
     for to, target in pages {
+      if source.is_final or target.is_hidden { continue }
       if source.links.size < source.link_limit
           and source.topics.any(topic => target.topics.has(topic)) {
         for goal in goals { most = max(most, help(pages, goal, from, to)) }

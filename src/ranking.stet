@@ -73,6 +73,8 @@ pub fn best_link(site: Site, groups: TopicGroups, goal: Goal, max_work: Size) ->
 type Meter {
   clicks: List<Size?>,
   arrivals: List<Int>,
+  // A search passes through a page that needs no route, and adds nothing for it.
+  needs_route: List<Bool>,
   // A page that doesn't count starts as seen, so that no search enters it. Between measurements,
   // no other is.
   is_seen: List<Bool>,
@@ -83,6 +85,7 @@ fn Meter.new(site: Site, goal: Goal) -> Meter {
   Meter {
     clicks: List.filled_by(site.pages.size, at => site.clicks(goal, at)),
     arrivals: site.pages.map(page => Int(page.arrivals)),
+    needs_route: site.pages.map(page => candidates.needs_route(page, goal)),
     is_seen: List.filled_by(site.pages.size, at => not candidates.counts_for(site, goal, at)),
   }
 }
@@ -133,7 +136,7 @@ fn Meter.spread(edit self, steps: [List<Size>], link: Candidate) -> (Help, List<
   while done < improved.size {
     (page, offered) = improved[done]
     done += 1
-    help.add_page(@arrivals[page], @clicks[page], offered)
+    if @needs_route[page] { help.add_page(@arrivals[page], @clicks[page], offered) }
     @work += 1 + steps[page].size
     for next in steps[page] {
       if @is_seen[next] or @clicks[next] is some(now) and now <= offered + 1 { continue }

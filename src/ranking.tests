@@ -14,6 +14,7 @@ fn expect_best(pages: [Page], goal: Goal) {
   Ranked { link, help } = choice.best else return
   expect (help.visitors_connected, help.pages_connected, help.clicks_saved) == most
   expect model.help(pages, goal, link.from, link.to) == most
+  expect not pages[link.from].is_final and not pages[link.to].is_hidden
 }
 
 test "the best link agrees with the model" (sketches: Sketches, goal: Goal) {
@@ -32,6 +33,13 @@ test "the best shortcut agrees with the model, in a ring with a few more links" 
   })
 
   expect_best(pages, each(Goal.all))
+}
+
+test "the best link agrees with the model, whatever the editors have said" (seed: u64, goal: Goal) {
+  var rng = random.new(seed)
+  var pages = model.draw_site(edit rng)
+  model.draw_marks(edit rng, edit pages)
+  expect_best(pages, goal)
 }
 
 fn chain(length: Size) -> Site {

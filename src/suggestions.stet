@@ -39,6 +39,7 @@ spec fn are_reachable(pages: [Page], links: [Ranked]) -> Bool {
 pub fn plan(site: Site, goals: [Goal], limit: Size, max_work: Size = work_per_choice) -> Plan {
   claim result.links.size <= limit
   claim every ranked in result.links { ranked.link.joins_related_pages(site.pages) }
+  claim every ranked in result.links { ranked.link.is_wanted(site.pages) }
   claim are_distinct(result.links)
   claim are_reachable(site.pages, result.links)
 
@@ -58,6 +59,7 @@ pub fn plan(site: Site, goals: [Goal], limit: Size, max_work: Size = work_per_ch
   while links.size < limit {
     invariant links.size <= limit and has_links(site.pages, links, trial.pages)
     invariant every ranked in links { ranked.link.joins_related_pages(site.pages) }
+    invariant every ranked in links { ranked.link.is_wanted(site.pages) }
     invariant are_distinct(links)
     invariant are_reachable(site.pages, links)
 
@@ -117,6 +119,8 @@ spec fn has_links(before: [Page], links: [Ranked], after: [Page]) -> Bool {
         and after[at].is_published == before[at].is_published
         and after[at].arrivals == before[at].arrivals
         and after[at].topics == before[at].topics
+        and after[at].is_hidden == before[at].is_hidden
+        and after[at].is_final == before[at].is_final
         and after[at].link_limit == before[at].link_limit
         and after[at].links.size == before[at].links.size + added_to(links, at)
         and (every path in before[at].links { after[at].links.has(path) })

@@ -33,6 +33,7 @@ test "with little work, each link helps as it says, and most if the list is exha
   set_time_limit(120s)
   var rng = random.new(seed)
   var pages = model.draw_site(edit rng)
+  model.draw_marks(edit rng, edit pages)
   planned = plan(Site(pages), Goal.all, 3, max_work)
   for Ranked { link, help } in planned.links {
     expect model.clicks_from_entrance(pages, pages[link.from].path) is not none
@@ -57,4 +58,12 @@ test "a lost section isn't passed over for a smaller one that comes before it" {
   home = Page { path: "/", arrivals: 1, topics: ["seo"] }
   site = Site(ring("campaign", 4000) + ring("resources", 12_000) + [home])
   expect plan(site, Goal.all, 1).links[0].help.pages_connected == 12_000
+}
+
+test "a section of hidden pages doesn't draw a short search away from a smaller one that counts" {
+  home = Page { path: "/", arrivals: 1, topics: ["seo"] }
+  var thanks = ring("thanks", 9)
+  for edit page in thanks[1..] { page.is_hidden = true }
+  site = Site(thanks + ring("resources", 3) + [home])
+  expect plan(site, Goal.all, 1, max_work: 0).links[0].help.pages_connected == 3
 }
