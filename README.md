@@ -49,6 +49,9 @@ Each needs a bearer token, apart from `GET /healthz`. `ADMIN_TOKEN` belongs to a
 | `POST /removals` | editor | Takes a preview as it was returned, and removes its pages. It's 409 if the preview is no longer true |
 | `POST /marks` | editor | Replaces both marks of each of `{"marks": [{"path", "is_hidden", "is_final"}]}`, all or none. A mark that's left out is false, so a bare path clears both |
 | `GET /marks` | editor | The paths that have a mark, in that form and in order of path |
+| `POST /declined-links` | editor | Declines each of `{"links": [{"from", "to"}]}`, all or none. A repeat is harmless |
+| `DELETE /declined-links?from=&to=` | editor | Takes one back, if it was declined |
+| `GET /declined-links` | editor | The declined links, in that form and in order of `from` and then `to` |
 
 A page has a `path`, and may have a `title`, a `campaign`, `topics`, `links` (the paths that it links to), `is_published` (true), `has_signup_form` (false) and a `link_limit` (100).
 

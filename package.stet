@@ -9,6 +9,6 @@ limits src/main.stet
   only src/access may use server/tables
   // An editor changes pages only by a removal that was previewed.
   only src/removals may use src/access.pages_to_remove
-  // No upload or removal can change a mark.
-  only src/marks may use src/access.marks_to_change
+  // No upload or removal can change a mark or a declined link.
+  only src/marks may use src/access.marks_to_change, src/access.declined_links_to_change
   nobody may use db.unchecked

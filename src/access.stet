@@ -84,6 +84,9 @@ ArrivalCounts is tables.Shared { name = "arrival" }
 pub type Marks {}
 Marks is tables.Shared { name = "mark" }
 
+pub type DeclinedLinks {}
+DeclinedLinks is tables.Shared { name = "declined_link" }
+
 type SiteLock {}
 SiteLock is tables.Shared { name = "site_lock" }
 
@@ -133,6 +136,18 @@ pub fn marks_to_list(_: Editor) -> sql.Rows<Marks> { Marks.rows().read_only() }
 pub fn marks_to_change(editor: Editor, edit tx: Tx) -> sql.Writable<Marks, sql.Everyone> {
   lock_site(editor, edit tx)
   Marks.rows()
+}
+
+pub fn declined_links_to_list(_: Editor) -> sql.Rows<DeclinedLinks> {
+  DeclinedLinks.rows().read_only()
+}
+
+pub fn declined_links_to_change(
+  editor: Editor,
+  edit tx: Tx,
+) -> sql.Writable<DeclinedLinks, sql.Everyone> {
+  lock_site(editor, edit tx)
+  DeclinedLinks.rows()
 }
 
 // Every function that lets a caller change the site has to call this first. Then what the caller

@@ -74,5 +74,16 @@ pub Migrations is db.Schema {
           check (is_hidden or is_final))
         """,
     ),
+    // Nor has a declined link, for the same reason.
+    db.step(
+      "create_declined_link",
+      """
+        create table declined_link (
+          from_path text collate "C",
+          to_path text collate "C",
+          primary key (from_path, to_path),
+          check (from_path <> to_path))
+        """,
+    ),
   ]
 }

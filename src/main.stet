@@ -26,6 +26,8 @@ claim never uses Db.write except [
   uploads.replace_arrivals,
   removals.delete_pages,
   marks.set_marks,
+  marks.decline_links,
+  marks.take_back_link,
 ]
 
 // No write is made with a token that has been ended.

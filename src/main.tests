@@ -955,6 +955,99 @@ test "a request can list 20,000 marks, and no more" {
   })
 }
 
+// ## Declined links
+
+fn links_json(links: [(Str, Str)]) -> Text {
+  objects = links.map(((from, to)) => json.object().put("from", from).put("to", to).finish())
+  "\{\"links\":[{objects.join(",")}]}"
+}
+
+fn try_decline(links: [(Str, Str)]) -> Reply { admin().post("/declined-links", links_json(links)) }
+
+fn decline(links: [(Str, Str)]) { expect try_decline(links).status() == 204 }
+
+fn take_back(from: Str, to: Str) {
+  query = "from={from.percent_encode()}&to={to.percent_encode()}"
+  expect admin().delete("/declined-links?{query}").status() == 204
+}
+
+fn listed_declined() -> Text { admin().get("/declined-links").body }
+
+test "declined links are listed once and in order, for every editor, until they're taken back" {
+  with_server(() => {
+    upload_loop()
+    upload(`{"path":"/Z?a=1&b+c","is_published":false}`)
+    ann = add_account("ann", "editor")
+    expect ann.get("/declined-links").body == `{"links":[]}`
+    decline([("/y", "/x"), ("/x", "/y"), ("/x", "/"), ("/y", "/x")])
+    decline([])
+    more = links_json([("/x", "/y"), ("/x", "/Z?a=1&b+c"), ("/", "/y")])
+    expect ann.post("/declined-links", more).status() == 204
+    expect ann.get("/declined-links").body
+      == links_json([("/", "/y"), ("/x", "/"), ("/x", "/Z?a=1&b+c"), ("/x", "/y"), ("/y", "/x")])
+
+    for _ in 0..2 {
+      expect ann.delete("/declined-links?from=/x&to=/y").status() == 204
+    }
+
+    take_back("/x", "/Z?a=1&b+c")
+    take_back("/typo", "/typo")
+    expect ann.delete("/declined-links?from=/x").status() == 400
+    expect listed_declined() == links_json([("/", "/y"), ("/x", "/"), ("/y", "/x")])
+  })
+}
+
+test "a request with an unknown path, or a link from a page to itself, declines nothing" {
+  with_server(() => {
+    upload_loop()
+    expect try_decline([("/", "/y"), ("/x", "/x")]).status() == 400
+    expect try_decline([("/", "/y"), ("/x", "/typo")]).status() == 404
+    expect try_decline([("/", "/y"), ("/typo", "/x")]).status() == 404
+    expect listed_declined() == `{"links":[]}`
+  })
+}
+
+test "a declined link outlasts an upload and a removal, and can be taken back without its page" {
+  with_server(() => {
+    upload_loop()
+    decline([("/", "/y"), ("/y", "/")])
+    upload(`{"path":"/y","is_published":false}`)
+    expect put_arrivals("").status() == 204
+    remove_page("/y")
+    expect try_decline([("/", "/y")]).status() == 404
+    expect listed_declined() == links_json([("/", "/y"), ("/y", "/")])
+    take_back("/y", "/")
+    expect listed_declined() == links_json([("/", "/y")])
+  })
+}
+
+const nearly_all_declined: Sql = """
+  insert into declined_link select '/', '/' || n from generate_series(1, 19999) n
+  """
+
+test "when two editors want to decline the last link, only one can" {
+  test_db.run(main, database.Migrations.steps, inserts: [nearly_all_declined], () => {
+    upload(`{"path":"/"}, {"path":"/0"}, {"path":"/1"}`)
+    set_peer("sql", :slow(100ms))
+    statuses = tasks.map_index(2, i => try_decline([("/{i}", "/")]).status())
+    set_peer("sql", :ok)
+    expect statuses.sorted() == [204, 409]
+
+    // A repeat takes no room.
+    decline([("/", "/1")])
+    expect test_db.rows("select count(*) from declined_link") == [["20000"]]
+  })
+}
+
+test "a request can list 20,000 links, and no more" {
+  with_server(() => {
+    upload_loop()
+    links = List.filled(20_001, ("/", "/y"))
+    expect try_decline(links).status() == 400
+    decline(links[1..])
+  })
+}
+
 // ## Ending a token
 
 // The two routes by which the admin ends account 2's token.
@@ -971,7 +1064,16 @@ fn Ending.send(self) -> Reply {
 }
 
 // There's one for each route that writes.
-type Write = add_account | replace_token | end_token | upload_pages | upload_counts | remove | mark
+type Write =
+  | add_account
+  | replace_token
+  | end_token
+  | upload_pages
+  | upload_counts
+  | remove
+  | mark
+  | decline
+  | take_back
 
 fn Write.send(self, client: TestClient, preview: Str) -> Reply {
   match self {
@@ -982,13 +1084,15 @@ fn Write.send(self, client: TestClient, preview: Str) -> Reply {
     :upload_counts => client.put("/arrivals", `{"arrivals":[]}`)
     :remove => client.post("/removals", preview)
     :mark => client.post("/marks", `{"marks":[{"path":"/0","is_hidden":true}]}`)
+    :decline => client.post("/declined-links", links_json([("/0", "/1")]))
+    :take_back => client.delete("/declined-links?from=/1&to=/0")
   }
 }
 
 fn saved_rows() -> List<List<Text?>> {
   test_db.rows("""
     select page::text from page union all select arrival::text from arrival
-    union all select mark::text from mark
+    union all select mark::text from mark union all select declined_link::text from declined_link
     union all select id::text from account
     union all select account::text from account where id <> 2 order by 1
     """)
@@ -1004,6 +1108,8 @@ test "once a token has been ended, no write that it began changes anything" {
     for step in 0..=20 {
       upload_two_ways_in()
       mark(`{"path":"/0"}`)
+      take_back("/0", "/1")
+      decline([("/1", "/0")])
       expect admin().post("/accounts/1/token", "").status() == 201
       preview = holder.get("/removal-preview?path=/0").body
       before = saved_rows()
@@ -1285,6 +1391,8 @@ fn set_up_team(name: Str) -> Customer {
   batch = "\{\"pages\":[\{\"path\":\"/{name}\"},\{\"path\":\"/{name}/old\"}]}"
   expect tool.post("/pages", batch).status() == 204
   expect tool.put("/arrivals", `{"arrivals":[{"path":"/","visitors":1}]}`).status() == 204
+  expect editor.post("/declined-links", links_json([("/{name}", "/{name}/old")])).status() == 204
+  expect editor.delete("/declined-links?from=/{name}/old&to=/{name}").status() == 204
   expect editor.get("/page?path=/{name}").status() == 200
   expect editor.get("/removal-preview?path=/{name}").status() == 200
   expect editor.post("/removals", editor.get("/removal-preview?path=/{name}/old").body).status()
@@ -1295,7 +1403,7 @@ fn set_up_team(name: Str) -> Customer {
     people: [tool, editor],
     staff: [admin()],
     staff_only: ["/accounts/*"],
-    refused: [(editor, "POST PUT PATCH DELETE /* except /removals /marks")],
+    refused: [(editor, "POST PUT PATCH DELETE /* except /removals /marks /declined-links")],
   }
 }
 
@@ -1312,13 +1420,15 @@ test "a stranger can't read or change the site" {
     for stranger in [anonymous(), with_token("eve", "a token that was never issued")] {
       for route in [
         "/pages", "/page?path=/", "/buried", "/dead-ends", "/suggestions",
-        "/removal-preview?path=/", "/marks",
+        "/removal-preview?path=/", "/marks", "/declined-links",
       ] {
         expect stranger.get(route).status() == 401
       }
 
       expect stranger.post("/removals", preview).status() == 401
       expect stranger.post("/marks", `{"marks":[]}`).status() == 401
+      expect stranger.post("/declined-links", `{"links":[]}`).status() == 401
+      expect stranger.delete("/declined-links?from=/&to=/blog").status() == 401
       expect stranger.put("/arrivals", `{"arrivals":[]}`).status() == 401
     }
   })

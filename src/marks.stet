@@ -1,5 +1,5 @@
-// The routes by which editors say what's meant: which pages are hidden or final. That's kept by
-// path, apart from the pages, so it outlasts an upload or a removal.
+// The routes by which editors say what's meant: which pages are hidden or final, and which links
+// are declined. That's kept by path, apart from the pages, so it outlasts an upload or a removal.
 import error
 import json { Json }
 import sql { Row }
@@ -16,7 +16,11 @@ pub fn add_routes(edit router: http.Router<access.Bearer>) {
   router.with(http.Options { max_body: 128 << 20, cpu: 10s, memory: 1 << 30 }, group => {
     group.query("GET /marks", list_marks)
     group.change("POST /marks", set_marks)
+    group.query("GET /declined-links", list_declined_links)
+    group.change("POST /declined-links", decline_links)
   })
+
+  router.change("DELETE /declined-links", take_back_link)
 }
 
 // ## Marks
@@ -46,6 +50,52 @@ fn set_marks(editor: Editor, edit tx: Tx, batch: Marks) {
   if row.required(tx.one<Int>("select count(*) from {rows}")) > max_marks {
     fail error.conflict("At most 20,000 paths can have a mark.", code: "too_many_marks")
   }
+}
+
+// ## Declined links
+
+const max_declined_links = 20_000
+
+data Link is Json { from: PagePath, to: PagePath }
+
+Link is Row {
+  from as "from_path"
+  to as "to_path"
+}
+
+type LinkList = List<Link> where it.size <= max_declined_links
+data DeclinedLinks is Json { links: LinkList }
+
+fn list_declined_links(editor: Editor, edit tx: Tx) -> DeclinedLinks {
+  DeclinedLinks {
+    links: tx.all<Link>("""
+      select * from {access.declined_links_to_list(editor)} order by from_path, to_path
+      """),
+  }
+}
+
+fn decline_links(editor: Editor, edit tx: Tx, batch: DeclinedLinks) {
+  claim before Db.write { access.lock_site returned _ }
+
+  if batch.links.any(link => link.from == link.to) {
+    fail error.bad_request("A link leads from a page to itself.", code: "link_to_itself")
+  }
+
+  rows = access.declined_links_to_change(editor, edit tx)
+  refuse_unknown(editor, edit tx, batch.links.flat_map(link => [link.from, link.to]))
+  _ = tx.insert_all(rows, batch.links, on_conflict: "(from_path, to_path) do nothing")
+  if row.required(tx.one<Int>("select count(*) from {rows}")) > max_declined_links {
+    fail error.conflict("At most 20,000 links can be declined.", code: "too_many_declined_links")
+  }
+}
+
+data LinkQuery is http.Query { from: PagePath, to: PagePath }
+
+fn take_back_link(editor: Editor, edit tx: Tx, link: LinkQuery) {
+  claim before Db.write { access.lock_site returned _ }
+
+  rows = access.declined_links_to_change(editor, edit tx)
+  tx.execute("delete from {rows} where from_path = {link.from} and to_path = {link.to}")
 }
 
 // ## Paths
