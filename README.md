@@ -59,8 +59,9 @@ A page has a `path`, and may have a `title`, a `campaign`, `topics`, `links` (th
 - A **cluster with no way out** is published pages that all lead to each other, have no signup form, and link to no other published page. It may be a single page.
 - A **hidden** page is one that no new link should lead to. It isn't listed as buried, no suggested link leads to it, and it adds nothing to a link's help for `from_entrance`.
 - A **final** page is one where a visit is meant to end. A cluster of only final pages isn't listed, no suggested link is on one, and neither it nor its arrivals add to a link's help for `to_signup`. Routes still pass through pages with either mark.
+- A **declined** link is never suggested. The best link that's allowed takes its place, and the one in the other direction may still be suggested. Marks and declined links belong to paths, so they outlast uploads and removals. Adding one gets 404 if a path has no page.
 - A page is **stranded** if it had a route from an entrance and loses it. A preview also lists the pages that lose their route to a signup form.
-- A suggestion's **help** is what it does for its `goal`, once the suggestions above it have been added. Links are ranked by `visitors_connected`, then `pages_connected`, and then `clicks_saved`. A page is connected if it gets a route where it had none, and its visitors are its arrivals. Saved clicks count once for each page, and once more for each arrival on it. For `to_signup`, all three count only the pages that have a route from an entrance before the link is added, so every suggested link is on a page that visitors can reach. On a large site the search may stop before it has measured every link, and then `is_exhaustive` is false. It first measures one link for each section of the site, starting with the section that seems to gain most, but may still miss a better link.
+- A suggestion's **help** is what it does for its `goal`, once the suggestions above it have been added. Links are ranked by `visitors_connected`, then `pages_connected`, and then `clicks_saved`. A page is connected if it gets a route where it had none, and its visitors are its arrivals. Saved clicks count once for each page, and once more for each arrival on it. For `to_signup`, all three count only the pages that have a route from an entrance before the link is added, so every suggested link is on a page that visitors can reach. On a large site the search may stop before it has measured every allowed link, and then `is_exhaustive` is false. It first measures one link for each section of the site, starting with the section that seems to gain most, but may still miss a better link.
 
 A site can have 20,000 pages, 1,000,000 links and 100 MB of text, and an upload can be 24 MiB. At that size, on four cores, a report takes about a second, and 20 suggestions take 3 to 6.
 

@@ -103,10 +103,14 @@ pub fn accounts_to_list(admin: Admin) -> sql.Rows<Accounts> {
 pub fn select_site(_: Editor) -> sql.Statement<Page> {
   """
     select page.*, coalesce(arrival.visitors, 0) as arrivals,
-      coalesce(mark.is_hidden, false) as is_hidden, coalesce(mark.is_final, false) as is_final
+      coalesce(mark.is_hidden, false) as is_hidden, coalesce(mark.is_final, false) as is_final,
+      coalesce(declined.paths, '\{}') as declined
     from {Pages.rows()}
       left join {ArrivalCounts.rows()} on arrival.path = page.path
       left join {Marks.rows()} on mark.path = page.path
+      left join (
+        select from_path, array_agg(to_path) as paths from {DeclinedLinks.rows()} group by from_path
+      ) declined on declined.from_path = page.path
     order by page.path
     """
 }

@@ -23,7 +23,11 @@ pub spec fn Candidate.joins_related_pages(self, pages: [Page]) -> Bool {
 
 // Whether it goes against nothing that the editors have said.
 pub spec fn Candidate.is_wanted(self, pages: [Page]) -> Bool {
-  @from < pages.size and @to < pages.size and not pages[@from].is_final and not pages[@to].is_hidden
+  @from < pages.size
+    and @to < pages.size
+    and not pages[@from].is_final
+    and not pages[@to].is_hidden
+    and not pages[@from].declined.has(pages[@to].path)
 }
 
 pub spec fn Candidate.is_allowed(self, pages: [Page]) -> Bool {
@@ -63,7 +67,9 @@ pub fn group_by_topic(pages: [Page]) -> TopicGroups {
     for topic in page.topics {
       invariant are_groups_of(pages, groups)
 
-      groups.get_or_insert(topic, []).push(at)
+      // A page may repeat a topic. Listing it again would multiply the work for a declined link.
+      edit members = groups.get_or_insert(topic, [])
+      if members.last() != at { members.push(at) }
     }
   }
 
@@ -132,6 +138,11 @@ fn anchor_at(site: Site, goal: Goal, at: Size) -> Anchor? {
   Anchor { page: at, clicks: try site.clicks(goal, at), arrivals: page.arrivals }
 }
 
+fn is_declined(site: Site, goal: Goal, anchor: Anchor, at: Size) -> Bool {
+  (from, to) = if goal is :from_entrance { (anchor.page, at) } else { (at, anchor.page) }
+  site.declined[from].has(to)
+}
+
 // An anchor that a page could be linked with, and a topic that they share.
 data Offer { anchor: Anchor, topic: Label }
 
@@ -140,9 +151,10 @@ spec fn Offer.fits(self, site: Site, goal: Goal, at: Size) -> Bool {
     and is_about(site.pages, @anchor.page, @topic)
     and site.clicks(goal, @anchor.page) == @anchor.clicks
     and can_anchor(site.pages[@anchor.page], goal)
+    and not is_declined(site, goal, @anchor, at)
 }
 
-// For each page, the best anchor among all of its topics.
+// For each page, the best anchor among all of its topics, of those whose link isn't declined.
 fn best_offers(site: Site, groups: TopicGroups, goal: Goal) -> List<Offer?> {
   proved require are_groups_of(site.pages, groups)
   claim result.size == site.pages.size
@@ -153,8 +165,19 @@ fn best_offers(site: Site, groups: TopicGroups, goal: Goal) -> List<Offer?> {
   anchors = List.filled_by(site.pages.size, at => anchor_at(site, goal, at))
   var offers: List<Offer?> = List.filled(site.pages.size, none)
   for topic, members in groups {
-    anchor = members.filter_map(at => anchors[at]).min_by(anchor => anchor.rank()) else continue
+    related = members.filter_map(at => anchors[at])
+    first = related.min_by(anchor => anchor.rank()) else continue
+
+    // Sorting for every topic would slow a large site, and most need only their first anchor.
+    needs_more = members.any(at => is_declined(site, goal, first, at))
+    ranked: List<Anchor> = if needs_more {
+      related.sorted_by(anchor => anchor.rank())
+    } else {
+      [first]
+    }
+
     for at in members {
+      anchor = ranked.first_where(anchor => not is_declined(site, goal, anchor, at)) else continue
       if offers[at] is some(best) and best.anchor.rank() <= anchor.rank() { continue }
       offers[at] = Offer { anchor, topic }
     }
@@ -188,4 +211,28 @@ test "a link toward a signup form goes on the stuck page, if that has room and c
 
   expect find(site, group_by_topic(site.pages), :to_signup)
     == [Candidate { from: 1, to: 0, topic: "seo", goal: :to_signup, clicks: 1 }]
+}
+
+test "a declined link gives way to the next best, in any of the page's topics" {
+  var pages: List<Page> = [
+    Page { path: "/far", topics: ["seo"] },
+    Page { path: "/quiet", arrivals: 1, topics: ["seo"], links: ["/far"] },
+    Page { path: "/other", arrivals: 5, topics: ["ads"] },
+    Page { path: "/busy", arrivals: 9, topics: ["seo", "ads"] },
+    Page { path: "/lost", topics: ["seo", "ads"] },
+  ]
+
+  groups = group_by_topic(pages)
+  for from in reverse 0..4 {
+    expect find(Site(copy pages), groups, :from_entrance).map(link => (link.from, link.to))
+      == [(from, 4)]
+    pages[from].declined.push("/lost")
+  }
+
+  expect find(Site(pages), groups, :from_entrance).is_empty()
+}
+
+test "a page that repeats a topic is in its group once" {
+  pages = [Page { path: "/a", topics: ["seo", "ads", "seo"] }, Page { path: "/b", topics: ["seo"] }]
+  expect group_by_topic(pages).get("seo") == [0, 1]
 }

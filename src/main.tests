@@ -851,11 +851,13 @@ test "a hidden page keeps its depth, can be stranded, and is still hidden when i
   with_server(() => {
     upload_loop()
     mark(`{"path":"/y","is_hidden":true}`)
+    decline([("/", "/y")])
     expect admin().get("/page?path=/y").int_at("page.clicks_from_entrance") == 2
     expect admin().get("/removal-preview?path=/x").json_at("stranded") == `["/y"]`
 
     remove_page("/y")
     expect listed_marks() == `[{"path":"/y","is_hidden":true,"is_final":false}]`
+    expect listed_declined() == links_json([("/", "/y")])
     expect try_mark(`{"path":"/y","is_final":true}`).status() == 404
     upload_loop()
     expect admin().get("/buried?deeper_than=1").body == `{"pages":[],"left_out":1}`
@@ -1018,6 +1020,35 @@ test "a declined link outlasts an upload and a removal, and can be taken back wi
     expect listed_declined() == links_json([("/", "/y"), ("/y", "/")])
     take_back("/y", "/")
     expect listed_declined() == links_json([("/", "/y")])
+  })
+}
+
+test "the best link that's allowed takes a declined one's place, until none is left" {
+  with_server(() => {
+    upload_thank_you_page()
+    decline([("/guide", "/")])
+    expect suggested_with_help("") == ["/ /guide from_entrance 0 1 0"]
+    decline([("/", "/guide")])
+    expect suggested_with_help("") == ["/blog /guide from_entrance 0 1 0"]
+    decline([("/blog", "/guide")])
+    expect admin().get("/suggestions").body == `{"suggestions":[],"is_exhaustive":true}`
+
+    expect admin().delete("/declined-links?from=/&to=/guide").status() == 204
+    expect suggested_with_help("") == ["/ /guide from_entrance 0 1 0"]
+    expect listed_declined() == links_json([("/blog", "/guide"), ("/guide", "/")])
+  })
+}
+
+test "a declined link to a form gives way to a longer route, even once its page has come back" {
+  with_server(() => {
+    upload_landing_page()
+    decline([("/", "/offer")])
+    expect suggested_with_help("?goal=to_signup") == ["/ /lp to_signup 900 1 0"]
+
+    remove_page(each("/", "/offer"))
+    expect suggested("?goal=to_signup").is_empty()
+    upload_landing_page()
+    expect suggested_with_help("?goal=to_signup") == ["/ /lp to_signup 900 1 0"]
   })
 }
 
@@ -1362,6 +1393,8 @@ test "each suggestion helps most once those above it are added, and none is miss
   with_server(() => {
     upload_pages(pages)
     set_drawn_marks(edit rng, edit pages)
+    model.draw_declined(edit rng, edit pages)
+    decline(pages.flat_map(page => page.declined.map(to => (page.path[..], to[..]))))
     reply = admin().get("/suggestions?limit=20&goal={if goals is [only] { only.name } else { "" }}")
     expect reply.json_at("is_exhaustive") == "true"
     for at in 0..reply.int_at("suggestions.size") {
@@ -1376,6 +1409,7 @@ test "each suggestion helps most once those above it are added, and none is miss
       )
 
       expect not pages[from].is_final and not pages[to].is_hidden
+      expect not pages[from].declined.has(pages[to].path)
       expect goals.has(goal) and help == model.help(pages, goal, from, to)
       expect help == model.most_help(pages, goals) and help > (0, 0, 0)
       pages[from].links.push(pages[to].path)

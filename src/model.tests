@@ -75,6 +75,16 @@ pub fn draw_marks(edit rng: Rng, edit pages: List<Page>) {
   }
 }
 
+// Declines none of the links that could be added, some of them or most.
+pub fn draw_declined(edit rng: Rng, edit pages: List<Page>) {
+  share = 0.35 * F64(rng.below(3))
+  for from in 0..pages.size {
+    for to in 0..pages.size {
+      if from != to and rng.chance(share) { pages[from].declined.push(pages[to].path) }
+    }
+  }
+}
+
 // ## The model
 
 // The fewest clicks from a published page that fits `is_first` to one that fits `is_last`.
@@ -158,7 +168,7 @@ pub fn most_help(pages: [Page], goals: [Goal]) -> (Int, Int, Int) {
   var most = (0, 0, 0)
   for from, source in pages {
     for to, target in pages {
-      if source.is_final or target.is_hidden { continue }
+      if source.is_final or target.is_hidden or source.declined.has(target.path) { continue }
       if source.links.size < source.link_limit
           and source.topics.any(topic => target.topics.has(topic)) {
         for goal in goals { most = max(most, help(pages, goal, from, to)) }

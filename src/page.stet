@@ -40,6 +40,8 @@ pub data Page is Row {
   is_hidden: Bool = false,
   // An editor's mark that a visit is meant to end on this page.
   is_final: Bool = false,
+  // The paths that an editor has declined to link to from this page.
+  declined: List<PagePath> = [],
 }
 
 expect is_page_path("/") and is_page_path("/blog/café?p=2")

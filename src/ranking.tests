@@ -15,6 +15,7 @@ fn expect_best(pages: [Page], goal: Goal) {
   expect (help.visitors_connected, help.pages_connected, help.clicks_saved) == most
   expect model.help(pages, goal, link.from, link.to) == most
   expect not pages[link.from].is_final and not pages[link.to].is_hidden
+  expect not pages[link.from].declined.has(pages[link.to].path)
 }
 
 test "the best link agrees with the model" (sketches: Sketches, goal: Goal) {
@@ -39,6 +40,7 @@ test "the best link agrees with the model, whatever the editors have said" (seed
   var rng = random.new(seed)
   var pages = model.draw_site(edit rng)
   model.draw_marks(edit rng, edit pages)
+  model.draw_declined(edit rng, edit pages)
   expect_best(pages, goal)
 }
 

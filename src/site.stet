@@ -35,7 +35,10 @@ pub type Site {
   pub readonly from_entrance: Search,
   // This follows links backward from the signup forms.
   pub readonly to_signup: Search,
+  // For each page, the published pages that an editor has declined to link to from it.
+  pub readonly declined: List<Set<Size>>,
 }
+  claim are_declined(@pages, @declined)
   claim is_search_for(@pages, :from_entrance, @from_entrance)
   claim is_search_for(@pages, :to_signup, @to_signup)
 
@@ -43,7 +46,9 @@ pub type Site {
 pub fn Site.new(take pages: List<Page>) -> Site {
   claim result.pages == pages
 
-  forward = resolve_links(pages)
+  published = published_by_path(pages)
+  forward = resolve_links(pages, published)
+  declined = pages.map(page => Set.of(page.declined.filter_map(path => published.get(path))))
   backward = reverse_links(forward)
   is_entrance = pages.map(page => page.is_published and page.arrivals > 0)
   is_signup = pages.map(page => page.is_published and page.has_signup_form)
@@ -51,6 +56,7 @@ pub fn Site.new(take pages: List<Page>) -> Site {
     pages,
     from_entrance: Search(forward, is_entrance),
     to_signup: Search(backward, is_signup),
+    declined,
   }
 }
 
@@ -98,26 +104,20 @@ pub fn Site.paths(self, positions: [Size]) -> List<PagePath> {
 }
 
 // For each page, the pages that are one click on from it.
-fn resolve_links(pages: [Page]) -> List<List<Size>> {
+fn resolve_links(pages: [Page], published: Map<Text, Size>) -> List<List<Size>> {
+  proved require is_index_of(pages, published)
   claim result.size == pages.size, stays_in_range(result)
   claim every from in 0..pages.size {
     every to in 0..pages.size { result[from].has(to) == is_click(pages, from, to) }
   }
 
-  published = published_by_path(pages)
   pages.map(page => {
     if page.is_published { page.links.filter_map(path => published.get(path)) } else { [] }
   })
 }
 
 fn published_by_path(pages: [Page]) -> Map<Text, Size> {
-  claim every path, at in result {
-    at < pages.size and pages[at].is_published and pages[at].path == path
-  }
-
-  claim every at in 0..pages.size {
-    not pages[at].is_published or result.get(pages[at].path) == at
-  }
+  claim is_index_of(pages, result)
 
   var published = Map<Text, Size>()
   for at, page in pages {
@@ -154,6 +154,24 @@ fn reverse_links(forward: [List<Size>]) -> List<List<Size>> {
 }
 
 // ## Proof
+
+spec fn is_index_of(pages: [Page], published: Map<Text, Size>) -> Bool {
+  (every path, at in published {
+    at < pages.size and pages[at].is_published and pages[at].path == path
+  })
+    and every at in 0..pages.size {
+      not pages[at].is_published or published.get(pages[at].path) == at
+    }
+}
+
+pub spec fn are_declined(pages: [Page], declined: [Set<Size>]) -> Bool {
+  declined.size == pages.size and every from in 0..pages.size {
+    every to in 0..pages.size {
+      declined[from].has(to)
+        == (pages[to].is_published and pages[from].declined.has(pages[to].path))
+    }
+  }
+}
 
 pub spec fn is_search_for(pages: [Page], goal: Goal, search: Search) -> Bool {
   search.steps.size == pages.size

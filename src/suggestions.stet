@@ -121,6 +121,7 @@ spec fn has_links(before: [Page], links: [Ranked], after: [Page]) -> Bool {
         and after[at].topics == before[at].topics
         and after[at].is_hidden == before[at].is_hidden
         and after[at].is_final == before[at].is_final
+        and after[at].declined == before[at].declined
         and after[at].link_limit == before[at].link_limit
         and after[at].links.size == before[at].links.size + added_to(links, at)
         and (every path in before[at].links { after[at].links.has(path) })

@@ -34,6 +34,7 @@ test "with little work, each link helps as it says, and most if the list is exha
   var rng = random.new(seed)
   var pages = model.draw_site(edit rng)
   model.draw_marks(edit rng, edit pages)
+  model.draw_declined(edit rng, edit pages)
   planned = plan(Site(pages), Goal.all, 3, max_work)
   for Ranked { link, help } in planned.links {
     expect model.clicks_from_entrance(pages, pages[link.from].path) is not none
