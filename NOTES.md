@@ -46,5 +46,5 @@ None.
 - Ending a token gets 204 even if there was none, and 404 for an unknown account. The account stays listed, and a new token opens it again. An admin may end their own token.
 - Both routes that end a token ignore an `idempotency-key`, so a repeat also ends a token that was handed out in between.
 - A report or a list of accounts that was asked for before its token was ended may still be answered.
-- Three reports run at once on each server. The rest wait, and a report gets 504 if its wait and its work take 30 seconds in all.
-- Uploads don't wait for turns. README.md gives the memory that they need.
+- Three reports run at once on each server, and a list of marks or declined links counts as one. The rest wait, and a report gets 504 if its wait and its work take 30 seconds in all.
+- Uploads, and changes to marks or declined links, don't wait for turns. README.md gives the memory that they need.

@@ -63,9 +63,9 @@ A page has a `path`, and may have a `title`, a `campaign`, `topics`, `links` (th
 - A page is **stranded** if it had a route from an entrance and loses it. A preview also lists the pages that lose their route to a signup form.
 - A suggestion's **help** is what it does for its `goal`, once the suggestions above it have been added. Links are ranked by `visitors_connected`, then `pages_connected`, and then `clicks_saved`. A page is connected if it gets a route where it had none, and its visitors are its arrivals. Saved clicks count once for each page, and once more for each arrival on it. For `to_signup`, all three count only the pages that have a route from an entrance before the link is added, so every suggested link is on a page that visitors can reach. On a large site the search may stop before it has measured every allowed link, and then `is_exhaustive` is false. It first measures one link for each section of the site, starting with the section that seems to gain most, but may still miss a better link.
 
-A site can have 20,000 pages, 1,000,000 links and 100 MB of text, and an upload can be 24 MiB. At that size, on four cores, a report takes about a second, and 20 suggestions take 3 to 6.
+A site can have 20,000 pages, 1,000,000 links and 100 MB of text, and an upload can be 24 MiB. There can be 20,000 marked paths and 20,000 declined links. With all of those limits reached, on four cores, a report takes about a second, and 20 suggestions take 3 to 6.
 
-**Give the server 4 GB for a site of that size.** With 50 topics on every page, a report takes 0.4 to 0.7 GB. Three run at once, and with uploads and removals beside them the server has peaked at 2.6 GB. Under a limit of 3 GB, some of those uploads got a 500. Nothing but memory and the limit on all requests bounds how many uploads are read at once, and each can take 0.3 GB, so send large ones a few at a time. Even with 4 GB, eight at once beside three reports have led to a 500, and more have led to 503s for the reports. slow/heaviest-load.py measures the peak.
+**Give the server 4 GB for a site of that size.** With 50 topics on every page, a report takes 0.3 to 0.6 GB. Three run at once, and the lists of marks and declined links take turns with them. With both lists full of the longest paths, and with uploads and removals beside the reports, the server has peaked at 2.6 GB. Under a limit of 3 GB, some of those uploads got a 500. Nothing but memory and the limit on all requests bounds how many uploads, or batches of marks or declined links, are read at once. Each can take 0.3 to 0.4 GB, so send large ones a few at a time. Even with 4 GB, eight at once beside three reports have led to a 500, and more have led to 503s for the reports. slow/heaviest-load.py measures the peak.
 
 Nothing limits the number of accounts. With names of 200 bytes, a list of two million took 4 seconds, and one of three million got a 507.
 

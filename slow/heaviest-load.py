@@ -18,7 +18,7 @@ from concurrent.futures import ThreadPoolExecutor
 MEMORY_LIMIT, MAX_PEAK = "4G", 3 << 30
 TOKEN = "the-admin-token-for-this-script"
 URL = f"http://127.0.0.1:{os.environ.get('PORT', 8080)}"
-PAGES, BATCH = 20_000, 4_000
+PAGES, BATCH, LONG_PATHS = 20_000, 4_000, 10
 
 
 def call(method, path, body=None):
@@ -36,7 +36,11 @@ def call(method, path, body=None):
 
 
 def path_of(number):
-    return f"/{number:05}/".ljust(49, "x")
+    return f"/{number:05}/".ljust(1000 if number < LONG_PATHS else 49, "x")
+
+
+def retired_path(number):
+    return f"/retired/{number:05}/".ljust(1000, "x")
 
 
 def make_batches(topics_each, topic_count):
@@ -64,11 +68,38 @@ def time_suggestions(batches):
     return (seconds[1] - seconds[0]) / 19
 
 
+def replace_site(paths):
+    """Removes every page, and uploads bare ones with these paths."""
+    listed = [page["path"] for page in call("GET", "/pages")["pages"]]
+    call("POST", "/removals", {"removed": listed, "stranded": [], "cut_off_from_signup": []})
+    call("POST", "/pages", {"pages": [{"path": path} for path in paths]})
+
+
+def fill_marks_and_declined_links():
+    """Removed pages don't count toward the site's text, so the longest lists are mostly of those.
+
+    Returns some declined links that can be sent again.
+    """
+    retired = [retired_path(number) for number in range(PAGES)]
+    replace_site(retired)
+    call("POST", "/marks", {"marks": [{"path": path, "is_hidden": True} for path in retired]})
+
+    # The entrance is the best anchor in each of its topics, so these make a search look further.
+    pairs = [(path_of(0), path_of(number)) for number in range(1, 500)]
+    pairs += [(path_of(n % LONG_PATHS), retired[n // LONG_PATHS]) for n in range(20_000 - len(pairs))]
+    links = [{"from": source, "to": target} for source, target in pairs]
+    replace_site({path for pair in pairs for path in pair})
+    call("POST", "/declined-links", {"links": links})
+    replace_site([])
+    return links[:1]
+
+
 def apply_load():
     call("PUT", "/arrivals", {"arrivals": [{"path": path_of(0), "visitors": 5}]})
 
-    # Topics add little to the cost of a further suggestion, whether they're common or rare.
+    # Neither full lists nor topics, common or rare, add much to the cost of a further suggestion.
     with_one_topic = time_suggestions(make_batches(topics_each=1, topic_count=1))
+    declined = fill_marks_and_declined_links()
     for topic_count in (50, 2_000, 2_000_000):
         batches = make_batches(topics_each=50, topic_count=topic_count)
         ratio = time_suggestions(batches) / with_one_topic
@@ -85,6 +116,8 @@ def apply_load():
         requests += [("GET", "/removal-preview?campaign=c5")] * 3
         requests += [("POST", "/removals", preview)]
         requests += [("POST", "/pages", batch) for batch in batches[2:]]
+        requests += [("GET", "/marks"), ("GET", "/declined-links")] * 8
+        requests += [("POST", "/declined-links", {"links": declined * 20_000})]
         with ThreadPoolExecutor(len(requests)) as pool:
             list(pool.map(lambda request: call(*request), requests))
 

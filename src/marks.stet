@@ -9,14 +9,15 @@ import server/row
 import server/verbs { Verbs }
 import ./access { Editor }
 import ./page { PagePath }
+import ./reports
 import ./uploads
 
 pub fn add_routes(edit router: http.Router<access.Bearer>) {
   // A full list of the longest paths has to fit, even if JSON's escapes triple its size.
   router.with(http.Options { max_body: 128 << 20, cpu: 10s, memory: 1 << 30 }, group => {
-    group.query("GET /marks", list_marks)
+    group.read("GET /marks", list_marks)
     group.change("POST /marks", set_marks)
-    group.query("GET /declined-links", list_declined_links)
+    group.read("GET /declined-links", list_declined_links)
     group.change("POST /declined-links", decline_links)
   })
 
@@ -31,8 +32,10 @@ data Mark is Json, Row { path: PagePath, is_hidden: Bool = false, is_final: Bool
 type MarkList = List<Mark> where it.size <= max_marks
 data Marks is Json { marks: MarkList }
 
-fn list_marks(editor: Editor, edit tx: Tx) -> Marks {
-  Marks { marks: tx.all<Mark>("select * from {access.marks_to_list(editor)} order by path") }
+// A full list is tens of megabytes, so each of the two takes its turn as a report does.
+fn list_marks(editor: Editor) -> Marks {
+  rows = access.marks_to_list(editor)
+  reports.in_turn(() => Marks { marks: db.all<Mark>("select * from {rows} order by path") })
 }
 
 // Replaces both marks of each path. A path that's left with neither has no row.
@@ -44,7 +47,7 @@ fn set_marks(editor: Editor, edit tx: Tx, batch: Marks) {
   marked = batch.marks.filter(mark => mark.is_hidden or mark.is_final)
 
   rows = access.marks_to_change(editor, edit tx)
-  refuse_unknown(editor, edit tx, marked.map(mark => copy mark.path))
+  refuse_unknown(editor, edit tx, marked.map(mark => mark.path[..]))
   tx.execute("delete from {rows} where path = any({paths})")
   _ = tx.insert_all(rows, marked)
   if row.required(tx.one<Int>("select count(*) from {rows}")) > max_marks {
@@ -66,12 +69,11 @@ Link is Row {
 type LinkList = List<Link> where it.size <= max_declined_links
 data DeclinedLinks is Json { links: LinkList }
 
-fn list_declined_links(editor: Editor, edit tx: Tx) -> DeclinedLinks {
-  DeclinedLinks {
-    links: tx.all<Link>("""
-      select * from {access.declined_links_to_list(editor)} order by from_path, to_path
-      """),
-  }
+fn list_declined_links(editor: Editor) -> DeclinedLinks {
+  rows = access.declined_links_to_list(editor)
+  reports.in_turn(() => DeclinedLinks {
+    links: db.all<Link>("select * from {rows} order by from_path, to_path"),
+  })
 }
 
 fn decline_links(editor: Editor, edit tx: Tx, batch: DeclinedLinks) {
@@ -82,7 +84,7 @@ fn decline_links(editor: Editor, edit tx: Tx, batch: DeclinedLinks) {
   }
 
   rows = access.declined_links_to_change(editor, edit tx)
-  refuse_unknown(editor, edit tx, batch.links.flat_map(link => [link.from, link.to]))
+  refuse_unknown(editor, edit tx, batch.links.flat_map(link => [link.from[..], link.to[..]]))
   _ = tx.insert_all(rows, batch.links, on_conflict: "(from_path, to_path) do nothing")
   if row.required(tx.one<Int>("select count(*) from {rows}")) > max_declined_links {
     fail error.conflict("At most 20,000 links can be declined.", code: "too_many_declined_links")
@@ -101,10 +103,11 @@ fn take_back_link(editor: Editor, edit tx: Tx, link: LinkQuery) {
 // ## Paths
 
 // A path that has no page is likely a typo, which would otherwise seem to have worked.
-fn refuse_unknown(editor: Editor, edit tx: Tx, paths: [PagePath]) {
+fn refuse_unknown(editor: Editor, edit tx: Tx, paths: [Str]) {
+  distinct_paths = Set.of(paths).keys()
   found = row.required(tx.one<Int>("""
-    select count(*) from {access.pages_to_look_up(editor)} where path = any({paths})
+    select count(*) from {access.pages_to_look_up(editor)} where path = any({distinct_paths})
     """))
 
-  if found < Set.of(paths).size { fail error.not_found("No page has that path.") }
+  if found < distinct_paths.size { fail error.not_found("No page has that path.") }
 }

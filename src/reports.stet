@@ -28,18 +28,23 @@ pub locked port Turns = semaphore.Semaphore
 
 pub fn new_turns() -> semaphore.Semaphore { semaphore.Semaphore.new(3) }
 
+pub fn in_turn<R: Copy + Owned>(work: fn() -> R fails error.Error) -> R {
+  semaphore.with_permit(Turns, () => work()) catch tasks.CancelReason(_) {
+    fail error.unavailable("Too many reports are waiting.")
+  }
+}
+
 // Reads the site, and works out an answer while other requests keep running.
 pub fn from_site<R: Copy + Owned>(
   editor: Editor,
   request: Request,
   answer: pure fn(Site) -> R fails error.Error,
 ) -> R {
-  semaphore.with_permit(Turns, () => {
-    pages = db.all(access.select_site(editor))
-    request.compute(() => answer(Site(pages)))
-  }) catch tasks.CancelReason(_) {
-    fail error.unavailable("Too many reports are waiting.")
-  }
+  in_turn(() => {
+    // Building the site inside `compute` would copy every page, since that can only borrow them.
+    site = Site(db.all(access.select_site(editor)))
+    request.compute(() => answer(site))
+  })
 }
 
 // A number of clicks is null if there's no route.

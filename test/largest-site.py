@@ -72,14 +72,14 @@ def depths(pages, starts, backward=False):
     return found
 
 
-def check_links_to_signup(pages, arrivals):
+def check_links_to_signup(pages, arrivals, final=frozenset()):
     """Each link has to be on a page that can be reached, and its help may count only those."""
     links = call("GET", "/suggestions?limit=20&goal=to_signup")["suggestions"]
     assert len(links) == 20
     by_path = {page["path"]: {**page, "links": list(page["links"])} for page in pages}
     before = depths(pages, [path_of(10_000)], backward=True)
     for link in links[:6]:  # Each takes this script a second.
-        reachable = depths(by_path.values(), arrivals)
+        reachable = depths(by_path.values(), arrivals).keys() - final
         assert link["from"] in reachable
         by_path[link["from"]]["links"].append(link["to"])
         after = depths(by_path.values(), [path_of(10_000)], backward=True)
@@ -93,6 +93,39 @@ def check_links_to_signup(pages, arrivals):
             ),
         }
         before = after
+
+
+def check_marks(pages, arrivals, buried):
+    """Marks every page, and declines as many links as it can. Returns both lists."""
+    is_final = [n >= 18_000 or n % 3 == 2 for n in range(PAGES)]
+    marks = [
+        {"path": path_of(n), "is_hidden": n % 5 == 4 or not is_final[n], "is_final": is_final[n]}
+        for n in range(PAGES)
+    ]
+    hidden, final = ({m["path"] for m in marks if m[field]} for field in ("is_hidden", "is_final"))
+    call("POST", "/marks", {"marks": marks}, 204)
+    reply = call("GET", "/buried")
+    assert {page["path"] for page in reply["pages"]} == buried - hidden
+    assert reply["left_out"] == len(buried & hidden)
+    reply = call("GET", "/dead-ends")
+    assert len(reply["clusters"]) == 4 and reply["left_out"] == 2
+
+    # These are the links that would be suggested, and most of those on the one entrance with room.
+    declined = {(s["from"], s["to"]) for s in call("GET", "/suggestions?limit=20")["suggestions"]}
+    for number in reversed(range(2, PAGES)):
+        if len(declined) < 20_000:
+            declined.add((path_of(1), path_of(number)))
+    links = [{"from": source, "to": target} for source, target in sorted(declined)]
+    call("POST", "/declined-links", {"links": links[::-1]}, 204)
+    call("POST", "/declined-links", {"links": [{"from": path_of(2), "to": path_of(3)}]}, 409)
+
+    suggested = call("GET", "/suggestions?limit=20")["suggestions"]
+    assert len(suggested) == 20
+    for link in suggested:
+        assert (link["from"], link["to"]) not in declined
+        assert link["from"] not in final and link["to"] not in hidden
+    check_links_to_signup(pages, arrivals, final)
+    return {"marks": marks}, {"links": links}
 
 
 def check_accounts():
@@ -138,11 +171,14 @@ def check_routes():
         source, target = by_path[link["from"]], by_path[link["to"]]
         assert link["topic"] in source["topics"] and link["topic"] in target["topics"]
         assert len(source["links"]) < source["link_limit"]
-    check_links_to_signup(pages, dict.fromkeys(entrances, 10**9))
+    arrivals = dict.fromkeys(entrances, 10**9)
+    check_links_to_signup(pages, arrivals)
 
     with ThreadPoolExecutor(12) as pool:
         replies = pool.map(lambda _: call("GET", "/pages"), range(12))
         assert all(reply["pages"] == listed for reply in replies)
+
+    marks, declined = check_marks(pages, arrivals, {page["path"] for page in buried})
 
     tiny_paths = {"removed": ["/"] * 25_000_000, "stranded": [], "cut_off_from_signup": []}
     assert call("POST", "/removals", tiny_paths, 400)["field"] == "removed"
@@ -151,6 +187,7 @@ def check_routes():
     after = call("GET", "/pages")["pages"]
     stranded = [p["path"] for p in after if p["clicks_from_entrance"] is None and p["path"] in inward]
     assert stranded == preview["stranded"] and len(stranded) > 8000
+    assert call("GET", "/marks") == marks and call("GET", "/declined-links") == declined
 
 
 def wait_until_up():
