@@ -72,16 +72,19 @@ Nothing limits the number of accounts. With names of 200 bytes, a list of two mi
 ## What's proved
 These hold for the pages as they were read from the database, whenever a request gets an answer.
 - A page's number of clicks is the length of a real route through published pages, and no route is shorter. It's null only if there's no route. The route that's shown for a page is the paths of one of those shortest ones.
-- The buried pages are exactly the published pages that have no route from an entrance, or only longer ones than was asked.
+- The buried pages are exactly the published pages that aren't hidden and have no route from an entrance, or only longer ones than was asked. `left_out` is the number of hidden ones.
+- Of the clusters that are found, exactly those with a page that isn't final are kept, each of them whole.
+- Marks and declined links change no page's number of clicks, and don't change which pages a preview lists as stranded or cut off.
 - A cluster's number of clicks is the length of a shortest route from an entrance to any of its pages, and its arrivals are the sum over its pages.
 - A suggested link is new, joins two different published pages that both have its topic, and is in its list only once.
+- No suggested link is declined, leads to a hidden page or is on a final page.
 - A suggested link is on a page that has a route from an entrance, once the links above it have been added.
 - Adding all of a list's links takes no page over its link limit.
 - A list says that it's exhaustive only if every search behind it, for each link and each goal, said so. Of the links that are found for the two goals, the one with more stated help is chosen. The searches themselves are only tested.
 - A preview lists exactly the remaining pages that have a route, but only by way of a removed page.
 - A removal's delete step is given just the paths in the editor's preview, and runs only if that preview is true of the pages that the removal has just read.
-- An upload writes, and a removal reads the site, only after the step that takes the writers' lock. Nothing else writes, apart from the three routes that change accounts and the library's own records.
-- Every change to pages, counts or accounts follows the step that checks its caller's token again, in the same transaction.
+- An upload or a change to marks or declined links writes, and a removal reads the site, only after the step that takes the writers' lock. Nothing else writes, apart from the three routes that change accounts and the library's own records.
+- Every change to pages, counts, marks, declined links or accounts follows the step that checks its caller's token again, in the same transaction.
 
 The proofs stop at the functions that work out each answer. They don't see what a SQL statement does, or that a handler passes on the right query and sends the answer unchanged.
 
@@ -90,9 +93,10 @@ The proofs stop at the functions that work out each answer. They don't see what 
 
 ## What's only tested
 - Saving, replacing, reading and deleting the rows, turning a suggestion's pages into paths, and the JSON. The whole server is compared with a slow model on generated sites, with uploads between a preview and its removal, and with a separate search on the largest site.
-- That the lock makes writers take turns, so that nothing changes the site between a removal's check and its delete. Tests race a removal against another, against an upload of pages and against an upload of counts.
+- That marks and declined links outlast uploads and removals, and that a refused request changes none. The compiler also checks that only the module with their routes calls the functions that open their tables for writing.
+- That the lock makes writers take turns, so that nothing changes the site between a removal's check and its delete. Tests race a removal against another, against an upload of pages and against an upload of counts, and race two editors for the last mark and the last declined link.
 - That the second check refuses a token that has been ended, and that ending one waits for a write that has passed it. A test races each route that writes against both routes that end a token.
 - Which accounts are listed, their `has_token`, that the list shows no token or hash, and that ending a token leaves `ADMIN_TOKEN` working.
-- That each link in a list helps as much as it says, counting only the pages that can be reached for `to_signup`, that no link helps more if the list is exhaustive, and that a list ends early only when no link would help. These are compared with the model. A search that's cut short is tested to help the best of several separate sections, whether they're lost or just deep.
-- The order of each list, that no page or cluster is listed twice, a page's broken links, which pages a campaign selects, and that a true preview is accepted.
-- Who may call each route, and the limits on a site's size.
+- That each link in a list helps as much as it says, counting only the pages that can be reached for `to_signup` and leaving out the hidden or final ones as its goal asks, that no allowed link helps more if the list is exhaustive, and that a list ends early only when no allowed link would help. These are compared with the model. A search that's cut short is tested to help the best of several separate sections, whether they're lost or just deep.
+- The order of each list, that no page or cluster is listed twice, the `left_out` of the dead ends, a page's broken links, which pages a campaign selects, and that a true preview is accepted.
+- Who may call each route, and the limits on a site's size, its marks and its declined links.

@@ -1,7 +1,7 @@
 // Works out what removing some pages would do to the rest.
 import json { Json }
 import ./page { Page, PagePath, max_pages }
-import ./site { Goal, Site, is_route }
+import ./site { Goal, Site, differ_only_in_marks, is_route }
 
 // An editor sends a preview back, and this limit stops a far longer list from being read into
 // memory.
@@ -53,6 +53,17 @@ pub spec fn lists_losses(
 pub spec fn Preview.is_true_of(self, pages: [Page]) -> Bool {
   lists_losses(pages, :from_entrance, @removed, @stranded)
     and lists_losses(pages, :to_signup, @removed, @cut_off_from_signup)
+}
+
+pub proof fn marks_change_no_preview(
+  before: [Page],
+  after: [Page],
+  goal: Goal,
+  removed: [PagePath],
+  page: Size,
+) {
+  require differ_only_in_marks(before, after)
+  claim loses_route(after, goal, removed, page) == loses_route(before, goal, removed, page)
 }
 
 // ## Previewing

@@ -135,6 +135,9 @@ fn buried(site: Site, deeper_than: Clicks) -> Buried {
     }
   }
 
+  claim result.left_out == range_list(0, site.pages.size)
+    .count(at => is_buried(site, at, deeper_than) and site.pages[at].is_hidden)
+
   deep = summarize_all(site)
     .filter(page => page.is_published and rank(page.clicks_from_entrance) > deeper_than)
   Buried {

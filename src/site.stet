@@ -27,6 +27,23 @@ pub spec fn is_route(pages: [Page], goal: Goal, page: Size, route: [Size]) -> Bo
     }
 }
 
+// Whether these are the same pages, apart from what the editors have said about them.
+pub spec fn differ_only_in_marks(before: [Page], after: [Page]) -> Bool {
+  after.size == before.size and every at in 0..before.size {
+    after[at] == Page {
+      ..before[at],
+      is_hidden: after[at].is_hidden,
+      is_final: after[at].is_final,
+      declined: after[at].declined,
+    }
+  }
+}
+
+pub proof fn marks_change_no_depth(before: Site, after: Site, goal: Goal, page: Size) {
+  require differ_only_in_marks(before.pages, after.pages), page < before.pages.size
+  claim after.clicks(goal, page) == before.clicks(goal, page)
+}
+
 // ## The site
 
 pub type Site {
