@@ -1,7 +1,7 @@
 # Notes
 
 ## Open questions
-None.
+- Should a link to a page that I ask to do without still count toward its own page's link limit? The ticket for `without_campaign` has those pages gone "along with every link to them", which could be read as making room. But the new links go up while the old ones are still there, and a removal leaves those as broken links, so using that room would break rule 3. They still count. To make room on a full page, take the old link off it and ask again.
 
 ## Rules that must always hold
 1. Every depth that I'm told is the length of a real shortest path through published pages. If I'm told that there's no path, there's none.
@@ -15,6 +15,8 @@ None.
 9. I'm never suggested a link that's declined, that leads to a hidden page, or that's on a final page.
 10. Marks and declined links change only by their own routes, whatever is uploaded or removed.
 11. Marking a page never changes a depth, or what a preview says will be stranded.
+12. No link in a list of suggestions is on, or leads to, a page that I asked to do without.
+13. Asking for suggestions without some pages removes nothing and changes nothing.
 
 ## Other rules
 - A database holds one site.
@@ -32,10 +34,11 @@ None.
 - When a link is declined, the best one that's allowed takes its place, even if that helps the same page by a longer route. The link in the other direction may still be suggested.
 - A link that helps nothing is never suggested, so a site with no entrances gets an empty list.
 - Of two links that do as much for a goal, the one that makes the shorter route is suggested.
+- Suggestions without some pages are the ones that I'd get just after removing those pages, for the whole of the remaining site. A blank `without_campaign` counts as not given, as a preview's `campaign` does.
 - The service never adds a suggested link. The editor adds it to the real page, and the publishing tool uploads that.
 - A removal gets 409 if its preview is no longer true: it would now strand or cut off other pages, or one of its pages is gone.
 - A removal deletes the pages that its preview listed, even one that has left the campaign since, because the editor agreed to that path. It deletes none that have joined the campaign since. Links to them stay, as broken links, and a later upload brings a page back.
-- A preview that names an unknown path or campaign gets 404. A removal with more than 20,000 paths in one of its lists gets 400.
+- A preview or a request for suggestions that names an unknown path or campaign gets 404. Either may name a draft. A removal with more than 20,000 paths in one of its lists gets 400.
 - A cluster's clicks from an entrance are to its nearest page, and its arrivals are those on all of its pages.
 - Marks and declined links belong to paths, and all editors share them. They stay when a page is uploaded again, unpublished or removed, count toward their limits meanwhile, and apply if it comes back.
 - Setting a mark or declining a link gets 404 if a path has no page, even if it's marked or declined already. A draft is a page. Clearing and taking back work on any well-formed path.
