@@ -5,9 +5,10 @@ import server/db { Tx }
 import server/http { Request }
 import server/verbs { Verbs }
 import ./access { Editor }
-import ./page { Label, Page, PagePath }
+import ./page { Page, PagePath }
 import ./preview { Preview }
 import ./reports
+import ./selection { Selection, has_paths, selected_paths }
 import ./site { Site }
 
 pub fn add_routes(edit router: http.Router<access.Bearer>) {
@@ -17,8 +18,6 @@ pub fn add_routes(edit router: http.Router<access.Bearer>) {
     group.change("POST /removals", remove)
   })
 }
-
-data Selection is http.Query { campaign: Label? = none, path: List<PagePath> = [] }
 
 fn show_preview(editor: Editor, request: Request, selection: Selection) -> Preview {
   if selection.campaign is none and selection.path.is_empty() {
@@ -30,28 +29,6 @@ fn show_preview(editor: Editor, request: Request, selection: Selection) -> Previ
     request,
     site => Preview.of(site, selected_paths(site.pages, selection)),
   )
-}
-
-// A name that matches nothing is refused, since a typo would otherwise look like a safe removal.
-fn selected_paths(pages: [Page], selection: Selection) -> List<PagePath> {
-  if not has_paths(pages, selection.path) { fail error.not_found("No page has that path.") }
-  if selection.campaign is some(name) and not pages.any(page => page.campaign == name) {
-    fail error.not_found("No page is in that campaign.")
-  }
-
-  named = Set.of(selection.path)
-  var paths = List<PagePath>()
-  for page in pages {
-    is_in_campaign = selection.campaign is some(name) and page.campaign == name
-    if is_in_campaign or named.has(page.path) { paths.push(page.path) }
-  }
-
-  paths
-}
-
-fn has_paths(pages: [Page], paths: [PagePath]) -> Bool {
-  existing = Set.of(pages.map(page => copy page.path))
-  paths.all(path => existing.has(path))
 }
 
 // The editor sends back the preview that they saw, and the pages go only if it's still true.
