@@ -26,8 +26,15 @@ That starts a development database, unless `DATABASE_URL` names one. The server 
 
     preview=$(api '/removal-preview?campaign=spring')
     echo "$preview"            # {"removed":["/spring"],"stranded":["/guide"],"cut_off_from_signup":[]}
+
+    api '/suggestions?without_campaign=spring'    # Link / to /guide, and /guide to /signup.
+    api /pages --json '{"pages": [
+      {"path": "/", "topics": ["product"], "links": ["/signup", "/spring", "/guide"]}]}'
+
+    preview=$(api '/removal-preview?campaign=spring')    # The first one is no longer true.
+    echo "$preview"            # {"removed":["/spring"],"stranded":[],"cut_off_from_signup":[]}
     api /removals --json "$preview"
-    api /buried                # /guide
+    api /buried                # No page is buried.
 
 ## Routes
 Each needs a bearer token, apart from `GET /healthz`. `ADMIN_TOKEN` belongs to account 1, and only changing that setting ends it. A publisher may also do what an editor may, and an admin may do everything.
@@ -44,7 +51,7 @@ Each needs a bearer token, apart from `GET /healthz`. `ADMIN_TOKEN` belongs to a
 | `GET /page?path=` | editor | One page, with a shortest route of each kind, and its broken links |
 | `GET /buried?deeper_than=3` | editor | The published pages that can't be reached, and then those that are deeper than that, deepest first. `left_out` counts those that aren't listed because they're hidden |
 | `GET /dead-ends` | editor | The clusters with no way out, with the most arrivals first, and then the nearest to an entrance. `left_out` counts those that aren't listed because all of their pages are final |
-| `GET /suggestions?limit=5&goal=` | editor | Up to 20 new links. Set `goal` to `from_entrance` or `to_signup` to get only that kind |
+| `GET /suggestions?limit=5&goal=&without_campaign=` | editor | Up to 20 new links. Set `goal` to `from_entrance` or `to_signup` to get only that kind. Give `without_campaign`, `without_path` or both for the list as it would be with those pages removed. `without_path` may be repeated |
 | `GET /removal-preview?campaign=&path=` | editor | What removing a campaign, some paths or both would do. `path` may be repeated |
 | `POST /removals` | editor | Takes a preview as it was returned, and removes its pages. It's 409 if the preview is no longer true |
 | `POST /marks` | editor | Replaces both marks of each of `{"marks": [{"path", "is_hidden", "is_final"}]}`, all or none. A mark that's left out is false, so a bare path clears both |
@@ -61,6 +68,7 @@ A page has a `path`, and may have a `title`, a `campaign`, `topics`, `links` (th
 - A **final** page is one where a visit is meant to end. A cluster of only final pages isn't listed, no suggested link is on one, and neither it nor its arrivals add to a link's help for `to_signup`. Routes still pass through pages with either mark.
 - A **declined** link is never suggested. The best link that's allowed takes its place, and the one in the other direction may still be suggested. Marks and declined links belong to paths, so they outlast uploads and removals. Adding one gets 404 if a path has no page.
 - A page is **stranded** if it had a route from an entrance and loses it. A preview also lists the pages that lose their route to a signup form.
+- A page that you do **without** is on no route, is neither an entrance nor a signup form, and adds nothing to a link's help. No suggested link is on it or leads to it, and asking removes nothing. A link to it still counts toward its own page's `link_limit`, since the new links go up while it's there.
 - A suggestion's **help** is what it does for its `goal`, once the suggestions above it have been added. Links are ranked by `visitors_connected`, then `pages_connected`, and then `clicks_saved`. A page is connected if it gets a route where it had none, and its visitors are its arrivals. Saved clicks count once for each page, and once more for each arrival on it. For `to_signup`, all three count only the pages that have a route from an entrance before the link is added, so every suggested link is on a page that visitors can reach. On a large site the search may stop before it has measured every allowed link, and then `is_exhaustive` is false. It first measures one link for each section of the site, starting with the section that seems to gain most, but may still miss a better link.
 
 A site can have 20,000 pages, 1,000,000 links and 100 MB of text, and an upload can be 24 MiB. There can be 20,000 marked paths and 20,000 declined links. With all of those limits reached, on four cores, a report takes about a second, and 20 suggestions take 3 to 6.

@@ -78,11 +78,16 @@ pub fn Preview.of(site: Site, take removed: List<PagePath>) -> Preview {
 }
 
 // To a visitor, a removed page is the same as a draft. Unpublishing it keeps the others' positions.
-fn withdrawn(pages: [Page], removed: [PagePath]) -> List<Page> {
-  claim is_withdrawn(pages, removed, result)
+// Links to it stay, as they do after a removal, so they still count toward their pages' limits.
+pub fn withdrawn(take pages: List<Page>, removed: [PagePath]) -> List<Page> {
+  claim is_withdrawn(old pages, removed, result)
 
   paths = Set.of(removed)
-  pages.map(page => Page { ..page, is_published: page.is_published and not paths.has(page.path) })
+  for edit page in pages {
+    if paths.has(page.path) { page.is_published = false }
+  }
+
+  pages
 }
 
 fn losses(before: Site, after: Site, goal: Goal, removed: [PagePath]) -> List<PagePath> {

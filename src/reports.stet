@@ -8,8 +8,10 @@ import server/http { Request }
 import server/verbs { Verbs }
 import ./access { Editor }
 import ./dead_ends { Cluster }
-import ./page { Page, PagePath }
+import ./page { Label, Page, PagePath }
+import ./preview
 import ./ranking { Help }
+import ./selection { Selection, selected_paths }
 import ./site { Goal, Site, is_route }
 import ./suggestions
 
@@ -239,24 +241,42 @@ fn list_dead_ends(editor: Editor, request: Request) -> Clusters {
 }
 
 type Few = Int where 1 <= it <= 20
-data SuggestionQuery is http.Query { limit: Few = 5, goal: Goal? = none }
+
+data SuggestionQuery is http.Query {
+  limit: Few = 5,
+  goal: Goal? = none,
+  without_campaign: Label? = none,
+  without_path: List<PagePath> = [],
+}
 
 data Suggestion { from: Text, to: Text, topic: Text, goal: Goal, help: Help }
 data Suggestions is Json { suggestions: List<Suggestion>, is_exhaustive: Bool }
 
 fn suggest_links(editor: Editor, request: Request, query: SuggestionQuery) -> Suggestions {
   goals = Goal.all.filter(goal => query.goal is none or query.goal == goal)
-  from_site(editor, request, site => {
-    plan = suggestions.plan(site, goals, query.limit)
-    Suggestions {
-      suggestions: plan.links.map(ranked => Suggestion {
-        from: site.pages[ranked.link.from].path,
-        to: site.pages[ranked.link.to].path,
-        topic: ranked.link.topic,
-        goal: ranked.link.goal,
-        help: ranked.help,
-      }),
-      is_exhaustive: plan.is_exhaustive,
-    }
+  without = Selection { campaign: query.without_campaign, path: query.without_path }
+  in_turn(() => {
+    // Starting from the whole site, as `from_site` would, takes a second copy of every page.
+    site = site_without(db.all(access.select_site(editor)), without)
+    request.compute(() => suggest(site, goals, query.limit))
   })
+}
+
+fn site_without(take pages: List<Page>, without: Selection) -> Site {
+  removed = selected_paths(pages, without)
+  Site(preview.withdrawn(pages, removed))
+}
+
+fn suggest(site: Site, goals: [Goal], limit: Few) -> Suggestions {
+  plan = suggestions.plan(site, goals, limit)
+  Suggestions {
+    suggestions: plan.links.map(ranked => Suggestion {
+      from: site.pages[ranked.link.from].path,
+      to: site.pages[ranked.link.to].path,
+      topic: ranked.link.topic,
+      goal: ranked.link.goal,
+      help: ranked.help,
+    }),
+    is_exhaustive: plan.is_exhaustive,
+  }
 }
