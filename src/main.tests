@@ -1532,37 +1532,84 @@ test "an editor can add every suggested link, and visitors can then see it" (ske
   })
 }
 
+// Puts a drawn site on the server, with marks and declined links, and returns it.
+fn upload_edited_site(edit rng: random.Rng) -> List<Page> {
+  var pages = model.draw_site(edit rng)
+  upload_pages(pages)
+  set_drawn_marks(edit rng, edit pages)
+  model.draw_declined(edit rng, edit pages)
+  decline(pages.flat_map(page => page.declined.map(to => (page.path[..], to[..]))))
+  pages
+}
+
+fn draw_goals(edit rng: random.Rng) -> List<Goal> {
+  if rng.chance(0.6) { copy Goal.all[..] } else { rng.sample(Goal.all, 1) }
+}
+
+fn longest_list(goals: [Goal]) -> Text {
+  "/suggestions?limit=20&goal={if goals is [only] { only.name } else { "" }}"
+}
+
+fn expect_best_links(reply: Reply, take pages: List<Page>, goals: [Goal]) {
+  expect reply.json_at("is_exhaustive") == "true"
+  for at in 0..reply.int_at("suggestions.size") {
+    link = json.parse(reply.json_at("suggestions.{at}"))
+    from = pages.find_where(page => page.path == link.at("from").text()) else panic("no source")
+    to = pages.find_where(page => page.path == link.at("to").text()) else panic("no target")
+    goal = Goal.from_name(link.at("goal").text()) else panic("no goal")
+    help = (
+      link.at("help").at("visitors_connected").int(),
+      link.at("help").at("pages_connected").int(),
+      link.at("help").at("clicks_saved").int(),
+    )
+
+    expect not pages[from].is_final and not pages[to].is_hidden
+    expect not pages[from].declined.has(pages[to].path)
+    expect pages[from].links.size < pages[from].link_limit
+    expect goals.has(goal) and help == model.help(pages, goal, from, to)
+    expect help == model.most_help(pages, goals) and help > (0, 0, 0)
+    pages[from].links.push(pages[to].path)
+  }
+
+  expect reply.int_at("suggestions.size") == 20 or model.most_help(pages, goals) == (0, 0, 0)
+}
+
 test "each suggestion helps most once those above it are added, and none is missed" (seed: u64) {
   set_time_limit(120s)
-  var rng = random.new(seed)
-  var pages = model.draw_site(edit rng)
-  goals = if rng.chance(0.6) { copy Goal.all[..] } else { rng.sample(Goal.all, 1) }
   with_server(() => {
-    upload_pages(pages)
-    set_drawn_marks(edit rng, edit pages)
-    model.draw_declined(edit rng, edit pages)
-    decline(pages.flat_map(page => page.declined.map(to => (page.path[..], to[..]))))
-    reply = admin().get("/suggestions?limit=20&goal={if goals is [only] { only.name } else { "" }}")
-    expect reply.json_at("is_exhaustive") == "true"
-    for at in 0..reply.int_at("suggestions.size") {
-      link = json.parse(reply.json_at("suggestions.{at}"))
-      from = pages.find_where(page => page.path == link.at("from").text()) else panic("no source")
-      to = pages.find_where(page => page.path == link.at("to").text()) else panic("no target")
-      goal = Goal.from_name(link.at("goal").text()) else panic("no goal")
-      help = (
-        link.at("help").at("visitors_connected").int(),
-        link.at("help").at("pages_connected").int(),
-        link.at("help").at("clicks_saved").int(),
-      )
+    var rng = random.new(seed)
+    pages = upload_edited_site(edit rng)
+    goals = draw_goals(edit rng)
+    expect_best_links(admin().get(longest_list(goals)), pages, goals)
+  })
+}
 
-      expect not pages[from].is_final and not pages[to].is_hidden
-      expect not pages[from].declined.has(pages[to].path)
-      expect goals.has(goal) and help == model.help(pages, goal, from, to)
-      expect help == model.most_help(pages, goals) and help > (0, 0, 0)
-      pages[from].links.push(pages[to].path)
-    }
+test "a list without some pages is the model's, and the one that I get once they're removed" (
+  seed: u64,
+) {
+  set_time_limit(120s)
+  with_server(() => {
+    var rng = random.new(seed)
+    pages = upload_edited_site(edit rng)
+    goals = draw_goals(edit rng)
+    by_campaign = rng.chance(0.5) and pages.any(page => page.campaign == "spring")
+    paths = List.filled_by(rng.between(if by_campaign { 0 } else { 1 }, 2), _ => {
+      pages[rng.below(pages.size)].path
+    })
 
-    expect reply.int_at("suggestions.size") == 20 or model.most_help(pages, goals) == (0, 0, 0)
+    var options = paths.map(path => "path={path}")
+    if by_campaign { options.push("campaign=spring") }
+    remaining =
+      without(pages, paths).filter(page => not (by_campaign and page.campaign == "spring"))
+
+    before = saved_rows()
+    reply = admin().get("{longest_list(goals)}&without_{options.join("&without_")}")
+    expect saved_rows() == before
+    expect_best_links(reply, remaining, goals)
+
+    preview = admin().get("/removal-preview?{options.join("&")}").body
+    expect admin().post("/removals", preview).status() == 204
+    expect admin().get(longest_list(goals)).body == reply.body
   })
 }
 
