@@ -43,6 +43,9 @@ def retired_path(number):
     return f"/retired/{number:05}/".ljust(1000, "x")
 
 
+WITHOUT = f"&without_campaign=c7&without_path={path_of(500)}"
+
+
 def make_batches(topics_each, topic_count):
     """The site has as many pages and links as it can, and with 50 topics, nearly as much text."""
     rng = random.Random(1)
@@ -56,16 +59,18 @@ def make_batches(topics_each, topic_count):
     return [{"pages": pages[first:first + BATCH]} for first in range(0, PAGES, BATCH)]
 
 
+def time_list(limit, options=""):
+    started = time.monotonic()
+    assert len(call("GET", f"/suggestions?limit={limit}{options}")["suggestions"]) == limit
+    return time.monotonic() - started
+
+
 def time_suggestions(batches):
     """Uploads the site, and returns the seconds that each suggestion after the first adds."""
     for batch in batches:
         call("POST", "/pages", batch)
-    seconds = []
-    for limit in (1, 20):
-        started = time.monotonic()
-        assert len(call("GET", f"/suggestions?limit={limit}")["suggestions"]) == limit
-        seconds.append(time.monotonic() - started)
-    return (seconds[1] - seconds[0]) / 19
+    first = time_list(1)
+    return (time_list(20) - first) / 19
 
 
 def replace_site(paths):
@@ -104,15 +109,18 @@ def apply_load():
         batches = make_batches(topics_each=50, topic_count=topic_count)
         ratio = time_suggestions(batches) / with_one_topic
         assert ratio < 2, f"{topic_count} topics make a suggestion {ratio:.1f} times as slow"
+        ratio = time_list(20, WITHOUT) / time_list(20)
+        assert ratio < 1.5, f"doing without some pages makes a list {ratio:.1f} times as slow"
 
     # Six of these have to wait for their turns.
     with ThreadPoolExecutor(9) as pool:
-        list(pool.map(lambda _: call("GET", "/suggestions?limit=20"), range(9)))
+        for options in ("", WITHOUT):
+            list(pool.map(lambda _: time_list(20, options), range(9)))
 
     # Freed memory isn't given back at once, so a later round can peak higher than the first.
-    for number in range(3):
+    for number, options in enumerate(("", WITHOUT) * 3):
         preview = call("GET", f"/removal-preview?path={path_of(5000 + number)}")
-        requests = [("GET", "/suggestions?limit=20")] * 3
+        requests = [("GET", f"/suggestions?limit=20{options}")] * 3
         requests += [("GET", "/removal-preview?campaign=c5")] * 3
         requests += [("POST", "/removals", preview)]
         requests += [("POST", "/pages", batch) for batch in batches[2:]]
