@@ -71,7 +71,7 @@ A page has a `path`, and may have a `title`, a `campaign`, `topics`, `links` (th
 - A page that you do **without** is on no route, is neither an entrance nor a signup form, and adds nothing to a link's help. No suggested link is on it or leads to it, and asking removes nothing. A link to it still counts toward its own page's `link_limit`, since the new links go up while it's there.
 - A suggestion's **help** is what it does for its `goal`, once the suggestions above it have been added. Links are ranked by `visitors_connected`, then `pages_connected`, and then `clicks_saved`. A page is connected if it gets a route where it had none, and its visitors are its arrivals. Saved clicks count once for each page, and once more for each arrival on it. For `to_signup`, all three count only the pages that have a route from an entrance before the link is added, so every suggested link is on a page that visitors can reach. On a large site the search may stop before it has measured every allowed link, and then `is_exhaustive` is false. It first measures one link for each section of the site, starting with the section that seems to gain most, but may still miss a better link.
 
-A site can have 20,000 pages, 1,000,000 links and 100 MB of text, and an upload can be 24 MiB. There can be 20,000 marked paths and 20,000 declined links. With all of those limits reached, on four cores, a report takes about a second, and 20 suggestions take 3 to 6.
+A site can have 20,000 pages, 1,000,000 links and 100 MB of text, and an upload can be 24 MiB. There can be 20,000 marked paths and 20,000 declined links. With all of those limits reached, on four cores, a report takes about a second, and 20 suggestions take 3 to 6, even without some pages.
 
 **Give the server 4 GB for a site of that size.** With 50 topics on every page, a report takes 0.3 to 0.6 GB. Three run at once, and the lists of marks and declined links take turns with them. With both lists full of the longest paths, and with uploads and removals beside the reports, the server has peaked at 2.6 GB. Under a limit of 3 GB, some of those uploads got a 500. Nothing but memory and the limit on all requests bounds how many uploads, or batches of marks or declined links, are read at once. Each can take 0.3 to 0.4 GB, so send large ones a few at a time. Even with 4 GB, eight at once beside three reports have led to a 500, and more have led to 503s for the reports. slow/heaviest-load.py measures the peak.
 
@@ -88,10 +88,11 @@ These hold for the pages as they were read from the database, whenever a request
 - No suggested link is declined, leads to a hidden page or is on a final page.
 - A suggested link is on a page that has a route from an entrance, once the links above it have been added.
 - Adding all of a list's links takes no page over its link limit.
+- A campaign and some paths choose exactly the pages that are in that campaign or have one of those paths. A list without them is worked out with just those pages unpublished, and none of its links is on one or leads to one. What's said above of suggested links holds for the whole site too, so they can be added before the removal.
 - A list says that it's exhaustive only if every search behind it, for each link and each goal, said so. Of the links that are found for the two goals, the one with more stated help is chosen. The searches themselves are only tested.
 - A preview lists exactly the remaining pages that have a route, but only by way of a removed page.
 - A removal's delete step is given just the paths in the editor's preview, and runs only if that preview is true of the pages that the removal has just read.
-- An upload or a change to marks or declined links writes, and a removal reads the site, only after the step that takes the writers' lock. Nothing else writes, apart from the three routes that change accounts and the library's own records.
+- An upload or a change to marks or declined links writes, and a removal reads the site, only after the step that takes the writers' lock. Nothing else writes, apart from the three routes that change accounts and the library's own records. So asking for suggestions changes nothing.
 - Every change to pages, counts, marks, declined links or accounts follows the step that checks its caller's token again, in the same transaction.
 
 The proofs stop at the functions that work out each answer. They don't see what a SQL statement does, or that a handler passes on the right query and sends the answer unchanged.
@@ -106,5 +107,6 @@ The proofs stop at the functions that work out each answer. They don't see what 
 - That the second check refuses a token that has been ended, and that ending one waits for a write that has passed it. A test races each route that writes against both routes that end a token.
 - Which accounts are listed, their `has_token`, that the list shows no token or hash, and that ending a token leaves `ADMIN_TOKEN` working.
 - That each link in a list helps as much as it says, counting only the pages that can be reached for `to_signup` and leaving out the hidden or final ones as its goal asks, that no allowed link helps more if the list is exhaustive, and that a list ends early only when no allowed link would help. These are compared with the model. A search that's cut short is tested to help the best of several separate sections, whether they're lost or just deep.
-- The order of each list, that no page or cluster is listed twice, the `left_out` of the dead ends, a page's broken links, which pages a campaign selects, and that a true preview is accepted.
+- That a list without some pages is the model's list for the site that's left, and the same as the list once they've been removed.
+- The order of each list, that no page or cluster is listed twice, the `left_out` of the dead ends, a page's broken links, which names get a 404, and that a true preview is accepted.
 - Who may call each route, and the limits on a site's size, its marks and its declined links.

@@ -117,13 +117,12 @@ fn losses(before: Site, after: Site, goal: Goal, removed: [PagePath]) -> List<Pa
 
 // ## Proof
 
-spec fn is_withdrawn(before: [Page], removed: [PagePath], after: [Page]) -> Bool {
+pub spec fn is_withdrawn(before: [Page], removed: [PagePath], after: [Page]) -> Bool {
   after.size == before.size and every at in 0..before.size {
-    after[at].is_published == (before[at].is_published and not removed.has(before[at].path))
-      and after[at].path == before[at].path
-      and after[at].links == before[at].links
-      and after[at].arrivals == before[at].arrivals
-      and after[at].has_signup_form == before[at].has_signup_form
+    after[at] == Page {
+      ..before[at],
+      is_published: before[at].is_published and not removed.has(before[at].path),
+    }
   }
 }
 

@@ -252,7 +252,24 @@ data SuggestionQuery is http.Query {
 data Suggestion { from: Text, to: Text, topic: Text, goal: Goal, help: Help }
 data Suggestions is Json { suggestions: List<Suggestion>, is_exhaustive: Bool }
 
+spec fn SuggestionQuery.does_without(self, page: Page) -> Bool {
+  @without_path.has(page.path) or @without_campaign is some(name) and page.campaign == name
+}
+
+spec fn has_published(site: Site, path: Str) -> Bool {
+  any page in site.pages { page.is_published and page.path == path }
+}
+
 fn suggest_links(editor: Editor, request: Request, query: SuggestionQuery) -> Suggestions {
+  // With the claim on `suggest`, no link is on or leads to a page that the editor does without.
+  claim before suggest(site, _, _) {
+    any site_without(pages, _) returned _ {
+      every page in pages {
+        not (query.does_without(page) and has_published(site, page.path))
+      }
+    }
+  }
+
   goals = Goal.all.filter(goal => query.goal is none or query.goal == goal)
   without = Selection { campaign: query.without_campaign, path: query.without_path }
   in_turn(() => {
@@ -263,11 +280,19 @@ fn suggest_links(editor: Editor, request: Request, query: SuggestionQuery) -> Su
 }
 
 fn site_without(take pages: List<Page>, without: Selection) -> Site {
+  claim if succeeds {
+    preview.is_withdrawn(old pages, selected_paths(old pages, without), result.pages)
+  }
+
   removed = selected_paths(pages, without)
   Site(preview.withdrawn(pages, removed))
 }
 
 fn suggest(site: Site, goals: [Goal], limit: Few) -> Suggestions {
+  claim every link in result.suggestions {
+    has_published(site, link.from) and has_published(site, link.to)
+  }
+
   plan = suggestions.plan(site, goals, limit)
   Suggestions {
     suggestions: plan.links.map(ranked => Suggestion {

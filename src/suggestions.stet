@@ -1,6 +1,7 @@
 // Suggests a few links, each the one that helps most once those before it have been added.
 import ./candidates { TopicGroups, are_groups_of }
 import ./page { Page, PagePath }
+import ./preview { is_withdrawn }
 import ./ranking { Choice, Ranked }
 import ./site { Goal, Site }
 
@@ -72,6 +73,28 @@ pub fn plan(site: Site, goals: [Goal], limit: Size, max_work: Size = work_per_ch
   }
 
   Plan { links, is_exhaustive }
+}
+
+// A list for the site without some pages is added while they're still there, so the rules have to
+// hold for the whole site too.
+pub proof fn plan_suits_whole_site(
+  pages: [Page],
+  removed: [PagePath],
+  rest: Site,
+  goals: [Goal],
+  limit: Size,
+) {
+  require is_withdrawn(pages, removed, rest.pages)
+
+  claim if plan(rest, goals, limit) returns planned {
+    (every ranked in planned.links { ranked.link.joins_related_pages(pages) })
+      and (every ranked in planned.links { ranked.link.is_wanted(pages) })
+      and are_reachable(pages, planned.links)
+      and every at in 0..pages.size {
+        added = added_to(planned.links, at)
+        added == 0 or pages[at].links.size + added <= pages[at].link_limit
+      }
+  }
 }
 
 fn best_for_any(site: Site, groups: TopicGroups, goals: [Goal], max_work: Size) -> Choice {
