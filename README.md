@@ -78,27 +78,36 @@ A site can have 20,000 pages, 1,000,000 links and 100 MB of text, and an upload 
 Nothing limits the number of accounts. With names of 200 bytes, a list of two million took 4 seconds, and one of three million got a 507.
 
 ## What's proved
-These hold for the pages as they were read from the database, whenever a request gets an answer.
-- A page's number of clicks is the length of a real route through published pages, and no route is shorter. It's null only if there's no route. The route that's shown for a page is the paths of one of those shortest ones.
-- The buried pages are exactly the published pages that aren't hidden and have no route from an entrance, or only longer ones than was asked. `left_out` is the number of hidden ones.
-- Of the clusters that are found, exactly those with a page that isn't final are kept, each of them whole.
-- Marks and declined links change no page's number of clicks, and don't change which pages a preview lists as stranded or cut off.
+The proofs cover the functions that work out each answer, from the pages as they were read from the database. They don't see what a SQL statement does, or that a route passes on the right options and sends the answer unchanged. Nor do they promise that a request gets an answer.
+
+**Reports**
+- A page's number of clicks is the length of a real route through published pages, and no route is shorter. It's null only if there's no route. The route that's shown for a page is one of those shortest ones.
+- The buried pages are exactly the published pages that aren't hidden, and that have no route from an entrance or are deeper than you asked. `left_out` is how many more would be listed if they weren't hidden.
+- A cluster is left out of the dead ends exactly if all of its pages are final. Any other is listed whole. Finding the clusters is checked on every call, as the next section says.
 - A cluster's number of clicks is the length of a shortest route from an entrance to any of its pages, and its arrivals are the sum over its pages.
+- A preview lists as stranded or cut off exactly the remaining pages that have a route, but only by way of a removed page.
+- Marks and declined links change no page's number of clicks, and don't change which pages a preview lists as stranded or cut off.
+- A campaign and some paths choose exactly the pages that are in that campaign or have one of those paths, for a preview or for suggestions.
+
+**Suggestions**
+
+These say which links may be in a list. An empty list would meet them all. That a list has the links that help most, and that each helps as much as it says, is only tested.
 - A suggested link is new, joins two different published pages that both have its topic, and is in its list only once.
 - No suggested link is declined, leads to a hidden page or is on a final page.
 - A suggested link is on a page that has a route from an entrance, once the links above it have been added.
-- Adding all of a list's links takes no page over its link limit.
-- A campaign and some paths choose exactly the pages that are in that campaign or have one of those paths. A list without them is worked out with just those pages unpublished, and none of its links is on one or leads to one. What's said above of suggested links holds for the whole site too, so they can be added before the removal.
-- A list says that it's exhaustive only if every search behind it, for each link and each goal, said so. Of the links that are found for the two goals, the one with more stated help is chosen. The searches themselves are only tested.
-- A preview lists exactly the remaining pages that have a route, but only by way of a removed page.
-- A removal's delete step is given just the paths in the editor's preview, and runs only if that preview is true of the pages that the removal has just read.
-- An upload or a change to marks or declined links writes, and a removal reads the site, only after the step that takes the writers' lock. Nothing else writes, apart from the three routes that change accounts and the library's own records. So asking for suggestions changes nothing.
-- Every change to pages, counts, marks, declined links or accounts follows the step that checks its caller's token again, in the same transaction.
+- Adding all of one list's links takes no page over its link limit. Adding those of two lists might.
+- If you do without some pages, the list is worked out as if just those had been unpublished, and none of its links is on one or leads to one. The four rules above hold while those pages are still up, so you can add the links before the removal. They may not save every page that it would strand, so preview again.
+- Of the links that are found for the two goals, the one with more stated help is chosen. `is_exhaustive` is true only if no search reported that it had stopped early.
 
-The proofs stop at the functions that work out each answer. They don't see what a SQL statement does, or that a handler passes on the right query and sends the answer unchanged.
+**Changes**
+- A removal goes ahead only if the editor's preview is still true of the site, and asks the database to delete just the paths in that preview.
+- Uploads, removals and changes to marks or declined links take the writers' lock before they write, and a removal takes it before it checks its preview. Nothing else writes, apart from the three routes that change accounts and the server library's own records. So asking for suggestions changes nothing.
+- Before any change to pages, counts, marks, declined links or accounts, the caller's token is checked again, in the same transaction.
+
+That the lock and the second check of a token do their jobs is only tested, since both are SQL.
 
 ## What's checked on every call
-- The clusters that are found are exactly those with no way out. A library that isn't proved proposes them, and a check decides. It's proved that the check passes only a right answer, with no cluster missing. If it ever failed, the request would get a 500. That it passes is only tested.
+- The clusters that are found are exactly those with no way out. A library that isn't proved finds them, and its answer is checked each time. It's proved that the check passes only a right answer, with no cluster missing. A wrong one would get a 500, and it's only tested that this doesn't happen.
 
 ## What's only tested
 - Saving, replacing, reading and deleting the rows, turning a suggestion's pages into paths, and the JSON. The whole server is compared with a slow model on generated sites, with uploads between a preview and its removal, and with a separate search on the largest site.
