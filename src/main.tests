@@ -6,7 +6,7 @@ import sql
 import tasks
 import server/access_test { Customer }
 import server/db { Schema }
-import server/scenarios { Reply, TestClient, anonymous, as_user, set_peer, wait }
+import server/scenarios { Reply, TestClient, anonymous, as_user, kill, set_peer, start, wait }
 import server/test_db
 import ./model { Name, Sketches }
 import ./page { Page, PagePath }
@@ -722,6 +722,81 @@ test "a removal whose reply is lost can be sent again" {
     _ = simulate(only: [:lost_reply], () => editor.post("/removals", preview))
     expect editor.post("/removals", preview).status() == 204
     expect unreachable() == ["/guide", "/story", "/tips"]
+  })
+}
+
+fn expect_stale(preview: Str) {
+  before = saved_rows()
+  refused = admin().post("/removals", preview)
+  expect refused.status() == 409 and refused.text_at("code") == "stale_preview"
+  expect saved_rows() == before
+}
+
+test "a used preview doesn't delete a new page with the same path, even after a restart" {
+  campaign = each("new", "old")
+  with_server(() => {
+    upload_crm([Page { path: "/" }, Page { path: "/a", campaign: "old" }])
+    preview = admin().get("/removal-preview?campaign=old").body
+    expect admin().post("/removals", preview).status() == 204
+    upload_crm([Page { path: "/" }, Page { path: "/a", campaign }])
+    expect_stale(preview)
+    kill()
+    start([])
+    expect_stale(preview)
+    remove_page("/a")
+  })
+}
+
+// Starts from a site of /, /c, and /a and /b in the campaign old.
+fn expect_only_its_own_removed_pages_to_spoil_a_preview() {
+  spoiled = admin().get("/removal-preview?campaign=old").body
+  remove_page("/b")
+  upload(`{"path":"/b","campaign":"old","topics":["crm"]}`)
+  expect_stale(spoiled)
+
+  fresh = admin().get("/removal-preview?campaign=old").body
+  upload(`{"path":"/a","campaign":"new","topics":["crm"]}`)
+  remove_page("/c")
+  upload(`{"path":"/c","topics":["crm"]}`)
+  expect admin().post("/removals", fresh).status() == 204
+  expect listed_paths(admin().get("/pages")) == ["/", "/c"]
+}
+
+test "a preview is spoiled by removing one of its pages, and not by uploading one again" {
+  with_server(() => {
+    upload_crm([
+      Page { path: "/" },
+      Page { path: "/a", campaign: "old" },
+      Page { path: "/b", campaign: "old" },
+      Page { path: "/c" },
+    ])
+
+    expect_only_its_own_removed_pages_to_spoil_a_preview()
+  })
+}
+
+const pages_of_an_older_build: Sql = """
+  insert into page (path, campaign, title, is_published, has_signup_form, link_limit, topics, links)
+  select path, campaign, '', true, false, 100, '\{crm}', '\{}'
+  from (values ('/', null), ('/a', 'old'), ('/b', 'old'), ('/c', null)) pages (path, campaign);
+  insert into arrival values ('/', 900)
+  """
+
+test "that holds too for pages that an older build stored" {
+  test_db.run(main, database.Migrations.steps[..9], inserts: [pages_of_an_older_build], () => {
+    expect_only_its_own_removed_pages_to_spoil_a_preview()
+  })
+}
+
+test "a removal that's repeated under its key gets 204 again, and leaves a new page alone" {
+  with_server(() => {
+    upload(`{"path":"/a"}`)
+    preview = admin().get("/removal-preview?path=/a").body
+    keyed = admin().with_header("idempotency-key", "k")
+    expect keyed.post("/removals", preview).status() == 204
+    upload(`{"path":"/a"}`)
+    expect keyed.post("/removals", preview).status() == 204
+    expect listed_paths(admin().get("/pages")) == ["/a"]
   })
 }
 
