@@ -788,6 +788,26 @@ test "that holds too for pages that an older build stored" {
   })
 }
 
+// The upload starts a little later each time, so it also comes between the two removals.
+test "of two editors who send one preview as its page is uploaded again, only one succeeds" {
+  set_time_limit(120s)
+  with_server(() => {
+    for step in 0..=12 {
+      upload(`{"path":"/a"}`)
+      preview = admin().get("/removal-preview?path=/a").body
+      set_peer("sql", :slow(100ms))
+      ((first, _), (uploaded, _), (second, _)) = tasks.all(
+        () => send_after(200ms, () => admin().post("/removals", preview)),
+        () => send_after(50ms * step, () => try_upload(`{"path":"/a"}`)),
+        () => send_after(400ms, () => admin().post("/removals", preview)),
+      )
+
+      set_peer("sql", :ok)
+      expect uploaded == 204 and [first, second].sorted() == [204, 409]
+    }
+  })
+}
+
 test "a removal that's repeated under its key gets 204 again, and leaves a new page alone" {
   with_server(() => {
     upload(`{"path":"/a"}`)
@@ -1582,6 +1602,38 @@ test "whatever is uploaded after a preview, its removal is made exactly if it's 
     } else {
       expect status == 409
       expect_depths(pages)
+    }
+  })
+}
+
+data SavedPreview { body: Text, paths: List<Text>, is_spoiled: Bool = false }
+
+// These pages have no links, so nothing but a removal can make a preview untrue.
+test "in any history, a preview is accepted exactly until one of its pages is removed" (seed: u64) {
+  set_time_limit(120s)
+  with_server(() => {
+    var rng = random.new(seed), present = Set<Text>(), previews = List<SavedPreview>()
+    for _ in 0..8 {
+      uploaded = rng.sample(["/a", "/b", "/c"], rng.between(1, 3))
+      pages = uploaded.map(path => Page { ..model.draw_page(edit rng, path), links: [] })
+      upload(pages.map(page_json).join(","))
+      for path in uploaded { present.add(path) }
+
+      paths = rng.sample(present.keys(), rng.between(1, present.size))
+      reply = admin().get("/removal-preview?path={paths.join("&path=")}")
+      previews.push(SavedPreview { body: reply.body, paths })
+
+      sent = copy previews[rng.below(previews.size)]
+      expect admin().post("/removals", sent.body).status()
+        == if sent.is_spoiled { 409 } else { 204 }
+      if not sent.is_spoiled {
+        present.retain(path => not sent.paths.has(path))
+        for edit saved in previews {
+          if saved.paths.any(path => sent.paths.has(path)) { saved.is_spoiled = true }
+        }
+      }
+
+      expect listed_paths(admin().get("/pages")) == present.keys().sorted()
     }
   })
 }
