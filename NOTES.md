@@ -17,6 +17,7 @@
 11. Marking a page never changes a depth, or what a preview says will be stranded.
 12. No link in a list of suggestions is on, or leads to, a page that I asked to do without.
 13. Asking for suggestions without some pages removes nothing and changes nothing.
+14. A preview never deletes a page that was uploaded after the previewed one was removed.
 
 ## Other rules
 - A database holds one site.
@@ -36,7 +37,8 @@
 - Of two links that do as much for a goal, the one that makes the shorter route is suggested.
 - Suggestions without some pages are the ones that I'd get just after removing those pages, for the whole of the remaining site. A blank `without_campaign` counts as not given, as a preview's `campaign` does.
 - The service never adds a suggested link. The editor adds it to the real page, and the publishing tool uploads that.
-- A removal gets 409 if its preview is no longer true: it would now strand or cut off other pages, or one of its pages is gone.
+- A removal gets 409 if its preview is no longer true: it would now strand or cut off other pages, or one of its pages has been removed since, even if that path has a page again. Uploading a page again doesn't count, even as a draft or into another campaign.
+- A removal without the preview's `newest_page` gets 400, so a preview from a build that lacked it has to be made again. A repeat under the same `idempotency-key` gets the first answer, and removes nothing more.
 - A removal deletes the pages that its preview listed, even one that has left the campaign since, because the editor agreed to that path. It deletes none that have joined the campaign since. Links to them stay, as broken links, and a later upload brings a page back.
 - A preview or a request for suggestions that names an unknown path or campaign gets 404. Either may name a draft. A removal with more than 20,000 paths in one of its lists gets 400.
 - A cluster's clicks from an entrance are to its nearest page, and its arrivals are those on all of its pages.

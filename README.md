@@ -25,14 +25,14 @@ That starts a development database, unless `DATABASE_URL` names one. The server 
     api /suggestions           # Link /guide to /signup, and / to /guide.
 
     preview=$(api '/removal-preview?campaign=spring')
-    echo "$preview"            # {"removed":["/spring"],"stranded":["/guide"],"cut_off_from_signup":[]}
+    echo "$preview"            # {"removed":["/spring"],"stranded":["/guide"],"cut_off_from_signup":[],"newest_page":3}
 
     api '/suggestions?without_campaign=spring'    # Link / to /guide, and /guide to /signup.
     api /pages --json '{"pages": [
       {"path": "/", "topics": ["product"], "links": ["/signup", "/spring", "/guide"]}]}'
 
     preview=$(api '/removal-preview?campaign=spring')    # The first one is no longer true.
-    echo "$preview"            # {"removed":["/spring"],"stranded":[],"cut_off_from_signup":[]}
+    echo "$preview"            # {"removed":["/spring"],"stranded":[],"cut_off_from_signup":[],"newest_page":3}
     api /removals --json "$preview"
     api /buried                # No page is buried.
 
@@ -53,7 +53,7 @@ Each needs a bearer token, apart from `GET /healthz`. `ADMIN_TOKEN` belongs to a
 | `GET /dead-ends` | editor | The clusters with no way out, with the most arrivals first, and then the nearest to an entrance. `left_out` counts those that aren't listed because all of their pages are final |
 | `GET /suggestions?limit=5&goal=&without_campaign=` | editor | Up to 20 new links. Set `goal` to `from_entrance` or `to_signup` to get only that kind. Give `without_campaign`, `without_path` or both for the list as it would be with those pages removed. `without_path` may be repeated |
 | `GET /removal-preview?campaign=&path=` | editor | What removing a campaign, some paths or both would do. `path` may be repeated |
-| `POST /removals` | editor | Takes a preview as it was returned, and removes its pages. It's 409 if the preview is no longer true |
+| `POST /removals` | editor | Takes a preview as it was returned, and removes its pages. It's 409 if the preview is no longer true, or if one of its pages has been removed since, even if that path has a page again. The preview's `newest_page` is how it tells |
 | `POST /marks` | editor | Replaces both marks of each of `{"marks": [{"path", "is_hidden", "is_final"}]}`, all or none. A mark that's left out is false, so a bare path clears both |
 | `GET /marks` | editor | The paths that have a mark, in that form and in order of path |
 | `POST /declined-links` | editor | Declines each of `{"links": [{"from", "to"}]}`, all or none. A repeat is harmless |
@@ -101,6 +101,7 @@ These say which links may be in a list. An empty list would meet them all. That 
 
 **Changes**
 - A removal goes ahead only if the editor's preview is still true of the site, and asks the database to delete just the paths in that preview.
+- None of the pages that it deletes has a higher serial number than the newest one that was previewed. That a new page gets a higher number than any before it, and keeps it when it's uploaded again, is SQL and only tested, on generated histories of uploads, previews and removals.
 - Uploads, removals and changes to marks or declined links take the writers' lock before they write, and a removal takes it before it checks its preview. Nothing else writes, apart from the three routes that change accounts and the server library's own records. So asking for suggestions changes nothing.
 - Before any change to pages, counts, marks, declined links or accounts, the caller's token is checked again, in the same transaction.
 

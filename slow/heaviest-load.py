@@ -75,9 +75,9 @@ def time_suggestions(batches):
 
 def replace_site(paths):
     """Removes every page, and uploads bare ones with these paths."""
-    listed = [page["path"] for page in call("GET", "/pages")["pages"]]
-    call("POST", "/removals", {"removed": listed, "stranded": [], "cut_off_from_signup": []})
-    call("POST", "/pages", {"pages": [{"path": path} for path in paths]})
+    for campaign in {page["campaign"] for page in call("GET", "/pages")["pages"]}:
+        call("POST", "/removals", call("GET", f"/removal-preview?campaign={campaign}"))
+    call("POST", "/pages", {"pages": [{"path": path, "campaign": "bare"} for path in paths]})
 
 
 def fill_marks_and_declined_links():

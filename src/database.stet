@@ -85,5 +85,14 @@ pub Migrations is db.Schema {
           check (from_path <> to_path))
         """,
     ),
+    // The pages that are there already all get 0, which spares rewriting a table that's in use.
+    db.step(
+      "add_page_serial_number",
+      """
+        alter table page add column serial_number bigint not null default 0;
+        create sequence page_serial_number owned by page.serial_number;
+        alter table page alter column serial_number set default nextval('page_serial_number')
+        """,
+    ),
   ]
 }

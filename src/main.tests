@@ -179,8 +179,8 @@ test "a page that's uploaded again keeps nothing of what it was" {
       """)
     upload(`{"path":"/a"}`)
 
-    // This compares every column, including any that are added later.
-    rows = test_db.rows("select to_jsonb(page) - 'path' - 'text_bytes' from page")
+    // This compares every other column, including any that are added later.
+    rows = test_db.rows("select to_jsonb(page) - 'path' - 'text_bytes' - 'serial_number' from page")
     expect rows.size == 2 and rows[0] == rows[1]
   })
 }
@@ -614,13 +614,16 @@ test "a removal can list every page of a full site, and no more" {
     paths = List.filled_by(20_000, n => "/{n}")
     nothing = List<Text>()
     long_list = each("removed", "stranded", "cut_off_from_signup")
-    var too_long = json.object(), whole_site = json.object()
+    newest = admin().get("/removal-preview?path=/0").int_at("newest_page")
+    var too_long = json.object().put("newest_page", newest)
+    var whole_site = json.object().put("newest_page", newest)
     for field in ["removed", "stranded", "cut_off_from_signup"] {
       too_long = too_long.put(field, if field == long_list { paths + ["/0"] } else { nothing })
       whole_site = whole_site.put(field, if field == "removed" { paths } else { nothing })
     }
 
-    expect admin().post("/removals", too_long.finish()).status() == 400
+    refused = admin().post("/removals", too_long.finish())
+    expect refused.status() == 400 and refused.text_at("field") == long_list
     expect admin().post("/removals", whole_site.finish()).status() == 204
     expect test_db.rows("select path from page").is_empty()
   })
@@ -785,6 +788,14 @@ const pages_of_an_older_build: Sql = """
 test "that holds too for pages that an older build stored" {
   test_db.run(main, database.Migrations.steps[..9], inserts: [pages_of_an_older_build], () => {
     expect_only_its_own_removed_pages_to_spoil_a_preview()
+  })
+}
+
+test "a removal that doesn't say which pages were previewed is refused" {
+  test_db.run(main, database.Migrations.steps[..9], inserts: [pages_of_an_older_build], () => {
+    refused = admin().post("/removals", `{"removed":["/a"],"stranded":[],"cut_off_from_signup":[]}`)
+    expect refused.status() == 400 and refused.text_at("field") == "newest_page"
+    expect admin().get("/page?path=/a").status() == 200
   })
 }
 
@@ -1556,12 +1567,13 @@ fn without(pages: [Page], removed: [PagePath]) -> List<Page> {
   pages.filter(page => not removed.has(page.path))
 }
 
-fn model_preview(pages: [Page], removed: [PagePath]) -> Text {
+fn model_preview(pages: [Page], removed: [PagePath], newest_page: Int) -> Text {
   after = without(pages, removed)
   json.object()
     .put("removed", removed)
     .put("stranded", model.losses(pages, after, model.clicks_from_entrance))
     .put("cut_off_from_signup", model.losses(pages, after, model.clicks_to_signup))
+    .put("newest_page", newest_page)
     .finish()
 }
 
@@ -1591,12 +1603,13 @@ test "whatever is uploaded after a preview, its removal is made exactly if it's 
 
     removed = pages.filter(page => page.campaign == "spring").map(page => page.path)
     preview = admin().get("/removal-preview?campaign=spring").body
-    expect preview == model_preview(pages, removed)
+    newest_page = json.parse(preview).at("newest_page").int()
+    expect preview == model_preview(pages, removed, newest_page)
 
     for _ in 0..rng.between(1, 3) { upload_a_change(edit rng, edit pages) }
     set_drawn_marks(edit rng, edit pages)
     status = admin().post("/removals", preview).status()
-    if preview == model_preview(pages, removed) {
+    if preview == model_preview(pages, removed, newest_page) {
       expect status == 204
       expect_depths(without(pages, removed))
     } else {

@@ -42,6 +42,8 @@ pub data Page is Row {
   is_final: Bool = false,
   // The paths that an editor has declined to link to from this page.
   declined: List<PagePath> = [],
+  // A new page gets a higher number than any before it, and keeps that until it's removed.
+  serial_number: Int = 0,
 }
 
 expect is_page_path("/") and is_page_path("/blog/café?p=2")

@@ -14,6 +14,8 @@ pub data Preview is Json {
   stranded: Paths,
   // The other pages that have a route to a signup form, and would have none.
   cut_off_from_signup: Paths,
+  // The highest serial number of the removed pages. It rises if a new page takes one's path.
+  newest_page: Int,
 }
 
 // ## What a preview means
@@ -55,6 +57,13 @@ pub spec fn Preview.is_true_of(self, pages: [Page]) -> Bool {
     and lists_losses(pages, :to_signup, @removed, @cut_off_from_signup)
 }
 
+// Whether none of the pages that it would remove is newer than those that it was made for.
+pub spec fn Preview.spares_newer_pages(self, pages: [Page]) -> Bool {
+  every page in pages {
+    not @removed.has(page.path) or page.serial_number <= @newest_page
+  }
+}
+
 pub proof fn marks_change_no_preview(
   before: [Page],
   after: [Page],
@@ -70,11 +79,20 @@ pub proof fn marks_change_no_preview(
 
 pub fn Preview.of(site: Site, take removed: List<PagePath>) -> Preview {
   claim result.removed == removed, result.is_true_of(site.pages)
+  claim result.spares_newer_pages(site.pages)
+
+  // It's the number of a page that's there now, so it can't cover one that's added later.
+  claim result.newest_page == 0 or any page in site.pages {
+    removed.has(page.path) and page.serial_number == result.newest_page
+  }
 
   after = Site(withdrawn(site.pages, removed))
   stranded = losses(site, after, :from_entrance, removed)
   cut_off_from_signup = losses(site, after, :to_signup, removed)
-  Preview { removed, stranded, cut_off_from_signup }
+  paths = Set.of(removed)
+  serial_numbers =
+    site.pages.filter_map(page => if paths.has(page.path) { page.serial_number } else { none })
+  Preview { removed, stranded, cut_off_from_signup, newest_page: serial_numbers.max() else 0 }
 }
 
 // To a visitor, a removed page is the same as a draft. Unpublishing it keeps the others' positions.

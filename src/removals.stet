@@ -34,7 +34,9 @@ fn show_preview(editor: Editor, request: Request, selection: Selection) -> Previ
 // The editor sends back the preview that they saw, and the pages go only if it's still true.
 fn remove(editor: Editor, edit tx: Tx, seen: Preview) {
   claim before delete_pages(_, _, paths) {
-    paths == seen.removed and any read_site(_, _) returned pages { seen.is_true_of(pages) }
+    paths == seen.removed and any read_site(_, _) returned pages {
+      seen.is_true_of(pages) and seen.spares_newer_pages(pages)
+    }
   }
 
   claim before read_site(_, _) { access.lock_site returned _ }

@@ -52,7 +52,7 @@ fn UploadedPage.text_bytes(self) -> Int {
     + @links.sum(link => link.size)
 }
 
-// Adds each page, or replaces the one that has its path.
+// Adds each page, or replaces all but the serial number of the one that has its path.
 fn upload_pages(publisher: Publisher, edit tx: Tx, batch: PageBatch) {
   claim before Db.write { access.lock_site returned _ }
 

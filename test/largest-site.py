@@ -113,7 +113,8 @@ def check_routes():
 
     marks, declined = check_marks(pages, arrivals, {page["path"] for page in buried})
 
-    tiny_paths = {"removed": ["/"] * 25_000_000, "stranded": [], "cut_off_from_signup": []}
+    tiny_paths = {"removed": ["/"] * 25_000_000, "stranded": [], "cut_off_from_signup": [],
+                  "newest_page": 0}
     assert call("POST", "/removals", tiny_paths, 400)["field"] == "removed"
     preview = call("GET", "/removal-preview?campaign=c5")
     call("POST", "/removals", preview, 204)
