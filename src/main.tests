@@ -1608,27 +1608,24 @@ test "buried pages agree with the model, and marks change no depth" (seed: u64) 
 
 test "dead ends agree with the model" (seed: u64) {
   set_time_limit(120s)
-  var rng = random.new(seed)
-  var pages = model.draw_site(edit rng)
-  var expected = model.clusters(pages).map(
-    paths => (
-      paths,
-      pages.filter(page => paths.has(page.path)).sum(page => page.arrivals),
-      model.fewest_clicks(pages, page => page.arrivals > 0, page => paths.has(page.path)),
-    )
-  )
-
-  expected.sort_by(((_, arrivals, clicks)) => (-arrivals, clicks else pages.size))
   with_server(() => {
+    var rng = random.new(seed)
+    var pages = model.draw_site(edit rng)
     upload_pages(pages)
     set_drawn_marks(edit rng, edit pages)
-    listed = expected.filter(
-      ((paths, _, _)) => pages.any(page => paths.has(page.path) and not page.is_final)
+    var listed = model.dead_ends(pages).map(
+      paths => (
+        paths,
+        pages.filter(page => paths.has(page.path)).sum(page => page.arrivals),
+        model.fewest_clicks(pages, page => page.arrivals > 0, page => paths.has(page.path)),
+      )
     )
 
+    listed.sort_by(((_, arrivals, clicks)) => (-arrivals, clicks else pages.size))
     reply = admin().get("/dead-ends")
     expect reply.int_at("clusters.size") == listed.size
-    expect reply.int_at("left_out") == expected.size - listed.size
+    expect reply.int_at("left_out") == model.closed_clusters(pages)
+      .count(paths => pages.all(page => page.is_final or not paths.has(page.path)))
     for at, (paths, arrivals, clicks) in listed {
       expect reply.json_at("clusters.{at}.pages") == json.encode(paths)
       expect reply.int_at("clusters.{at}.arrivals") == arrivals

@@ -118,8 +118,25 @@ fn leads_to(pages: [Page], from: Page, to: Page) -> Bool {
   fewest_clicks(pages, page => page.path == from.path, page => page.path == to.path) is not none
 }
 
-// A cluster is all that a visitor can reach from a page, when each of those pages leads back.
-pub fn clusters(pages: [Page]) -> List<List<PagePath>> {
+// The pages that lead to each other, where none has a form and one isn't final, and every other
+// page that they lead to is final and has no form.
+pub fn dead_ends(pages: [Page]) -> List<List<PagePath>> {
+  var found = List<List<PagePath>>()
+  for page in pages.filter(page => page.is_published) {
+    onward = pages.filter(other => leads_to(pages, page, other))
+    members = onward.filter(other => leads_to(pages, other, page))
+    if onward.all(other => not other.has_signup_form and (members.has(other) or other.is_final))
+        and members.any(other => not other.is_final) {
+      found.push_unique(members.map(other => other.path))
+    }
+  }
+
+  found
+}
+
+// A closed cluster is all that a visitor can reach from a page, when each of those pages leads
+// back.
+pub fn closed_clusters(pages: [Page]) -> List<List<PagePath>> {
   var found = List<List<PagePath>>()
   for page in pages.filter(page => page.is_published) {
     onward = pages.filter(other => leads_to(pages, page, other))
