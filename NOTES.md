@@ -8,7 +8,7 @@
 2. A suggested link is a new one, between two published pages that share a topic.
 3. If I add every link in a list of suggestions, none of them takes a page over its link limit.
 4. Removing pages strands exactly the pages that the preview listed, whatever was uploaded in between.
-5. A cluster is listed as having no way out exactly when its pages all lead to each other, none has a signup form, no link leads from it to another published page, and at least one of them isn't final.
+5. A cluster is listed as a dead end exactly when its published pages all lead to each other, none has a signup form, at least one isn't final, and every other page that can be reached from it is final and has no form. It's listed whole, without those other pages.
 6. Only a publisher changes pages or counts by uploading them, and a stranger can't see or change anything.
 7. Once I'm told that a token has been ended, by either route, it changes nothing more, even by a request that had already begun.
 8. Every suggested link is on a page that a visitor can reach, once I've added the links above it.
@@ -18,6 +18,7 @@
 12. No link in a list of suggestions is on, or leads to, a page that I asked to do without.
 13. Asking for suggestions without some pages removes nothing and changes nothing.
 14. A preview never deletes a page that was uploaded after the previewed one was removed.
+15. Every published page that isn't final, and has no route to a signup form, is in a listed cluster or leads to one.
 
 ## Other rules
 - A database holds one site.

@@ -50,7 +50,7 @@ Each needs a bearer token, apart from `GET /healthz`. `ADMIN_TOKEN` belongs to a
 | `GET /pages` | editor | Every page, with `clicks_from_entrance` and `clicks_to_signup`, which are null if there's no route, and `is_hidden` and `is_final` |
 | `GET /page?path=` | editor | One page, with a shortest route of each kind, and its broken links |
 | `GET /buried?deeper_than=3` | editor | The published pages that can't be reached, and then those that are deeper than that, deepest first. `left_out` counts those that aren't listed because they're hidden |
-| `GET /dead-ends` | editor | The clusters with no way out, with the most arrivals first, and then the nearest to an entrance. `left_out` counts those that aren't listed because all of their pages are final |
+| `GET /dead-ends` | editor | The dead ends, with the most arrivals first, and then the nearest to an entrance. `left_out` counts the clusters of only final pages that have no form and link to no other published page |
 | `GET /suggestions?limit=5&goal=&without_campaign=` | editor | Up to 20 new links. Set `goal` to `from_entrance` or `to_signup` to get only that kind. Give `without_campaign`, `without_path` or both for the list as it would be with those pages removed. `without_path` may be repeated |
 | `GET /removal-preview?campaign=&path=` | editor | What removing a campaign, some paths or both would do. `path` may be repeated |
 | `POST /removals` | editor | Takes a preview as it was returned, and removes its pages. It's 409 if the preview is no longer true, or if one of its pages has been removed since, even if that path has a page again. The preview's `newest_page` is how it tells |
@@ -63,9 +63,9 @@ Each needs a bearer token, apart from `GET /healthz`. `ADMIN_TOKEN` belongs to a
 A page has a `path`, and may have a `title`, a `campaign`, `topics`, `links` (the paths that it links to), `is_published` (true), `has_signup_form` (false) and a `link_limit` (100).
 
 - An **entrance** is a published page with at least one arrival.
-- A **cluster with no way out** is published pages that all lead to each other, have no signup form, and link to no other published page. It may be a single page.
+- A **cluster** is published pages that all lead to each other, and may be a single page. It's a **dead end** if none of its pages has a signup form, at least one isn't final, and every other page that it leads to is final and has no form. It's listed whole, without those other pages.
 - A **hidden** page is one that no new link should lead to. It isn't listed as buried, no suggested link leads to it, and it adds nothing to a link's help for `from_entrance`.
-- A **final** page is one where a visit is meant to end. A cluster of only final pages isn't listed, no suggested link is on one, and neither it nor its arrivals add to a link's help for `to_signup`. Routes still pass through pages with either mark.
+- A **final** page is one where a visit is meant to end. A cluster of only final pages isn't a dead end, though one that leads only to it can be. No suggested link is on a final page, and neither it nor its arrivals add to a link's help for `to_signup`. Routes still pass through pages with either mark.
 - A **declined** link is never suggested. The best link that's allowed takes its place, and the one in the other direction may still be suggested. Marks and declined links belong to paths, so they outlast uploads and removals. Adding one gets 404 if a path has no page.
 - A page is **stranded** if it had a route from an entrance and loses it. A preview also lists the pages that lose their route to a signup form.
 - A page that you do **without** is on no route, is neither an entrance nor a signup form, and adds nothing to a link's help. No suggested link is on it or leads to it, and asking removes nothing. A link to it still counts toward its own page's `link_limit`, since the new links go up while it's there.
@@ -83,7 +83,6 @@ The proofs cover the functions that work out each answer, from the pages as they
 **Reports**
 - A page's number of clicks is the length of a real route through published pages, and no route is shorter. It's null only if there's no route. The route that's shown for a page is one of those shortest ones.
 - The buried pages are exactly the published pages that aren't hidden, and that have no route from an entrance or are deeper than you asked. `left_out` is how many more would be listed if they weren't hidden.
-- A cluster is left out of the dead ends exactly if all of its pages are final. Any other is listed whole. Finding the clusters is checked on every call, as the next section says.
 - A cluster's number of clicks is the length of a shortest route from an entrance to any of its pages, and its arrivals are the sum over its pages.
 - A preview lists as stranded or cut off exactly the remaining pages that have a route, but only by way of a removed page.
 - Marks and declined links change no page's number of clicks, and don't change which pages a preview lists as stranded or cut off.
@@ -108,7 +107,10 @@ These say which links may be in a list. An empty list would meet them all. That 
 That the lock and the second check of a token do their jobs is only tested, since both are SQL.
 
 ## What's checked on every call
-- The clusters that are found are exactly those with no way out. A library that isn't proved finds them, and its answer is checked each time. It's proved that the check passes only a right answer, with no cluster missing. A wrong one would get a 500, and it's only tested that this doesn't happen.
+- The listed clusters are exactly the dead ends, and each is whole.
+- Every published page that isn't final leads to a signup form, or is in a listed cluster or leads to one.
+
+A library that isn't proved finds the clusters, and its answer is checked each time. It's proved that the check passes only an answer that meets both rules. A wrong one would get a 500, and it's only tested that this doesn't happen.
 
 ## What's only tested
 - Saving, replacing, reading and deleting the rows, turning a suggestion's pages into paths, and the JSON. The whole server is compared with a slow model on generated sites, with uploads between a preview and its removal, and with a separate search on the largest site.

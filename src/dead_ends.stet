@@ -24,14 +24,41 @@ spec fn leads_to(pages: [Page], from: Size, to: Size) -> Bool {
   any trail: Trail { is_trail(pages, from, to, trail.pages) }
 }
 
+spec fn leads_to_form(pages: [Page], from: Size) -> Bool {
+  any to in 0..pages.size { pages[to].has_signup_form and leads_to(pages, from, to) }
+}
+
+spec fn leads_into(pages: [Page], from: Size, clusters: [List<Size>]) -> Bool {
+  any members in clusters { members.size > 0 and leads_to(pages, from, members[0]) }
+}
+
+// Whether these are published pages that all lead to each other, have no signup form and aren't all
+// final, and every other page that they lead to is final, has no form and doesn't lead back.
+pub spec fn is_dead_end(pages: [Page], members: [Size]) -> Bool {
+  is_published_without_form(pages, members)
+    and are_joined(pages, members)
+    and (any page in members { not pages[page].is_final })
+    and every from in members {
+      every to in 0..pages.size {
+        if leads_to(pages, from, to) and not members.has(to) {
+          pages[to].is_final and not pages[to].has_signup_form and not leads_to(pages, to, from)
+        }
+      }
+    }
+}
+
 // Whether these are published pages that all lead to each other, have no signup form, and link to
 // no other published page. A page with no working links is a cluster of one.
 pub spec fn has_no_way_out(pages: [Page], members: [Size]) -> Bool {
   is_published_without_form(pages, members)
     and is_closed(pages, members)
-    and every from in members {
-      every to in members { leads_to(pages, from, to) }
-    }
+    and are_joined(pages, members)
+}
+
+spec fn are_joined(pages: [Page], members: [Size]) -> Bool {
+  every from in members {
+    every to in members { leads_to(pages, from, to) }
+  }
 }
 
 spec fn is_published_without_form(pages: [Page], members: [Size]) -> Bool {
@@ -95,8 +122,35 @@ pub fn Cluster.of(site: Site, members: [Size]) -> Cluster {
 
 // ## Finding the clusters
 
-// Clusters and their pages are in the site's order.
-pub fn clusters(site: Site) -> List<List<Size>> {
+// The clusters to list. They and their pages are in the site's order.
+pub fn find(site: Site) -> List<List<Size>> {
+  claim every members in result { is_dead_end(site.pages, members) }
+  claim every members: List<Size> {
+    if is_dead_end(site.pages, members) {
+      any listed in result { has_same_pages(listed, members) }
+    }
+  }
+
+  // No mark on one page hides that a visitor is stuck on another.
+  claim every page in 0..site.pages.size {
+    if site.pages[page].is_published and not site.pages[page].is_final {
+      leads_to_form(site.pages, page) or leads_into(site.pages, page, result)
+    }
+  }
+
+  counts = site.pages.map(page => page.has_signup_form or not page.is_final)
+  last = last_clusters(site, counts)
+  stuck = last.filter(members => is_stuck(site.pages, members))
+  proof stuck_are_the_dead_ends(site.pages, counts, last, stuck)
+  stuck
+}
+
+// How many clusters have no way out, but only because every visit is meant to end there.
+pub fn count_intended(site: Site) -> Int {
+  closed_clusters(site).count(members => members.all(page => site.pages[page].is_final))
+}
+
+fn closed_clusters(site: Site) -> List<List<Size>> {
   claim every members in result { has_no_way_out(site.pages, members) }
   claim every members: List<Size> {
     if has_no_way_out(site.pages, members) {
@@ -104,24 +158,11 @@ pub fn clusters(site: Site) -> List<List<Size>> {
     }
   }
 
-  roots = propose_roots(site)
-  if not are_roots_right(site, roots) { panic("a component's pages all lead to each other") }
-
-  groups = group_by_root(roots)
-  stuck = groups.filter(members => is_stuck(site.pages, members))
-  proof groups_are_the_clusters(site.pages, roots, groups, stuck)
+  counts = List.filled(site.pages.size, true)
+  last = last_clusters(site, counts)
+  stuck = last.filter(members => is_stuck(site.pages, members))
+  proof stuck_are_the_closed(site.pages, counts, last, stuck)
   stuck
-}
-
-// Leaves out the clusters where every visit is meant to end, and keeps the others whole.
-pub fn unintended(pages: [Page], found: [List<Size>]) -> List<List<Size>> {
-  claim every members: List<Size> {
-    result.has(members)
-      == (found.has(members)
-        and any page in members { page < pages.size and not pages[page].is_final })
-  }
-
-  found.filter(members => not members.all(page => pages[page].is_final))
 }
 
 fn is_stuck(pages: [Page], members: [Size]) -> Bool {
@@ -131,10 +172,45 @@ fn is_stuck(pages: [Page], members: [Size]) -> Bool {
     and members.all(page => pages[page].is_published and not pages[page].has_signup_form)
 }
 
-// If no link leaves a page's strongly connected component, its root is that component's first page.
+// The strongly connected components that have a page that counts, and lead to no other such page.
+fn last_clusters(site: Site, counts: [Bool]) -> List<List<Size>> {
+  proved require counts.size == site.pages.size
+  claim are_the_last(site.pages, counts, result)
+
+  roots = propose_roots(site, counts)
+  if not are_roots_right(site, counts, roots) {
+    panic("a component's pages all lead to each other")
+  }
+
+  groups = group_by_root(roots)
+  last = groups.filter(members => not members.is_empty())
+  proof groups_are_the_last(site.pages, counts, roots, groups, last)
+  last
+}
+
+// For each page, whether it leads to a target. A target leads to itself.
+fn leading_to(site: Site, is_target: [Bool]) -> List<Bool> {
+  proved require is_target.size == site.pages.size
+  claim result.size == site.pages.size
+  claim every page in 0..result.size { result[page] == leads_to_any(site.pages, page, is_target) }
+
+  backward = Search(site.to_signup.steps, is_target)
+  prove every page in 0..site.pages.size {
+    (backward.depth(page) is not none) == leads_to_any(site.pages, page, is_target)
+  } by {
+    search_finds_leads(site, backward, page)
+  }
+
+  List.filled_by(site.pages.size, page => backward.depth(page) is not none)
+}
+
+// A page of a last cluster has that cluster's first page as its root, and no other page has one.
 // The library's components aren't proved, so `are_roots_right` checks this answer.
-fn propose_roots(site: Site) -> List<Size?> {
+fn propose_roots(site: Site, counts: [Bool]) -> List<Size?> {
+  proved require counts.size == site.pages.size
+
   links = site.from_entrance.steps
+  leads_on = leading_to(site, counts)
   components = Graph
     .of(links, (graph, targets) => {
       for to in targets { graph.add(to) }
@@ -144,34 +220,38 @@ fn propose_roots(site: Site) -> List<Size?> {
   var roots: List<Size?> = List.filled(components.count, none)
   for page, component in reverse components.labels { roots[component] = page }
   for page, component in components.labels {
-    if links[page].any(to => components.labels[to] != component) { roots[component] = none }
+    has_exit = links[page].any(to => leads_on[to] and components.labels[to] != component)
+    if has_exit or not leads_on[page] { roots[component] = none }
   }
 
   components.labels.map(component => roots[component])
 }
 
-fn are_roots_right(site: Site, roots: [Size?]) -> Bool {
-  claim if result { are_roots(site.pages, roots) }
+fn are_roots_right(site: Site, counts: [Bool], roots: [Size?]) -> Bool {
+  proved require counts.size == site.pages.size
+  claim if result { are_roots(site.pages, counts, roots) }
 
   links = site.from_entrance.steps
   if roots.size != links.size { return false }
 
+  leads_on = leading_to(site, counts)
   is_root = List.filled_by(roots.size, page => roots[page] == page)
   from_root = Search(links, is_root)
-  to_root = Search(site.to_signup.steps, is_root)
+  leads_to_root = leading_to(site, is_root)
   for page, root in roots {
-    invariant every done in 0..page { keeps_root(site.pages, roots, done) }
-    invariant every done in 0..page { leads_to_a_root(site.pages, roots, done) }
+    invariant every done in 0..page { keeps_root(site.pages, counts, roots, done) }
+    invariant every done in 0..page {
+      not leads_to_any(site.pages, done, counts) or leads_to_a_root(site.pages, roots, done)
+    }
+
     invariant every done in 0..page {
       roots[done] is none or follows_a_root(site.pages, roots, done)
     }
 
-    if to_root.depth(page) is none { return false }
-    spec back = to_root.walk(page) else []
-    proof trail_leads(site.pages, page, back[0], Trail { pages: back.reversed() })
-    prove leads_to_a_root(site.pages, roots, page)
+    if leads_on[page] and not leads_to_root[page] { return false }
     if root is none { continue }
-    if from_root.depth(page) is none or links[page].any(to => roots[to] != root) { return false }
+    if not leads_on[page] or from_root.depth(page) is none { return false }
+    if links[page].any(to => leads_on[to] and roots[to] != root) { return false }
     spec forth = from_root.walk(page) else []
     proof trail_leads(site.pages, forth[0], page, Trail { pages: forth })
     prove follows_a_root(site.pages, roots, page)

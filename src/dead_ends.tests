@@ -15,7 +15,7 @@ fn draw_marked_site(seed: u64) -> Site {
 }
 
 fn listed_paths(site: Site) -> List<List<PagePath>> {
-  unintended(site.pages, clusters(site)).map(members => site.paths(members))
+  find(site).map(members => site.paths(members))
 }
 
 test "the listed clusters are the model's, whatever is final" (seed: u64) {
@@ -40,7 +40,7 @@ test "a cluster is all that a visitor can reach, when each of those pages leads 
 ) {
   pages = model.pages_of(sketches)
   site = Site(pages)
-  expect clusters(site).map(cluster => site.paths(cluster)) == model.closed_clusters(pages)
+  expect closed_clusters(site).map(cluster => site.paths(cluster)) == model.closed_clusters(pages)
 }
 
 test "a link to a draft or to nothing isn't a way out" {
@@ -53,7 +53,7 @@ test "a link to a draft or to nothing isn't a way out" {
     Page { path: "/self", links: ["/self"] },
   ])
 
-  expect clusters(site) == [[0, 1], [5]]
+  expect closed_clusters(site) == [[0, 1], [5]] and find(site) == [[0, 1], [5]]
 }
 
 test "the check refuses roots that would give wrong clusters" {
@@ -64,11 +64,18 @@ test "the check refuses roots that would give wrong clusters" {
     Page { path: "/alone" },
   ])
 
-  expect are_roots_right(site, [0, 0, none, 3])
-  expect not are_roots_right(site, [0, 0, none, none])  // A cluster is missed.
-  expect not are_roots_right(site, [0, 1, none, 3])     // One is split.
-  expect not are_roots_right(site, [0, 0, none, 0])     // Two are joined.
-  expect not are_roots_right(site, [0, 0, 0, 3])        // One has a page that it doesn't lead to.
-  expect not are_roots_right(site, [0, 0, 2, 3])        // One has a way out.
-  expect not are_roots_right(site, [0, 0, none])
+  all = [true; 4]
+  expect are_roots_right(site, all, [0, 0, none, 3])
+  expect not are_roots_right(site, all, [0, 0, none, none])  // A cluster is missed.
+  expect not are_roots_right(site, all, [0, 1, none, 3])  // One is split.
+  expect not are_roots_right(site, all, [0, 0, none, 0])  // Two are joined.
+  expect not are_roots_right(site, all, [0, 0, 0, 3])  // One has a page that it doesn't lead to.
+  expect not are_roots_right(site, all, [0, 0, 2, 3])  // One has a way out.
+  expect not are_roots_right(site, all, [0, 0, none])
+
+  // If the loop's pages don't count, the page that leads into it takes its place.
+  counts = [false, false, true, true]
+  expect are_roots_right(site, counts, [none, none, 2, 3])
+  expect not are_roots_right(site, counts, [none, none, none, 3])
+  expect not are_roots_right(site, counts, [0, 0, 2, 3])
 }

@@ -223,19 +223,18 @@ fn details(site: Site, at: Size) -> Details {
   }
 }
 
-// `left_out` is how many more clusters would be listed if their pages weren't all final.
+// `left_out` is how many clusters of only final pages have no form, and link to no other page.
 data Clusters is Json { clusters: List<Cluster>, left_out: Int }
 
 // The clusters that most visitors arrive in come first, and then the nearest to an entrance.
 fn list_dead_ends(editor: Editor, request: Request) -> Clusters {
   from_site(editor, request, site => {
-    found = dead_ends.clusters(site)
-    clusters = dead_ends.unintended(site.pages, found).map(members => Cluster.of(site, members))
+    clusters = dead_ends.find(site).map(members => Cluster.of(site, members))
     Clusters {
       clusters: clusters.sorted_by(
         cluster => (-cluster.arrivals, rank(cluster.clicks_from_entrance))
       ),
-      left_out: found.size - clusters.size,
+      left_out: dead_ends.count_intended(site),
     }
   })
 }

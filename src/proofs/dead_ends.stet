@@ -1,29 +1,29 @@
-// Why roots that pass `are_roots_right` give exactly the clusters that have no way out.
+// Why roots that pass `are_roots_right` give exactly the last clusters, and why those that have no
+// form are the dead ends.
 part of dead_ends
 
-spec fn are_roots(pages: [Page], roots: [Size?]) -> Bool {
-  roots.size == pages.size
-    and (every page in 0..pages.size { keeps_root(pages, roots, page) })
-    and (every page in 0..pages.size { leads_to_a_root(pages, roots, page) })
-    and every page in 0..pages.size { roots[page] is none or follows_a_root(pages, roots, page) }
-}
+// ## Trails
 
-spec fn keeps_root(pages: [Page], roots: [Size?], page: Size) -> Bool {
-  roots[page] is none
-    or every to in 0..roots.size { not is_click(pages, page, to) or roots[to] == roots[page] }
-}
-
-spec fn leads_to_a_root(pages: [Page], roots: [Size?], page: Size) -> Bool {
-  any root in 0..roots.size { roots[root] == root and leads_to(pages, page, root) }
-}
-
-spec fn follows_a_root(pages: [Page], roots: [Size?], page: Size) -> Bool {
-  any root in 0..roots.size { roots[root] == root and leads_to(pages, root, page) }
+spec fn leads_to_any(pages: [Page], from: Size, is_target: [Bool]) -> Bool {
+  any to in 0..is_target.size { is_target[to] and leads_to(pages, from, to) }
 }
 
 proof fn trail_leads(pages: [Page], from: Size, to: Size, trail: Trail) {
   require is_trail(pages, from, to, trail.pages)
   claim leads_to(pages, from, to)
+}
+
+proof fn leads_to_itself(pages: [Page], page: Size) {
+  claim leads_to(pages, page, page)
+
+  trail_leads(pages, page, page, Trail { pages: [page] })
+}
+
+proof fn click_leads(pages: [Page], from: Size, to: Size) {
+  require is_click(pages, from, to)
+  claim leads_to(pages, from, to)
+
+  trail_leads(pages, from, to, Trail { pages: [from, to] })
 }
 
 proof fn trails_join(pages: [Page], from: Size, via: Size, to: Size) {
@@ -41,43 +41,149 @@ proof fn trails_join(pages: [Page], from: Size, via: Size, to: Size) {
   }
 }
 
-proof fn trail_keeps_root(pages: [Page], roots: [Size?], from: Size, to: Size, trail: [Size]) {
-  require are_roots(pages, roots), from < pages.size, roots[from] is not none
-  require is_trail(pages, from, to, trail)
-  claim to < pages.size and roots[to] == roots[from]
+proof fn leads_on_by(pages: [Page], from: Size, via: Size, is_target: [Bool]) {
+  require leads_to(pages, from, via), leads_to_any(pages, via, is_target)
+  claim leads_to_any(pages, from, is_target)
 
-  if trail.size > 1 {
-    trail_keeps_root(pages, roots, from, trail[trail.size - 2], trail[..trail.size - 1])
+  prove every to in 0..is_target.size {
+    if leads_to(pages, via, to) { leads_to(pages, from, to) }
+  } by {
+    trails_join(pages, from, via, to)
   }
 }
 
-proof fn root_is_kept(pages: [Page], roots: [Size?], from: Size, to: Size) {
-  require are_roots(pages, roots), from < pages.size
-  claim if roots[from] is not none and leads_to(pages, from, to) {
-    to < pages.size and roots[to] == roots[from]
+proof fn stays_published(pages: [Page], from: Size, to: Size) {
+  require from < pages.size, pages[from].is_published, leads_to(pages, from, to)
+  claim to < pages.size and pages[to].is_published
+}
+
+proof fn search_finds_trail(site: Site, backward: Search, from: Size, to: Size, trail: [Size]) {
+  require backward.steps == site.to_signup.steps, to < site.pages.size, backward.is_start[to]
+  require is_trail(site.pages, from, to, trail)
+  claim from < site.pages.size and backward.depth(from) is not none
+
+  if trail.size > 1 { search_finds_trail(site, backward, trail[1], to, trail[1..]) }
+}
+
+proof fn search_finds_leads(site: Site, backward: Search, page: Size) {
+  require backward.steps == site.to_signup.steps, page < site.pages.size
+  claim (backward.depth(page) is not none) == leads_to_any(site.pages, page, backward.is_start)
+
+  if backward.walk(page) is some(back) {
+    trail_leads(site.pages, page, back[0], Trail { pages: back.reversed() })
   }
 
-  prove every trail: Trail {
-    if roots[from] is not none and is_trail(pages, from, to, trail.pages) {
-      to < pages.size and roots[to] == roots[from]
-    }
+  prove every to in 0..site.pages.size {
+    if backward.is_start[to] and leads_to(site.pages, page, to) { backward.depth(page) is not none }
   } by {
-    trail_keeps_root(pages, roots, from, to, trail.pages)
+    prove every trail: Trail {
+      if is_trail(site.pages, page, to, trail.pages) { backward.depth(page) is not none }
+    } by {
+      search_finds_trail(site, backward, page, to, trail.pages)
+    }
+  }
+}
+
+// ## Roots
+
+spec fn are_roots(pages: [Page], counts: [Bool], roots: [Size?]) -> Bool {
+  roots.size == pages.size
+    and counts.size == pages.size
+    and (every page in 0..pages.size { keeps_root(pages, counts, roots, page) })
+    and (every page in 0..pages.size {
+      not leads_to_any(pages, page, counts) or leads_to_a_root(pages, roots, page)
+    })
+    and every page in 0..pages.size { roots[page] is none or follows_a_root(pages, roots, page) }
+}
+
+spec fn keeps_root(pages: [Page], counts: [Bool], roots: [Size?], page: Size) -> Bool {
+  roots[page] is none
+    or leads_to_any(pages, page, counts) and every to in 0..roots.size {
+      if is_click(pages, page, to) and leads_to_any(pages, to, counts) { roots[to] == roots[page] }
+    }
+}
+
+spec fn leads_to_a_root(pages: [Page], roots: [Size?], page: Size) -> Bool {
+  any root in 0..roots.size { roots[root] == root and leads_to(pages, page, root) }
+}
+
+spec fn follows_a_root(pages: [Page], roots: [Size?], page: Size) -> Bool {
+  any root in 0..roots.size { roots[root] == root and leads_to(pages, root, page) }
+}
+
+proof fn trail_keeps_root(
+  pages: [Page],
+  counts: [Bool],
+  roots: [Size?],
+  from: Size,
+  to: Size,
+  trail: [Size],
+) {
+  require are_roots(pages, counts, roots), from < pages.size, roots[from] is not none
+  require is_trail(pages, from, to, trail), leads_to_any(pages, to, counts)
+  claim to < pages.size and roots[to] == roots[from]
+
+  if trail.size > 1 {
+    before = trail[trail.size - 2]
+    click_leads(pages, before, to)
+    leads_on_by(pages, before, to, counts)
+    trail_keeps_root(pages, counts, roots, from, before, trail[..trail.size - 1])
+  }
+}
+
+proof fn root_is_kept(pages: [Page], counts: [Bool], roots: [Size?], from: Size, to: Size) {
+  require are_roots(pages, counts, roots), from < pages.size, roots[from] is not none
+  require leads_to(pages, from, to), leads_to_any(pages, to, counts)
+  claim to < pages.size and roots[to] == roots[from]
+
+  prove every trail: Trail {
+    if is_trail(pages, from, to, trail.pages) { to < pages.size and roots[to] == roots[from] }
+  } by {
+    trail_keeps_root(pages, counts, roots, from, to, trail.pages)
   }
 }
 
 // A page and its root lead to each other.
-proof fn root_is_joined(pages: [Page], roots: [Size?], page: Size, root: Size) {
-  require are_roots(pages, roots), page < pages.size, roots[page] == root
+proof fn root_is_joined(pages: [Page], counts: [Bool], roots: [Size?], page: Size, root: Size) {
+  require are_roots(pages, counts, roots), page < pages.size, roots[page] == root
   claim leads_to(pages, page, root), leads_to(pages, root, page)
 
   prove every other in 0..pages.size {
-    if roots[other] == other and (leads_to(pages, page, other) or leads_to(pages, other, page)) {
-      other == root
-    }
+    if roots[other] == other and leads_to(pages, page, other) { other == root }
   } by {
-    root_is_kept(pages, roots, page, other)
+    root_is_kept(pages, counts, roots, page, other)
   }
+
+  prove every other in 0..pages.size {
+    if roots[other] == other and leads_to(pages, other, page) { other == root }
+  } by {
+    root_is_kept(pages, counts, roots, other, page)
+  }
+}
+
+// ## The last clusters
+
+spec fn is_last(pages: [Page], counts: [Bool], members: [Size]) -> Bool {
+  (every page in members { page < counts.size })
+    and are_joined(pages, members)
+    and (any page in members { counts[page] })
+    and every from in members {
+      every to in 0..counts.size {
+        if leads_to(pages, from, to) and not members.has(to) {
+          not counts[to] and not leads_to(pages, to, from)
+        }
+      }
+    }
+}
+
+spec fn are_the_last(pages: [Page], counts: [Bool], last: [List<Size>]) -> Bool {
+  (every members in last { is_last(pages, counts, members) })
+    and (every members: List<Size> {
+      if is_last(pages, counts, members) {
+        any listed in last { has_same_pages(listed, members) }
+      }
+    })
+    and every page in 0..counts.size { not counts[page] or leads_into(pages, page, last) }
 }
 
 spec fn is_group(roots: [Size?], root: Size, members: [Size]) -> Bool {
@@ -86,15 +192,182 @@ spec fn is_group(roots: [Size?], root: Size, members: [Size]) -> Bool {
   }
 }
 
-proof fn root_has_one_cluster(pages: [Page], roots: [Size?], root: Size, members: [Size]) {
-  require are_roots(pages, roots), is_group(roots, root, members)
-  claim is_closed(pages, members)
-  claim every from in members {
+proof fn group_is_last(pages: [Page], counts: [Bool], roots: [Size?], root: Size, members: [Size]) {
+  require are_roots(pages, counts, roots), is_group(roots, root, members), members.size > 0
+  claim is_last(pages, counts, members)
+
+  prove every from in members {
     every to in members { leads_to(pages, from, to) }
   } by {
-    root_is_joined(pages, roots, from, root)
-    root_is_joined(pages, roots, to, root)
+    root_is_joined(pages, counts, roots, from, root)
+    root_is_joined(pages, counts, roots, to, root)
     trails_join(pages, from, root, to)
+  }
+
+  prove every from in members {
+    every to in 0..counts.size {
+      if leads_to(pages, from, to) and (counts[to] or leads_to(pages, to, from)) { members.has(to) }
+    }
+  } by {
+    leads_to_itself(pages, to)
+    if not counts[to] { leads_on_by(pages, to, from, counts) }
+    root_is_kept(pages, counts, roots, from, to)
+  }
+
+  prove members.has(members[0]) and leads_to_any(pages, members[0], counts)
+}
+
+// A page that the cluster leads to is in it, if that leads to any page that counts.
+proof fn last_is_kept(pages: [Page], counts: [Bool], members: [Size], from: Size, page: Size) {
+  require is_last(pages, counts, members), members.has(from), page < counts.size
+  require leads_to(pages, from, page), leads_to_any(pages, page, counts)
+  claim members.has(page)
+
+  prove every to in 0..counts.size {
+    if counts[to] and leads_to(pages, page, to) { leads_to(pages, page, from) }
+  } by {
+    trails_join(pages, from, page, to)
+    trails_join(pages, page, to, from)
+  }
+}
+
+proof fn last_is_a_group(pages: [Page], counts: [Bool], roots: [Size?], members: [Size]) {
+  require are_roots(pages, counts, roots), is_last(pages, counts, members)
+  claim any root in 0..pages.size { is_group(roots, root, members) }
+
+  // The first page leads to some root, and the cluster is that root's group.
+  prove every page in members { leads_to_any(pages, page, counts) }
+  prove members.has(members[0]) and leads_to_a_root(pages, roots, members[0])
+  prove every root in 0..pages.size {
+    if roots[root] == root and leads_to(pages, members[0], root) { is_group(roots, root, members) }
+  } by {
+    last_is_kept(pages, counts, members, members[0], root)
+    prove every page in members { page < pages.size and roots[page] == root } by {
+      root_is_kept(pages, counts, roots, root, page)
+    }
+
+    prove every page in 0..pages.size {
+      if roots[page] == root { members.has(page) }
+    } by {
+      root_is_joined(pages, counts, roots, page, root)
+    }
+  }
+}
+
+proof fn groups_are_the_last(
+  pages: [Page],
+  counts: [Bool],
+  roots: [Size?],
+  groups: [List<Size>],
+  last: [List<Size>],
+) {
+  require are_roots(pages, counts, roots), groups.size == roots.size
+  require every root in 0..roots.size { is_group(roots, root, groups[root]) }
+  require every members in last { groups.has(members) and members.size > 0 }
+  require every root in 0..roots.size { groups[root].size == 0 or last.has(groups[root]) }
+  claim are_the_last(pages, counts, last)
+
+  prove every root in 0..groups.size {
+    if groups[root].size > 0 { is_last(pages, counts, groups[root]) }
+  } by {
+    group_is_last(pages, counts, roots, root, groups[root])
+  }
+
+  prove every members: List<Size> {
+    if is_last(pages, counts, members) {
+      any listed in last { has_same_pages(listed, members) }
+    }
+  } by {
+    last_is_a_group(pages, counts, roots, members)
+    prove every root in 0..groups.size {
+      if is_group(roots, root, members) {
+        last.has(groups[root]) and has_same_pages(groups[root], members)
+      }
+    } by {
+      prove groups[root].has(members[0])
+    }
+  }
+
+  prove every page in 0..counts.size {
+    if counts[page] { leads_into(pages, page, last) }
+  } by {
+    leads_to_itself(pages, page)
+    prove leads_to_a_root(pages, roots, page)
+    prove every root in 0..groups.size {
+      if roots[root] == root and leads_to(pages, page, root) { leads_into(pages, page, last) }
+    } by {
+      prove groups[root].has(root) and groups[root].has(groups[root][0])
+      root_is_joined(pages, counts, roots, groups[root][0], root)
+      trails_join(pages, page, root, groups[root][0])
+    }
+  }
+}
+
+// ## The clusters that have no form
+
+spec fn are_the_stuck(pages: [Page], last: [List<Size>], stuck: [List<Size>]) -> Bool {
+  (every members in stuck {
+    last.has(members) and is_published_without_form(pages, members)
+  })
+    and every members in last {
+      not is_published_without_form(pages, members) or stuck.has(members)
+    }
+}
+
+proof fn stuck_has(
+  pages: [Page],
+  counts: [Bool],
+  last: [List<Size>],
+  stuck: [List<Size>],
+  members: List<Size>,
+) {
+  require are_the_last(pages, counts, last), are_the_stuck(pages, last, stuck)
+  require is_last(pages, counts, members), is_published_without_form(pages, members)
+  claim any listed in stuck { has_same_pages(listed, members) }
+
+  prove every listed in last {
+    if has_same_pages(listed, members) { is_published_without_form(pages, listed) }
+  } by {
+    prove listed.has(members[0])
+  }
+}
+
+proof fn stuck_are_the_dead_ends(
+  pages: [Page],
+  counts: [Bool],
+  last: [List<Size>],
+  stuck: [List<Size>],
+) {
+  require counts.size == pages.size, are_the_last(pages, counts, last)
+  require are_the_stuck(pages, last, stuck)
+  require every at in 0..pages.size {
+    counts[at] == (pages[at].has_signup_form or not pages[at].is_final)
+  }
+
+  claim every members in stuck { is_dead_end(pages, members) }
+  claim every members: List<Size> {
+    if is_dead_end(pages, members) {
+      any listed in stuck { has_same_pages(listed, members) }
+    }
+  } by {
+    stuck_has(pages, counts, last, stuck, members)
+  }
+
+  claim every page in 0..pages.size {
+    if pages[page].is_published and not pages[page].is_final {
+      leads_to_form(pages, page) or leads_into(pages, page, stuck)
+    }
+  } by {
+    prove every members in last {
+      if members.size > 0 and leads_to(pages, page, members[0]) {
+        leads_to_form(pages, page) or stuck.has(members)
+      }
+    } by {
+      prove every to in members { leads_to(pages, page, to) and pages[to].is_published } by {
+        trails_join(pages, page, members[0], to)
+        stays_published(pages, page, to)
+      }
+    }
   }
 }
 
@@ -108,64 +381,38 @@ proof fn cluster_is_kept(pages: [Page], members: [Size], from: Size, to: Size) {
   }
 }
 
-proof fn cluster_has_one_root(pages: [Page], roots: [Size?], members: [Size]) {
-  require are_roots(pages, roots), has_no_way_out(pages, members)
-  claim any root in 0..pages.size { is_group(roots, root, members) }
-
-  // The first page leads to some root, and the cluster is that root's group.
-  prove leads_to_a_root(pages, roots, members[0])
-  prove every root in 0..pages.size {
-    if roots[root] == root and leads_to(pages, members[0], root) { is_group(roots, root, members) }
-  } by {
-    cluster_is_kept(pages, members, members[0], root)
-    prove every page in members { page < pages.size and roots[page] == root } by {
-      root_is_kept(pages, roots, root, page)
-    }
-
-    prove every page in 0..pages.size {
-      if roots[page] == root { members.has(page) }
-    } by {
-      root_is_joined(pages, roots, page, root)
-    }
-  }
-}
-
-proof fn groups_are_the_clusters(
+proof fn stuck_are_the_closed(
   pages: [Page],
-  roots: [Size?],
-  groups: [List<Size>],
+  counts: [Bool],
+  last: [List<Size>],
   stuck: [List<Size>],
 ) {
-  require are_roots(pages, roots), groups.size == roots.size
-  require every root in 0..roots.size { is_group(roots, root, groups[root]) }
-  require every members in stuck {
-    groups.has(members) and is_published_without_form(pages, members)
+  require counts.size == pages.size, are_the_last(pages, counts, last)
+  require are_the_stuck(pages, last, stuck), every at in 0..pages.size { counts[at] }
+  claim every members in stuck { has_no_way_out(pages, members) } by {
+    prove every from in members {
+      every to: Size {
+        if is_click(pages, from, to) { members.has(to) }
+      }
+    } by {
+      click_leads(pages, from, to)
+    }
   }
 
-  require every root in 0..roots.size {
-    not is_published_without_form(pages, groups[root]) or stuck.has(groups[root])
-  }
-
-  claim every members in stuck { has_no_way_out(pages, members) }
   claim every members: List<Size> {
     if has_no_way_out(pages, members) {
       any listed in stuck { has_same_pages(listed, members) }
     }
   } by {
-    cluster_has_one_root(pages, roots, members)
-    prove every root in 0..groups.size {
-      if is_group(roots, root, members) {
-        stuck.has(groups[root]) and has_same_pages(groups[root], members)
+    prove every from in members {
+      every to in 0..pages.size {
+        if leads_to(pages, from, to) { members.has(to) }
       }
     } by {
-      prove groups[root].has(members[0])
-      prove is_published_without_form(pages, groups[root])
+      cluster_is_kept(pages, members, from, to)
     }
-  }
 
-  prove every root in 0..groups.size {
-    if is_published_without_form(pages, groups[root]) { has_no_way_out(pages, groups[root]) }
-  } by {
-    root_has_one_cluster(pages, roots, root, groups[root])
+    prove members.has(members[0])
+    stuck_has(pages, counts, last, stuck, members)
   }
 }
