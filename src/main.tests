@@ -1406,6 +1406,71 @@ test "editors who ask at once each do without just their own pages" {
   })
 }
 
+// ## Options that a route doesn't take
+
+fn upload_spring_and_x() {
+  upload_crm([
+    Page { path: "/", links: ["/spring"] },
+    Page { path: "/spring", campaign: "spring", links: ["/guide"] },
+    Page { path: "/guide" },
+    Page { path: "/x" },
+  ])
+}
+
+fn expect_unknown_option(reply: Reply, name: Str) {
+  expect reply.status() == 400 and reply.text_at("field") == name
+  expect reply.text_at("code") == "unknown_option" and reply.text_at("error").contains(name)
+}
+
+test "a misspelled option is refused by name, even a blank one" {
+  with_server(() => {
+    upload_spring_and_x()
+    for (target, name) in [
+      ("/removal-preview?campain=spring&path=/x", "campain"),
+      ("/suggestions?campaign=spring", "campaign"),
+      ("/suggestions?without_campain=", "without_campain"),
+      ("/buried?deeper-than=1", "deeper-than"),
+      ("/pages?campaign=spring", "campaign"),
+      ("/accounts?role=editor", "role"),
+      ("/page?pth=/x", "pth"),
+      ("/suggestions?limit=99&Limit", "Limit"),
+      ("/suggestions?limit%3D1", "limit=1"),
+      ("/suggestions??limit=1", "?limit"),
+    ] {
+      expect_unknown_option(admin().get(target), name)
+    }
+
+    expect add_account("ann", "editor").get("/accounts?role=editor").status() == 403
+    expect anonymous().get("/accounts?role=editor").status() == 401
+    for target in ["/pages?", "/suggestions?limit=1&", "/suggestions?%6Cimit=1", "/healthz?x=1"] {
+      expect admin().get(target).status() == 200
+    }
+  })
+}
+
+test "a write with an option that it doesn't take changes nothing" {
+  with_server(() => {
+    upload_spring_and_x()
+    ann = add_account("ann", "editor")
+    preview = ann.get("/removal-preview?path=/x").body
+    before = saved_rows()
+    expect_unknown_option(ann.post("/removals?dry_run=true", preview), "dry_run")
+    expect_unknown_option(
+      admin().post("/pages?replace=true", `{"pages":[{"path":"/y"}]}`),
+      "replace",
+    )
+    expect_unknown_option(admin().delete("/accounts/2/token?x=1"), "x")
+    expect saved_rows() == before and ann.get("/page?path=/x").status() == 200
+
+    // Nor does it use up a key, or get the answer that's kept under one.
+    keyed = ann.with_header("idempotency-key", "k")
+    for _ in 0..2 {
+      expect_unknown_option(keyed.post("/removals?dry_run=true", preview), "dry_run")
+      expect keyed.post("/removals", preview).status() == 204
+    }
+  })
+}
+
 // ## Ending a token
 
 // The two routes by which the admin ends account 2's token.
