@@ -19,11 +19,13 @@
 13. Asking for suggestions without some pages removes nothing and changes nothing.
 14. A preview never deletes a page that was uploaded after the previewed one was removed.
 15. Every published page that isn't final, and has no route to a signup form, is in a listed cluster or leads to one.
+16. A request with an option that its route doesn't take changes nothing, and gives no report.
 
 ## Other rules
 - A database holds one site.
 - Clicks to a signup form run from the page to the form.
 - One arrival makes an entrance. A tool that wants stray visits ignored has to leave them out of its upload.
+- Options' names are compared exactly, once they're decoded. If a request has several that its route doesn't take, the first is named. That 400 comes before any other about the query or the body's fields, and before the answer that's kept under an `idempotency-key`.
 - Paths, topics and campaigns are compared exactly, so `/a` isn't `/a/`, and `SEO` isn't `seo`. The publishing tool resolves redirects, and leaves out `#` parts and links to other sites, which are refused.
 - A path has at most 1,000 bytes, a title 300 characters, and a topic or a campaign 100. A page has at most 50 topics and 20,000 links. An upload has at most 100,000 counts, each up to 1,000,000,000.
 - Text can't contain a NUL character. An upload that has one gets 400, which may not say where it is.

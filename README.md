@@ -39,6 +39,8 @@ That starts a development database, unless `DATABASE_URL` names one. The server 
 ## Routes
 Each needs a bearer token, apart from `GET /healthz`. `ADMIN_TOKEN` belongs to account 1, and only changing that setting ends it. A publisher may also do what an editor may, and an admin may do everything.
 
+Every route but `/healthz` answers 400 to a query option that it doesn't take, even a blank one, with the code `unknown_option` and the option's name in `field`. A 401 or a 403 comes first. A bare `?` or a trailing `&` is fine.
+
 | Route | Who | What it does |
 |-|-|-|
 | `GET /accounts` | admin | Every account's `id`, `name` and `role`, by rising id. `has_token` says whether a token that was handed out for it still works, which leaves out `ADMIN_TOKEN` |
@@ -103,6 +105,7 @@ These say which links may be in a list. An empty list would meet them all. That 
 - None of the pages that it deletes has a higher serial number than the newest one that was previewed. That a new page gets a higher number than any before it, and keeps it when it's uploaded again, is SQL and only tested, on generated histories of uploads, previews and removals.
 - Uploads, removals and changes to marks or declined links take the writers' lock before they write, and a removal takes it before it checks its preview. Nothing else writes, apart from the three routes that change accounts and the server library's own records. So asking for suggestions changes nothing.
 - Before any change to pages, counts, marks, declined links or accounts, the caller's token is checked again, in the same transaction.
+- No route writes, or reads the site for a report, until its query has passed the check for unknown options.
 
 That the lock and the second check of a token do their jobs is only tested, since both are SQL.
 
@@ -121,4 +124,5 @@ A library that isn't proved finds the clusters, and its answer is checked each t
 - That each link in a list helps as much as it says, counting only the pages that can be reached for `to_signup` and leaving out the hidden or final ones as its goal asks, that no allowed link helps more if the list is exhaustive, and that a list ends early only when no allowed link would help. These are compared with the model. A search that's cut short is tested to help the best of several separate sections, whether they're lost or just deep.
 - That a list without some pages is the model's list for the site that's left, and the same as the list once they've been removed.
 - The order of each list, that no page or cluster is listed twice, the `left_out` of the dead ends, a page's broken links, which names get a 404, and that a true preview is accepted.
+- Which options that check refuses on each route, and that the lists of accounts, marks and declined links make it too.
 - Who may call each route, and the limits on a site's size, its marks and its declined links.

@@ -11,4 +11,6 @@ limits src/main.stet
   only src/removals may use src/access.pages_to_remove
   // No upload or removal can change a mark or a declined link.
   only src/marks may use src/access.marks_to_change, src/access.declined_links_to_change
+  // A query is read only where its unknown options are refused.
+  only src/options may use http.Request.any_sent
   nobody may use db.unchecked

@@ -7,6 +7,7 @@ import server/http { Created }
 import server/row
 import server/verbs { Verbs }
 import ./access { Admin, Role }
+import ./options { NoOptions }
 
 pub fn add_routes(edit router: http.Router<access.Bearer>) {
   // Nothing limits how many accounts a thief can add, and the list has to show them all.
@@ -28,7 +29,7 @@ type Name = Text where 1 <= it.char_count() <= 100
 data Account is Json, Row { id: Int, name: Text, role: Role, has_token: Bool }
 data AllAccounts is Json { accounts: List<Account> }
 
-fn list_accounts(admin: Admin, edit tx: Tx) -> AllAccounts {
+fn list_accounts(admin: Admin, edit tx: Tx, _: NoOptions) -> AllAccounts {
   AllAccounts {
     accounts: tx.all<Account>("""
       select id, name, role, token_hash is not null as has_token
@@ -41,7 +42,7 @@ fn list_accounts(admin: Admin, edit tx: Tx) -> AllAccounts {
 data NewAccount is Json { name: Name, role: Role }
 data Added is Json, Row { id: Int }
 
-fn add_account(admin: Admin, edit tx: Tx, new: NewAccount) -> Created<Added> {
+fn add_account(admin: Admin, edit tx: Tx, _: NoOptions, new: NewAccount) -> Created<Added> {
   accounts = access.accounts_for_admin(admin, edit tx)
   Created(row.required(tx.execute_one<Added>("""
     insert into {accounts} (name, role) values ({new.name}, {new.role})
@@ -50,7 +51,7 @@ fn add_account(admin: Admin, edit tx: Tx, new: NewAccount) -> Created<Added> {
 }
 
 // The account's last token stops working. `must_change` fails with 404 if no row matches.
-fn replace_token(admin: Admin, edit tx: Tx, id: Int) -> http.Response {
+fn replace_token(admin: Admin, edit tx: Tx, _: NoOptions, id: Int) -> http.Response {
   accounts = access.accounts_for_admin(admin, edit tx)
   token = auth.new_token()
   tx.must_change("update {accounts} set token_hash = {token.hash} where id = {id}")
@@ -58,7 +59,7 @@ fn replace_token(admin: Admin, edit tx: Tx, id: Int) -> http.Response {
 }
 
 // The account stays, and a new token opens it again.
-fn end_token(admin: Admin, edit tx: Tx, id: Int) {
+fn end_token(admin: Admin, edit tx: Tx, _: NoOptions, id: Int) {
   accounts = access.accounts_for_admin(admin, edit tx)
   tx.must_change("update {accounts} set token_hash = null where id = {id}")
 }

@@ -12,6 +12,7 @@ import ./access { Role }
 import ./accounts
 import ./database
 import ./marks
+import ./options
 import ./removals
 import ./reports
 import ./uploads
@@ -32,6 +33,10 @@ claim never uses Db.write except [
 
 // No write is made with a token that has been ended.
 claim before Db.write inside db.change { access.hold_token returned _ }
+
+// A route neither writes nor reads the site until it has found no option that it doesn't take.
+claim before Db.write inside db.change { options.refuse_unknown returned _ }
+claim before access.select_site(_) inside http.run_route { options.refuse_unknown returned _ }
 
 fn add_routes(edit router: http.Router<access.Bearer>) {
   accounts.add_routes(edit router)

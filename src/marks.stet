@@ -8,6 +8,7 @@ import server/http
 import server/row
 import server/verbs { Verbs }
 import ./access { Editor }
+import ./options { NoOptions, Only }
 import ./page { PagePath }
 import ./reports
 import ./uploads
@@ -33,13 +34,13 @@ type MarkList = List<Mark> where it.size <= max_marks
 data Marks is Json { marks: MarkList }
 
 // A full list is tens of megabytes, so each of the two takes its turn as a report does.
-fn list_marks(editor: Editor) -> Marks {
+fn list_marks(editor: Editor, _: NoOptions) -> Marks {
   rows = access.marks_to_list(editor)
   reports.in_turn(() => Marks { marks: db.all<Mark>("select * from {rows} order by path") })
 }
 
 // Replaces both marks of each path. A path that's left with neither has no row.
-fn set_marks(editor: Editor, edit tx: Tx, batch: Marks) {
+fn set_marks(editor: Editor, edit tx: Tx, _: NoOptions, batch: Marks) {
   claim before Db.write { access.lock_site returned _ }
 
   paths = batch.marks.map(mark => copy mark.path)
@@ -69,14 +70,14 @@ Link is Row {
 type LinkList = List<Link> where it.size <= max_declined_links
 data DeclinedLinks is Json { links: LinkList }
 
-fn list_declined_links(editor: Editor) -> DeclinedLinks {
+fn list_declined_links(editor: Editor, _: NoOptions) -> DeclinedLinks {
   rows = access.declined_links_to_list(editor)
   reports.in_turn(() => DeclinedLinks {
     links: db.all<Link>("select * from {rows} order by from_path, to_path"),
   })
 }
 
-fn decline_links(editor: Editor, edit tx: Tx, batch: DeclinedLinks) {
+fn decline_links(editor: Editor, edit tx: Tx, _: NoOptions, batch: DeclinedLinks) {
   claim before Db.write { access.lock_site returned _ }
 
   if batch.links.any(link => link.from == link.to) {
@@ -93,9 +94,10 @@ fn decline_links(editor: Editor, edit tx: Tx, batch: DeclinedLinks) {
 
 data LinkQuery is http.Query { from: PagePath, to: PagePath }
 
-fn take_back_link(editor: Editor, edit tx: Tx, link: LinkQuery) {
+fn take_back_link(editor: Editor, edit tx: Tx, only: Only<LinkQuery>) {
   claim before Db.write { access.lock_site returned _ }
 
+  link = only.query
   rows = access.declined_links_to_change(editor, edit tx)
   tx.execute("delete from {rows} where from_path = {link.from} and to_path = {link.to}")
 }

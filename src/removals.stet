@@ -5,6 +5,7 @@ import server/db { Tx }
 import server/http { Request }
 import server/verbs { Verbs }
 import ./access { Editor }
+import ./options { NoOptions, Only }
 import ./page { Page, PagePath }
 import ./preview { Preview }
 import ./reports
@@ -19,7 +20,8 @@ pub fn add_routes(edit router: http.Router<access.Bearer>) {
   })
 }
 
-fn show_preview(editor: Editor, request: Request, selection: Selection) -> Preview {
+fn show_preview(editor: Editor, request: Request, only: Only<Selection>) -> Preview {
+  selection = only.query
   if selection.campaign is none and selection.path.is_empty() {
     fail error.bad_request("Give a campaign or a path.")
   }
@@ -32,7 +34,7 @@ fn show_preview(editor: Editor, request: Request, selection: Selection) -> Previ
 }
 
 // The editor sends back the preview that they saw, and the pages go only if it's still true.
-fn remove(editor: Editor, edit tx: Tx, seen: Preview) {
+fn remove(editor: Editor, edit tx: Tx, _: NoOptions, seen: Preview) {
   claim before delete_pages(_, _, paths) {
     paths == seen.removed and any read_site(_, _) returned pages {
       seen.is_true_of(pages) and seen.spares_newer_pages(pages)

@@ -8,6 +8,7 @@ import server/http { Request }
 import server/verbs { Verbs }
 import ./access { Editor }
 import ./dead_ends { Cluster }
+import ./options { NoOptions, Only }
 import ./page { Label, Page, PagePath }
 import ./preview
 import ./ranking { Help }
@@ -101,7 +102,7 @@ fn summarize_all(site: Site) -> List<Summary> {
 
 data Summaries is Json { pages: List<Summary> }
 
-fn list_pages(editor: Editor, request: Request) -> Summaries {
+fn list_pages(editor: Editor, request: Request, _: NoOptions) -> Summaries {
   from_site(editor, request, site => Summaries { pages: summarize_all(site) })
 }
 
@@ -111,8 +112,8 @@ data BuriedQuery is http.Query { deeper_than: Clicks = 3 }
 // `left_out` is how many more pages would be listed if they weren't hidden.
 data Buried is Json { pages: List<Summary>, left_out: Int }
 
-fn list_buried(editor: Editor, request: Request, query: BuriedQuery) -> Buried {
-  from_site(editor, request, site => buried(site, query.deeper_than))
+fn list_buried(editor: Editor, request: Request, only: Only<BuriedQuery>) -> Buried {
+  from_site(editor, request, site => buried(site, only.query.deeper_than))
 }
 
 spec fn is_buried(site: Site, at: Size, deeper_than: Clicks) -> Bool {
@@ -169,9 +170,9 @@ data Details {
 
 Details is Json { writes_null = true }
 
-fn show_page(editor: Editor, request: Request, query: PageQuery) -> Details {
+fn show_page(editor: Editor, request: Request, only: Only<PageQuery>) -> Details {
   from_site(editor, request, site => {
-    details(site, error.found(site.pages.find_where(page => page.path == query.path)))
+    details(site, error.found(site.pages.find_where(page => page.path == only.query.path)))
   })
 }
 
@@ -227,7 +228,7 @@ fn details(site: Site, at: Size) -> Details {
 data Clusters is Json { clusters: List<Cluster>, left_out: Int }
 
 // The clusters that most visitors arrive in come first, and then the nearest to an entrance.
-fn list_dead_ends(editor: Editor, request: Request) -> Clusters {
+fn list_dead_ends(editor: Editor, request: Request, _: NoOptions) -> Clusters {
   from_site(editor, request, site => {
     clusters = dead_ends.find(site).map(members => Cluster.of(site, members))
     Clusters {
@@ -259,16 +260,17 @@ spec fn has_published(site: Site, path: Str) -> Bool {
   any page in site.pages { page.is_published and page.path == path }
 }
 
-fn suggest_links(editor: Editor, request: Request, query: SuggestionQuery) -> Suggestions {
+fn suggest_links(editor: Editor, request: Request, only: Only<SuggestionQuery>) -> Suggestions {
   // With the claim on `suggest`, no link is on or leads to a page that the editor does without.
   claim before suggest(site, _, _) {
     any site_without(pages, _) returned _ {
       every page in pages {
-        not (query.does_without(page) and has_published(site, page.path))
+        not (only.query.does_without(page) and has_published(site, page.path))
       }
     }
   }
 
+  query = only.query
   goals = Goal.all.filter(goal => query.goal is none or query.goal == goal)
   without = Selection { campaign: query.without_campaign, path: query.without_path }
   in_turn(() => {

@@ -7,6 +7,7 @@ import server/http
 import server/row
 import server/verbs { Verbs }
 import ./access { Publisher }
+import ./options { NoOptions }
 import ./page { Arrivals, Label, LinkLimit, Links, PagePath, Title, Topics, max_pages }
 
 pub fn add_routes(edit router: http.Router<access.Bearer>) {
@@ -53,7 +54,7 @@ fn UploadedPage.text_bytes(self) -> Int {
 }
 
 // Adds each page, or replaces all but the serial number of the one that has its path.
-fn upload_pages(publisher: Publisher, edit tx: Tx, batch: PageBatch) {
+fn upload_pages(publisher: Publisher, edit tx: Tx, _: NoOptions, batch: PageBatch) {
   claim before Db.write { access.lock_site returned _ }
 
   refuse_repeats(batch.pages.map(page => copy page.path))
@@ -96,7 +97,7 @@ type CountList = List<ArrivalCount> where it.size <= 100_000
 data AllArrivals is Json { arrivals: CountList }
 
 // The counts are for one period, so they replace all of the earlier ones.
-fn replace_arrivals(publisher: Publisher, edit tx: Tx, all: AllArrivals) {
+fn replace_arrivals(publisher: Publisher, edit tx: Tx, _: NoOptions, all: AllArrivals) {
   claim before Db.write { access.lock_site returned _ }
 
   refuse_repeats(all.arrivals.map(count => copy count.path))
