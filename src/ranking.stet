@@ -1,6 +1,8 @@
 // Measures how much a link would help, and picks the one that helps most.
+import graph { Graph }
 import json { Json }
 import ./candidates { Candidate, TopicGroups, are_groups_of }
+import ./search { Search }
 import ./site { Goal, Site }
 
 // What one link does for one goal, over the pages that count for it. These are compared in the
@@ -41,12 +43,11 @@ pub fn best_link(site: Site, groups: TopicGroups, goal: Goal, max_work: Size) ->
   claim if result.best is some(best) { best.link.is_allowed(site.pages) }
   claim if result.best is some(best) { best.link.is_reachable(site) }
 
-  steps = site.search(goal).steps
   var meter = Meter(site, goal)
   var links =
     candidates.find(site, groups, goal).map(link => Ranked { link, help: meter.own_help(link) })
   links.sort_with(is_better)
-  sections = meter.sections(steps, links)
+  sections = meter.sections(links)
   links = links.map(ranked => Ranked {
     ..ranked,
     help: sections.get(ranked.link.helped()) else ranked.help,
@@ -62,7 +63,7 @@ pub fn best_link(site: Site, groups: TopicGroups, goal: Goal, max_work: Size) ->
       if meter.work > max_work { return Choice { best, is_exhaustive: false } }
     }
 
-    measured = Ranked { link: next.link, help: meter.help(steps, next.link) }
+    measured = Ranked { link: next.link, help: meter.help(next.link) }
     if best is some(so_far) and not is_better(measured, so_far) { continue }
     best = measured
   }
@@ -70,7 +71,12 @@ pub fn best_link(site: Site, groups: TopicGroups, goal: Goal, max_work: Size) ->
   Choice { best, is_exhaustive: true }
 }
 
+// It numbers the pages afresh, in the order that links lead through them. In order of path, a
+// search could jump about in memory, and take three times as long.
 type Meter {
+  // For each of the site's pages, its number in the other fields.
+  numbers: List<Size>,
+  steps: Graph,
   clicks: List<Size?>,
   arrivals: List<Int>,
   // A search passes through a page that needs no route, and adds nothing for it.
@@ -82,28 +88,50 @@ type Meter {
 }
 
 fn Meter.new(site: Site, goal: Goal) -> Meter {
+  steps = site.search(goal).steps
+  order = in_order_of_links(site.search(goal))
+  var numbers: List<Size> = List.filled(order.size, 0)
+  for number, at in order { numbers[at] = number }
   Meter {
-    clicks: List.filled_by(site.pages.size, at => site.clicks(goal, at)),
-    arrivals: site.pages.map(page => Int(page.arrivals)),
-    needs_route: site.pages.map(page => candidates.needs_route(page, goal)),
-    is_seen: List.filled_by(site.pages.size, at => not candidates.counts_for(site, goal, at)),
+    steps: Graph.of(order, (graph, at) => {
+      for next in steps[at] { graph.add(numbers[next]) }
+    }),
+    numbers,
+    clicks: order.map(at => site.clicks(goal, at)),
+    arrivals: order.map(at => Int(site.pages[at].arrivals)),
+    needs_route: order.map(at => candidates.needs_route(site.pages[at], goal)),
+    is_seen: order.map(at => not candidates.counts_for(site, goal, at)),
   }
 }
 
+// Every page, depth first from the search's starts and then from those that they don't reach.
+fn in_order_of_links(search: Search) -> List<u32> {
+  all = List.filled_by(search.steps.size, at => Int(at))
+
+  // allow(slow-guard): the starts are checked once, in less time than the search takes.
+  Graph
+    .of(search.steps, (graph, targets) => {
+      for next in targets { graph.add(next) }
+    })
+    .postorder(all.filter(at => search.is_start[at]) + all)
+    .reversed()
+}
+
 fn Meter.own_help(self, link: Candidate) -> Help {
+  page = @numbers[link.helped()]
   var help = Help {}
-  help.add_page(@arrivals[link.helped()], @clicks[link.helped()], link.clicks)
+  help.add_page(@arrivals[page], @clicks[page], link.clicks)
   help
 }
 
 // Links into one section of a site help about equally, and measuring them all could use up the
 // work. So this picks a link for each section, and returns the least that it does, by its page.
-fn Meter.sections(self, steps: [List<Size>], links: [Ranked]) -> Map<Size, Help> {
-  first = @divide(steps, links)
+fn Meter.sections(self, links: [Ranked]) -> Map<Size, Help> {
+  first = @divide(links)
 
   // A link may also help the section of an earlier one, which shows when they go in reverse.
   var sections = Map<Size, Help>()
-  for Ranked { link, help } in first + @divide(steps, first.reversed()) {
+  for Ranked { link, help } in first + @divide(first.reversed()) {
     sections[link.helped()] = max(help, sections.get(link.helped()) else help)
   }
 
@@ -111,34 +139,36 @@ fn Meter.sections(self, steps: [List<Size>], links: [Ranked]) -> Map<Size, Help>
 }
 
 // Gives each link in turn the pages that it helps and that are still left, unless its own is gone.
-fn Meter.divide(self, steps: [List<Size>], links: [Ranked]) -> List<Ranked> {
+fn Meter.divide(self, links: [Ranked]) -> List<Ranked> {
   var scratch = copy self, heads = List<Ranked>()
   for Ranked { link, .. } in links {
-    if scratch.is_seen[link.helped()] { continue }
-    (help, _) = scratch.spread(steps, link)
+    if scratch.is_seen[@numbers[link.helped()]] { continue }
+    (help, _) = scratch.spread(link)
     heads.push(Ranked { link, help })
   }
 
   heads
 }
 
-fn Meter.help(edit self, steps: [List<Size>], link: Candidate) -> Help {
-  (help, improved) = @spread(steps, link)
+fn Meter.help(edit self, link: Candidate) -> Help {
+  (help, improved) = @spread(link)
   for (page, _) in improved { @is_seen[page] = false }
   help
 }
 
 // Searches onward from the helped page, through just the unseen pages whose routes get better.
 // Marks those as seen, and returns them with their new clicks.
-fn Meter.spread(edit self, steps: [List<Size>], link: Candidate) -> (Help, List<(Size, Size)>) {
-  var help = Help {}, improved: List<(Size, Size)> = [(link.helped(), link.clicks)], done = 0
-  @is_seen[link.helped()] = true
+fn Meter.spread(edit self, link: Candidate) -> (Help, List<(Size, Size)>) {
+  first = @numbers[link.helped()]
+  var help = Help {}, improved: List<(Size, Size)> = [(first, link.clicks)], done = 0
+  @is_seen[first] = true
   while done < improved.size {
     (page, offered) = improved[done]
     done += 1
     if @needs_route[page] { help.add_page(@arrivals[page], @clicks[page], offered) }
-    @work += 1 + steps[page].size
-    for next in steps[page] {
+    onward = @steps.successors(page)
+    @work += 1 + onward.size
+    for next in onward {
       if @is_seen[next] or @clicks[next] is some(now) and now <= offered + 1 { continue }
       @is_seen[next] = true
       improved.push((next, offered + 1))
