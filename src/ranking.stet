@@ -88,15 +88,18 @@ type Meter {
 }
 
 fn Meter.new(site: Site, goal: Goal) -> Meter {
-  steps = site.search(goal).steps
-  order = in_order_of_links(site.search(goal))
+  order = in_order_of_links(site.from_entrance)
   var numbers: List<Size> = List.filled(order.size, 0)
   for number, at in order { numbers[at] = number }
+  links = Graph.of(order, (graph, at) => {
+    for to in site.from_entrance.steps[at] { graph.add(numbers[to]) }
+  })
+
   Meter {
-    steps: Graph.of(order, (graph, at) => {
-      for next in steps[at] { graph.add(numbers[next]) }
-    }),
     numbers,
+    // The site's own backward steps are in order of path, which would make branches hard to
+    // predict.
+    steps: if goal is :from_entrance { links } else { links.reversed() },
     clicks: order.map(at => site.clicks(goal, at)),
     arrivals: order.map(at => Int(site.pages[at].arrivals)),
     needs_route: order.map(at => candidates.needs_route(site.pages[at], goal)),

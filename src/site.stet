@@ -55,6 +55,7 @@ pub type Site {
   // For each page, the published pages that an editor has declined to link to from it.
   pub readonly declined: List<Set<Size>>,
 }
+  claim have_own_paths(@pages)
   claim are_declined(@pages, @declined)
   claim is_search_for(@pages, :from_entrance, @from_entrance)
   claim is_search_for(@pages, :to_signup, @to_signup)
@@ -74,6 +75,33 @@ pub fn Site.new(take pages: List<Page>) -> Site {
     from_entrance: Search(forward, is_entrance),
     to_signup: Search(backward, is_signup),
     declined,
+  }
+}
+
+// Unlike a new Site, this looks up no paths, which takes longer the longer they are.
+pub fn Site.with_link(take self, from: Size, to: Size) -> Site {
+  require from < @pages.size, to < @pages.size
+  require @pages[from].is_published, @pages[to].is_published
+  claim result.pages.size == (old self).pages.size
+  claim every at in 0..result.pages.size {
+    before = (old self).pages[at]
+    if at == from {
+      result.pages[at].links == before.links + [(old self).pages[to].path]
+        and result.pages[at] == Page { ..before, links: result.pages[at].links }
+    } else {
+      result.pages[at] == before
+    }
+  }
+
+  var pages = take @pages, forward = copy @from_entrance.steps
+  pages[from].links.push(pages[to].path)
+  forward[from].push(to)
+  backward = reverse_links(forward)
+  Site {
+    pages,
+    from_entrance: Search(forward, @from_entrance.is_start),
+    to_signup: Search(backward, @to_signup.is_start),
+    declined: take @declined,
   }
 }
 
@@ -179,6 +207,16 @@ spec fn is_index_of(pages: [Page], published: Map<Text, Size>) -> Bool {
     and every at in 0..pages.size {
       not pages[at].is_published or published.get(pages[at].path) == at
     }
+}
+
+pub spec fn have_own_paths(pages: [Page]) -> Bool {
+  every a in 0..pages.size {
+    every b in 0..pages.size {
+      if pages[a].is_published and pages[b].is_published and a != b {
+        pages[a].path != pages[b].path
+      }
+    }
+  }
 }
 
 pub spec fn are_declined(pages: [Page], declined: [Set<Size>]) -> Bool {

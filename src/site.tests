@@ -1,3 +1,4 @@
+import random
 import ./model { Sketches }
 
 test "clicks agree with the model" (sketches: Sketches) {
@@ -5,6 +6,21 @@ test "clicks agree with the model" (sketches: Sketches) {
   for at, page in site.pages {
     expect site.clicks(:from_entrance, at) == model.clicks_from_entrance(site.pages, page.path)
     expect site.clicks(:to_signup, at) == model.clicks_to_signup(site.pages, page.path)
+  }
+}
+
+test "a site with one more link has the model's clicks" (seed: u64) {
+  var rng = random.new(seed)
+  var pages = model.draw_site(edit rng)
+  (from, to) = (rng.below(pages.size), rng.below(pages.size))
+  pages[from].is_published = true
+  pages[to].is_published = true
+  site = Site(copy pages).with_link(from, to)
+  pages[from].links.push(pages[to].path)
+  expect site.pages == pages
+  for at, page in pages {
+    expect site.clicks(:from_entrance, at) == model.clicks_from_entrance(pages, page.path)
+    expect site.clicks(:to_signup, at) == model.clicks_to_signup(pages, page.path)
   }
 }
 

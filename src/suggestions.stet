@@ -68,7 +68,7 @@ pub fn plan(site: Site, goals: [Goal], limit: Size, max_work: Size = work_per_ch
     if not choice.is_exhaustive { is_exhaustive = false }
     best = choice.best else break
     proof next_is_reachable(site.pages, links, trial, best)
-    trial = with_link(trial, best.link.from, best.link.to)
+    trial = trial.with_link(best.link.from, best.link.to)
     links.push(best)
   }
 
@@ -116,12 +116,6 @@ fn best_for_any(site: Site, groups: TopicGroups, goals: [Goal], max_work: Size) 
     best: choices.filter_map(choice => choice.best).max_by(best => best.help),
     is_exhaustive: choices.all(choice => choice.is_exhaustive),
   }
-}
-
-fn with_link(take site: Site, from: Size, to: Size) -> Site {
-  var pages = site.pages
-  pages[from].links.push(pages[to].path)
-  Site(pages)
 }
 
 // ## Proof
