@@ -81,9 +81,11 @@ type Meter {
   arrivals: List<Int>,
   // A search passes through a page that needs no route, and adds nothing for it.
   needs_route: List<Bool>,
-  // A page that doesn't count starts as seen, so that no search enters it. Between measurements,
-  // no other is.
-  is_seen: List<Bool>,
+  // A search enters a page only with fewer clicks than this. It's 0 once the page is seen, and one
+  // that doesn't count starts that way. Between measurements, no other is seen.
+  to_beat: List<u32>,
+  // This has room for every page, and begins with those that the latest search entered.
+  entered: List<u32>,
   work: Int = 0,
 }
 
@@ -103,9 +105,15 @@ fn Meter.new(site: Site, goal: Goal) -> Meter {
     clicks: order.map(at => site.clicks(goal, at)),
     arrivals: order.map(at => Int(site.pages[at].arrivals)),
     needs_route: order.map(at => candidates.needs_route(site.pages[at], goal)),
-    is_seen: order.map(at => not candidates.counts_for(site, goal, at)),
+    to_beat: order.map(at => {
+      if candidates.counts_for(site, goal, at) { bar_for(site.clicks(goal, at)) } else { 0 }
+    }),
+    entered: List.filled(order.size, 0),
   }
 }
+
+// Any route beats having none.
+fn bar_for(clicks: Size?) -> u32 { u32(clicks else u32.max_value()) }
 
 // Every page, depth first from the search's starts and then from those that they don't reach.
 fn in_order_of_links(search: Search) -> List<u32> {
@@ -145,7 +153,7 @@ fn Meter.sections(self, links: [Ranked]) -> Map<Size, Help> {
 fn Meter.divide(self, links: [Ranked]) -> List<Ranked> {
   var scratch = copy self, heads = List<Ranked>()
   for Ranked { link, .. } in links {
-    if scratch.is_seen[@numbers[link.helped()]] { continue }
+    if scratch.to_beat[@numbers[link.helped()]] == 0 { continue }
     (help, _) = scratch.spread(link)
     heads.push(Ranked { link, help })
   }
@@ -154,29 +162,36 @@ fn Meter.divide(self, links: [Ranked]) -> List<Ranked> {
 }
 
 fn Meter.help(edit self, link: Candidate) -> Help {
-  (help, improved) = @spread(link)
-  for (page, _) in improved { @is_seen[page] = false }
+  (help, count) = @spread(link)
+  for page in @entered[..count] { @to_beat[page] = bar_for(@clicks[page]) }
   help
 }
 
 // Searches onward from the helped page, through just the unseen pages whose routes get better.
-// Marks those as seen, and returns them with their new clicks.
-fn Meter.spread(edit self, link: Candidate) -> (Help, List<(Size, Size)>) {
-  first = @numbers[link.helped()]
-  var help = Help {}, improved: List<(Size, Size)> = [(first, link.clicks)], done = 0
-  @is_seen[first] = true
-  while done < improved.size {
-    (page, offered) = improved[done]
+// Marks those as seen, and returns how many they are.
+fn Meter.spread(edit self, link: Candidate) -> (Help, Size) {
+  edit to_beat = @to_beat[..]
+  edit entered = @entered[..]
+  entered[0] = u32(@numbers[link.helped()])
+  to_beat[entered[0]] = 0
+
+  // The pages before `layer_end` get a route of `offered` clicks, and the rest get one more.
+  var help = Help {}, offered = link.clicks, done = 0, layer_end = 1, count: Size = 1, work = 0
+  while done < count {
+    if done == layer_end { (offered, layer_end) = (offered + 1, count) }
+    page = entered[done]
     done += 1
     if @needs_route[page] { help.add_page(@arrivals[page], @clicks[page], offered) }
     onward = @steps.successors(page)
-    @work += 1 + onward.size
+    work += 1 + onward.size
     for next in onward {
-      if @is_seen[next] or @clicks[next] is some(now) and now <= offered + 1 { continue }
-      @is_seen[next] = true
-      improved.push((next, offered + 1))
+      if to_beat[next] <= offered + 1 { continue }
+      to_beat[next] = 0
+      entered[count] = next
+      count += 1
     }
   }
 
-  (help, improved)
+  @work += work
+  (help, count)
 }

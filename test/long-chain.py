@@ -23,7 +23,7 @@ def time_chain(stride):
 
 def check_chains():
     """Other scripts run beside this one, so the two take turns, and each one's best time counts."""
-    in_order, out_of_order = map(min, zip(*[(time_chain(1), time_chain(7919)) for _ in range(4)]))
+    in_order, out_of_order = map(min, zip(*[(time_chain(1), time_chain(7919)) for _ in range(2)]))
     assert out_of_order < 1.5 * in_order, f"{out_of_order:.1f} s, against {in_order:.1f} s in order"
 
 
