@@ -1,7 +1,7 @@
 # Notes
 
 ## Open questions
-- Should a link to a page that I ask to do without still count toward its own page's link limit? The ticket for `without_campaign` has those pages gone "along with every link to them", which could be read as making room. But the new links go up while the old ones are still there, and a removal leaves those as broken links, so using that room would break rule 3. They still count. To make room on a full page, take the old link off it and ask again.
+None.
 
 ## Rules that must always hold
 1. Every depth that I'm told is the length of a real shortest path through published pages. If I'm told that there's no path, there's none.
@@ -25,7 +25,7 @@
 - A database holds one site.
 - Clicks to a signup form run from the page to the form.
 - One arrival makes an entrance. A tool that wants stray visits ignored has to leave them out of its upload.
-- Options' names are compared exactly, once they're decoded. If a request has several that its route doesn't take, the first is named. That 400 comes before any other about the query or the body's fields, and before the answer that's kept under an `idempotency-key`.
+- Options' names are compared exactly, once they're decoded. If a request has several that its route doesn't take, the first is named. That 400 comes before any other about the query or the body's fields, and it uses up no `idempotency-key`.
 - Paths, topics and campaigns are compared exactly, so `/a` isn't `/a/`, and `SEO` isn't `seo`. The publishing tool resolves redirects, and leaves out `#` parts and links to other sites, which are refused.
 - A path has at most 1,000 bytes, a title 300 characters, and a topic or a campaign 100. A page has at most 50 topics and 20,000 links. An upload has at most 100,000 counts, each up to 1,000,000,000.
 - Text can't contain a NUL character. An upload that has one gets 400, which may not say where it is.
@@ -39,6 +39,8 @@
 - A link that helps nothing is never suggested, so a site with no entrances gets an empty list.
 - Of two links that do as much for a goal, the one that makes the shorter route is suggested.
 - Suggestions without some pages are the ones that I'd get just after removing those pages, for the whole of the remaining site. A blank `without_campaign` counts as not given, as a preview's `campaign` does.
+- A link to a page that I ask to do without still counts toward its own page's link limit. The new links go up while the old ones are still there, and a removal leaves those as broken links.
+- Suggestions take about as long whatever the pages are called.
 - The service never adds a suggested link. The editor adds it to the real page, and the publishing tool uploads that.
 - A removal gets 409 if its preview is no longer true: it would now strand or cut off other pages, or one of its pages has been removed since, even if that path has a page again. Uploading a page again doesn't count, even as a draft or into another campaign.
 - A removal without the preview's `newest_page` gets 400, so a preview from a build that lacked it has to be made again. A repeat under the same `idempotency-key` gets the first answer, and removes nothing more.

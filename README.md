@@ -73,7 +73,17 @@ A page has a `path`, and may have a `title`, a `campaign`, `topics`, `links` (th
 - A page that you do **without** is on no route, is neither an entrance nor a signup form, and adds nothing to a link's help. No suggested link is on it or leads to it, and asking removes nothing. A link to it still counts toward its own page's `link_limit`, since the new links go up while it's there.
 - A suggestion's **help** is what it does for its `goal`, once the suggestions above it have been added. Links are ranked by `visitors_connected`, then `pages_connected`, and then `clicks_saved`. A page is connected if it gets a route where it had none, and its visitors are its arrivals. Saved clicks count once for each page, and once more for each arrival on it. For `to_signup`, all three count only the pages that have a route from an entrance before the link is added, so every suggested link is on a page that visitors can reach. On a large site the search may stop before it has measured every allowed link, and then `is_exhaustive` is false. It first measures one link for each section of the site, starting with the section that seems to gain most, but may still miss a better link.
 
-A site can have 20,000 pages, 1,000,000 links and 100 MB of text, and an upload can be 24 MiB. There can be 20,000 marked paths and 20,000 declined links. With all of those limits reached, on four cores, a report takes about a second, and 20 suggestions take 3 to 6, even without some pages.
+## What an editor should watch for
+- **A full page gets no new link until the old one is taken off.** That's so even if the old link leads to a page that you're doing without, so a list can be empty though the preview strands something. Take the old link off, have the page uploaded and ask again, or have its `link_limit` raised for the changeover.
+- **A page that's left out of an upload goes on carrying routes,** until it's removed or uploaded as a draft. When a page comes off the real site, preview and remove it here, or have the publishing tool upload it with `is_published` false.
+- **One stray arrival keeps a page, and those beyond it, off a preview's stranded list,** since it makes that page an entrance. Before a removal, look in `GET /pages` for pages with only a few `arrivals`. Have the publishing tool leave those counts out, and preview again.
+- **Pages that are lost already can fill a list without a campaign,** ahead of those that it would strand. Compare the list with the preview's `stranded`. Link the lost pages first, or mark them hidden for now, and ask again. Preview once more before you remove anything.
+- **Links are chosen one at a time, so even an exhaustive list may not be the best set.** A page's last free link can go to a small gain, where another link would have opened the way to more. If a link takes a page's last place, decline it, ask again and compare the two lists. You can take the decline back.
+
+## Size, time and memory
+A site can have 20,000 pages, 1,000,000 links and 100 MB of text, and an upload can be 24 MiB. There can be 20,000 marked paths and 20,000 declined links. With all of those limits reached, on four cores, a report takes about a second.
+
+**Twenty suggestions have taken up to 12 seconds.** That was the slowest, beside other reports and large uploads. By themselves they took 3 to 10.2 seconds on 20,000 pages, and 8 to 9 on a single chain. Deep sites are the slowest, and it makes little difference what the pages are called, or whether you do without some. Three reports run at once, so the last of four lists took up to 20 seconds with its wait. A report gets 504 after 30, so ask for only a few long lists at once. slow/deep-sites.py and slow/heaviest-load.py measure these times.
 
 **Give the server 4 GB for a site of that size.** With 50 topics on every page, a report takes 0.3 to 0.6 GB. Three run at once, and the lists of marks and declined links take turns with them. With both lists full of the longest paths, and with uploads and removals beside the reports, the server has peaked at 2.6 GB. Under a limit of 3 GB, some of those uploads got a 500. Nothing but memory and the limit on all requests bounds how many uploads, or batches of marks or declined links, are read at once. Each can take 0.3 to 0.4 GB, so send large ones a few at a time. Even with 4 GB, eight at once beside three reports have led to a 500, and more have led to 503s for the reports. slow/heaviest-load.py measures the peak.
 
@@ -122,6 +132,7 @@ A library that isn't proved finds the clusters, and its answer is checked each t
 - That the second check refuses a token that has been ended, and that ending one waits for a write that has passed it. A test races each route that writes against both routes that end a token.
 - Which accounts are listed, their `has_token`, that the list shows no token or hash, and that ending a token leaves `ADMIN_TOKEN` working.
 - That each link in a list helps as much as it says, counting only the pages that can be reached for `to_signup` and leaving out the hidden or final ones as its goal asks, that no allowed link helps more if the list is exhaustive, and that a list ends early only when no allowed link would help. These are compared with the model. A search that's cut short is tested to help the best of several separate sections, whether they're lost or just deep.
+- That suggestions take about as long whatever the pages are called.
 - That a list without some pages is the model's list for the site that's left, and the same as the list once they've been removed.
 - The order of each list, that no page or cluster is listed twice, the `left_out` of the dead ends, a page's broken links, which names get a 404, and that a true preview is accepted.
 - Which options that check refuses on each route, and that the lists of accounts, marks and declined links make it too.
