@@ -52,11 +52,6 @@ proof fn leads_on_by(pages: [Page], from: Size, via: Size, is_target: [Bool]) {
   }
 }
 
-proof fn stays_published(pages: [Page], from: Size, to: Size) {
-  require from < pages.size, pages[from].is_published, leads_to(pages, from, to)
-  claim to < pages.size and pages[to].is_published
-}
-
 proof fn search_finds_trail(site: Site, backward: Search, from: Size, to: Size, trail: [Size]) {
   require backward.steps == site.to_signup.steps, to < site.pages.size, backward.is_start[to]
   require is_trail(site.pages, from, to, trail)
@@ -154,6 +149,7 @@ proof fn root_is_joined(pages: [Page], counts: [Bool], roots: [Size?], page: Siz
     root_is_kept(pages, counts, roots, page, other)
   }
 
+  // Some root leads to the page too, and that can only be its own.
   prove every other in 0..pages.size {
     if roots[other] == other and leads_to(pages, other, page) { other == root }
   } by {
@@ -226,6 +222,7 @@ proof fn last_is_kept(pages: [Page], counts: [Bool], members: [Size], from: Size
   prove every to in 0..counts.size {
     if counts[to] and leads_to(pages, page, to) { leads_to(pages, page, from) }
   } by {
+    // The page that counts is in the cluster, so it leads back.
     trails_join(pages, from, page, to)
     trails_join(pages, page, to, from)
   }
@@ -237,7 +234,6 @@ proof fn last_is_a_group(pages: [Page], counts: [Bool], roots: [Size?], members:
 
   // The first page leads to some root, and the cluster is that root's group.
   prove every page in members { leads_to_any(pages, page, counts) }
-  prove members.has(members[0]) and leads_to_a_root(pages, roots, members[0])
   prove every root in 0..pages.size {
     if roots[root] == root and leads_to(pages, members[0], root) { is_group(roots, root, members) }
   } by {
@@ -283,8 +279,6 @@ proof fn groups_are_the_last(
       if is_group(roots, root, members) {
         last.has(groups[root]) and has_same_pages(groups[root], members)
       }
-    } by {
-      prove groups[root].has(members[0])
     }
   }
 
@@ -297,7 +291,6 @@ proof fn groups_are_the_last(
       if roots[root] == root and leads_to(pages, page, root) { leads_into(pages, page, last) }
     } by {
       prove groups[root].has(root) and groups[root].has(groups[root][0])
-      root_is_joined(pages, counts, roots, groups[root][0], root)
       trails_join(pages, page, root, groups[root][0])
     }
   }
@@ -312,24 +305,6 @@ spec fn are_the_stuck(pages: [Page], last: [List<Size>], stuck: [List<Size>]) ->
     and every members in last {
       not is_published_without_form(pages, members) or stuck.has(members)
     }
-}
-
-proof fn stuck_has(
-  pages: [Page],
-  counts: [Bool],
-  last: [List<Size>],
-  stuck: [List<Size>],
-  members: List<Size>,
-) {
-  require are_the_last(pages, counts, last), are_the_stuck(pages, last, stuck)
-  require is_last(pages, counts, members), is_published_without_form(pages, members)
-  claim any listed in stuck { has_same_pages(listed, members) }
-
-  prove every listed in last {
-    if has_same_pages(listed, members) { is_published_without_form(pages, listed) }
-  } by {
-    prove listed.has(members[0])
-  }
 }
 
 proof fn stuck_are_the_dead_ends(
@@ -349,8 +324,6 @@ proof fn stuck_are_the_dead_ends(
     if is_dead_end(pages, members) {
       any listed in stuck { has_same_pages(listed, members) }
     }
-  } by {
-    stuck_has(pages, counts, last, stuck, members)
   }
 
   claim every page in 0..pages.size {
@@ -365,19 +338,8 @@ proof fn stuck_are_the_dead_ends(
     } by {
       prove every to in members { leads_to(pages, page, to) and pages[to].is_published } by {
         trails_join(pages, page, members[0], to)
-        stays_published(pages, page, to)
       }
     }
-  }
-}
-
-proof fn cluster_is_kept(pages: [Page], members: [Size], from: Size, to: Size) {
-  require is_closed(pages, members), members.has(from), leads_to(pages, from, to)
-  claim members.has(to)
-
-  // No click leaves the cluster, so no trail does.
-  prove every trail: Trail {
-    if is_trail(pages, from, to, trail.pages) { members.has(to) }
   }
 }
 
@@ -408,11 +370,6 @@ proof fn stuck_are_the_closed(
       every to in 0..pages.size {
         if leads_to(pages, from, to) { members.has(to) }
       }
-    } by {
-      cluster_is_kept(pages, members, from, to)
     }
-
-    prove members.has(members[0])
-    stuck_has(pages, counts, last, stuck, members)
   }
 }
