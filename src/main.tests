@@ -1,47 +1,29 @@
 // These tests run the real server beside an empty database, on a simulated network and clock.
 import json
-import keys { FakeKeys }
 import random
 import sql
 import tasks
 import server/access_test { Customer }
-import server/db { Schema }
-import server/scenarios {
-  Reply, TestClient, anonymous, as_user, kill, served_routes, set_peer, start, wait,
-}
+import server/scenarios { Reply, TestClient, anonymous, kill, served_routes, set_peer, start, wait }
 import server/test_db
 import ./model { Name, Sketches }
 import ./page { Page, PagePath }
 import ./site { Goal }
+import ./scenes/requests {
+  decline, expect_dead_ends, links_json, listed_declined, listed_marks, listed_paths, mark,
+  mark_final, no_suggestions, open_accounts, page_json, put_arrivals, remove_page, suggested,
+  suggested_with_help, take_back, try_decline, try_mark, try_upload, unreachable, upload,
+  upload_counts, upload_pages,
+}
+import ./scenes/setup {
+  add_account, admin, saved_rows, send_after, with_older_rows, with_rows, with_server, with_token,
+}
+import ./scenes/sites {
+  nearly_full, upload_crm, upload_example, upload_landing_page, upload_loop, upload_thank_you_page,
+  upload_two_ways_in,
+}
 
 with scenarios
-
-const admin_token: Str = "the admin's token for tests"
-
-// The test database accepts any client, so its password is empty.
-with Keys, KeyChecks =
-  FakeKeys.with_keys([("DATABASE_URL", "".bytes), ("ADMIN_TOKEN", admin_token.bytes)])
-
-fn with_server(scene: fn()) { test_db.run(main, database.Migrations.steps, scene) }
-
-fn with_token(name: Str, token: Str) -> TestClient {
-  as_user(name).with_header("authorization", "Bearer {token}")
-}
-
-fn admin() -> TestClient { with_token("admin", admin_token) }
-
-fn add_account(name: Str, role: Str) -> TestClient {
-  body = json.object().text("name", name).text("role", role).finish()
-  id = admin().post("/accounts", body).int_at("id")
-  with_token(name, admin().post("/accounts/{id}/token", "").text_at("token"))
-}
-
-// `pages` is JSON objects with commas between them.
-fn try_upload(pages: Str) -> Reply { admin().post("/pages", "\{\"pages\":[{pages}]}") }
-
-fn upload(pages: Str) { expect try_upload(pages).status() == 204 }
-
-fn put_arrivals(counts: Str) -> Reply { admin().put("/arrivals", "\{\"arrivals\":[{counts}]}") }
 
 // ## Accounts
 
@@ -72,17 +54,6 @@ test "an admin sees every account by rising id, and whether it has a token" {
         + `{"id":2,"name":"ann","role":"editor","has_token":true},`
         + `{"id":3,"name":"a tool","role":"publisher","has_token":false}]}`
   })
-}
-
-// The ids of the accounts that are listed as having a token.
-fn open_accounts() -> List<Int> {
-  listed = json.parse(admin().get("/accounts").body)
-  var ids = List<Int>()
-  for account in listed.at("accounts").items() {
-    if account.at("has_token").bool() { ids.push(account.at("id").int()) }
-  }
-
-  ids
 }
 
 test "only an admin lists accounts or ends a token" {
@@ -217,13 +188,8 @@ test "a batch with a bad page saves nothing" {
   })
 }
 
-const nearly_full: Sql = """
-  insert into page (path, title, is_published, has_signup_form, link_limit, topics, links)
-  select '/' || n, '', true, false, 0, '\{}', '\{}' from generate_series(1, 19999) n
-  """
-
 test "when two uploads want the last place on the site, only one gets it" {
-  test_db.run(main, database.Migrations.steps, inserts: [nearly_full], () => {
+  with_rows([nearly_full], () => {
     statuses = tasks.map_index(2, i => try_upload("\{\"path\":\"/new{i}\"}").status())
     expect statuses.sorted() == [204, 409]
     expect test_db.rows("select count(*) from page") == [["20000"]]
@@ -237,7 +203,7 @@ const nearly_all_text: Sql = """
   """
 
 test "all of a page's text counts toward the site's size" {
-  test_db.run(main, database.Migrations.steps, inserts: [nearly_all_text], () => {
+  with_rows([nearly_all_text], () => {
     upload(`{"path":"/a","title":"t","campaign":"c","topics":["x"],"links":["/b"]}`)
     over = try_upload(`{"path":"/a","title":"tt","campaign":"c","topics":["x"],"links":["/b"]}`)
     expect over.status() == 409 and over.text_at("code") == "site_full"
@@ -263,31 +229,6 @@ test "counts that are uploaded at once aren't mixed" {
 }
 
 // ## Reports
-
-// Visitors arrive at / and /spring. Only the spring campaign leads to /guide and /tips, and /tips
-// only gets to the signup form by way of it. Nothing links to /story.
-fn upload_example() {
-  upload("""
-    \{"path":"/","title":"Home","topics":["product"],"links":["/pricing","/blog"]},
-    \{"path":"/pricing","topics":["product"],"links":["/signup","/old","/draft"]},
-    \{"path":"/signup","has_signup_form":true},
-    \{"path":"/draft","is_published":false,"topics":["product"],"links":["/story"]},
-    \{"path":"/blog","topics":["seo"],"links":["/blog/2"]},
-    \{"path":"/blog/2","topics":["seo"],"links":["/blog"],"link_limit":1},
-    \{"path":"/spring","campaign":"spring","links":["/spring/offer"]},
-    \{"path":"/spring/offer","campaign":"spring","links":["/guide","/signup"]},
-    \{"path":"/guide","topics":["seo"],"links":["/tips"]},
-    \{"path":"/tips","links":["/spring/offer"]},
-    \{"path":"/story","topics":["product"],"links":["/"]}
-    """)
-
-  expect put_arrivals(`{"path":"/","visitors":900}, {"path":"/spring","visitors":4}`).status()
-    == 204
-}
-
-fn listed_paths(reply: Reply) -> List<Text> {
-  List.filled_by(reply.int_at("pages.size"), at => reply.text_at("pages.{at}.path"))
-}
 
 test "a page shows its shortest routes and its broken links" {
   with_server(() => {
@@ -405,14 +346,6 @@ test "a dead end has the clicks of its nearest page, and the arrivals of all of 
   })
 }
 
-// Each is "FROM TO GOAL".
-fn suggested(query: Str) -> List<Text> {
-  reply = admin().get("/suggestions{query}")
-  List.filled_by(reply.int_at("suggestions.size"), at => {
-    ["from", "to", "goal"].map(field => reply.text_at("suggestions.{at}.{field}")).join(" ")
-  })
-}
-
 test "suggestions connect pages first, and then shorten routes" {
   with_server(() => {
     expect admin().get("/suggestions").body == `{"suggestions":[],"is_exhaustive":true}`
@@ -447,20 +380,6 @@ fn upload_forgotten_campaign() {
     Page { path: "/old", topics: ["crm"], links: ["/old/2"] },
     Page { path: "/old/2", topics: ["crm"] },
   ])
-}
-
-// Each is "FROM TO GOAL", and then the visitors connected, the pages connected and the clicks
-// saved.
-fn suggested_with_help(query: Str) -> List<Text> {
-  reply = admin().get("/suggestions{query}")
-  var links = suggested(query)
-  for at in 0..links.size {
-    for field in ["visitors_connected", "pages_connected", "clicks_saved"] {
-      links[at].add(" {reply.int_at("suggestions.{at}.help.{field}")}")
-    }
-  }
-
-  links
 }
 
 test "a page that nobody can reach gets no link to a form, and adds nothing to another's help" {
@@ -531,8 +450,6 @@ test "a page that only the link itself lets visitors reach doesn't count toward 
 }
 
 // ## Removals
-
-fn unreachable() -> List<Text> { listed_paths(admin().get("/buried?deeper_than=20000")) }
 
 test "removing a campaign strands what its preview listed" {
   with_server(() => {
@@ -611,7 +528,7 @@ test "an upload that changes nothing in a preview leaves it good, for the pages 
 }
 
 test "a removal can list every page of a full site, and no more" {
-  test_db.run(main, database.Migrations.steps, inserts: [nearly_full], () => {
+  with_rows([nearly_full], () => {
     upload(`{"path":"/0"}`)
     paths = List.filled_by(20_000, n => "/{n}")
     nothing = List<Text>()
@@ -629,12 +546,6 @@ test "a removal can list every page of a full site, and no more" {
     expect admin().post("/removals", whole_site.finish()).status() == 204
     expect test_db.rows("select path from page").is_empty()
   })
-}
-
-fn upload_two_ways_in() {
-  upload(`{"path":"/","links":["/0","/1"]}, {"path":"/prize"}`)
-  upload(`{"path":"/0","links":["/prize"]}, {"path":"/1","links":["/prize"]}`)
-  expect put_arrivals(`{"path":"/","visitors":1}`).status() == 204
 }
 
 test "when two editors each remove one of a page's two ways in, only one succeeds" {
@@ -670,12 +581,6 @@ fn RivalUpload.send(self) -> Reply {
     :pages => try_upload(`{"path":"/1"}`)
     :counts => put_arrivals(`{"path":"/0","visitors":1}`)
   }
-}
-
-// Sends a request after a delay, and returns its status and when that came.
-fn send_after(delay: Duration, send: fn() -> Reply) -> (Int, MonotonicTime) {
-  wait(delay)
-  (send().status(), Clock.monotonic())
 }
 
 // The database is slow, and the upload starts a little later each time. So it comes before, after
@@ -780,6 +685,10 @@ test "a preview is spoiled by removing one of its pages, and not by uploading on
   })
 }
 
+// The migrations that come before add_page_serial_number. Pages that were stored before that one
+// all share the serial number 0.
+const steps_before_serial_numbers = 9
+
 const pages_of_an_older_build: Sql = """
   insert into page (path, campaign, title, is_published, has_signup_form, link_limit, topics, links)
   select path, campaign, '', true, false, 100, '\{crm}', '\{}'
@@ -788,13 +697,13 @@ const pages_of_an_older_build: Sql = """
   """
 
 test "that holds too for pages that an older build stored" {
-  test_db.run(main, database.Migrations.steps[..9], inserts: [pages_of_an_older_build], () => {
+  with_older_rows(steps_before_serial_numbers, [pages_of_an_older_build], () => {
     expect_only_its_own_removed_pages_to_spoil_a_preview()
   })
 }
 
 test "a removal that doesn't say which pages were previewed is refused" {
-  test_db.run(main, database.Migrations.steps[..9], inserts: [pages_of_an_older_build], () => {
+  with_older_rows(steps_before_serial_numbers, [pages_of_an_older_build], () => {
     refused = admin().post("/removals", `{"removed":["/a"],"stranded":[],"cut_off_from_signup":[]}`)
     expect refused.status() == 400 and refused.text_at("field") == "newest_page"
     expect admin().get("/page?path=/a").status() == 200
@@ -834,34 +743,6 @@ test "a removal that's repeated under its key gets 204 again, and leaves a new p
 }
 
 // ## Marks
-
-// `marks` is JSON objects with commas between them.
-fn try_mark(marks: Str) -> Reply { admin().post("/marks", "\{\"marks\":[{marks}]}") }
-
-fn mark(marks: Str) { expect try_mark(marks).status() == 204 }
-
-fn listed_marks() -> Text { admin().get("/marks").json_at("marks") }
-
-// Gives every page the topic crm, and / 900 arrivals.
-fn upload_crm(pages: [Page]) {
-  upload_pages(pages.map(page => Page {
-    ..page,
-    topics: ["crm"],
-    arrivals: if page.path == "/" { 900 } else { page.arrivals },
-  }))
-}
-
-fn upload_loop() {
-  upload_crm([
-    Page { path: "/", links: ["/x"] },
-    Page { path: "/x", links: ["/y"] },
-    Page { path: "/y", links: ["/x"] },
-  ])
-}
-
-fn remove_page(path: Str) {
-  expect admin().post("/removals", admin().get("/removal-preview?path={path}").body).status() == 204
-}
 
 test "a request replaces both marks of each path that it lists, for every editor" {
   with_server(() => {
@@ -917,19 +798,6 @@ test "a mark outlasts an upload and a removal, and can be cleared without its pa
   })
 }
 
-// Nothing leads to /guide or /thanks.
-fn upload_thank_you_page() {
-  upload_crm([
-    Page { path: "/", links: ["/signup", "/blog"] },
-    Page { path: "/signup", has_signup_form: true, link_limit: 0 },
-    Page { path: "/blog", links: ["/signup"] },
-    Page { path: "/guide", links: ["/signup"] },
-    Page { path: "/thanks" },
-  ])
-
-  mark(`{"path":"/thanks","is_hidden":true,"is_final":true}`)
-}
-
 test "a thank-you page isn't listed as buried or as a dead end, but is still a page" {
   with_server(() => {
     upload_thank_you_page()
@@ -965,13 +833,6 @@ fn upload_loop_with_footer(privacy: Page) {
     Page { path: "/b", links: ["/a", "/privacy"] },
     privacy,
   ])
-}
-
-fn mark_final(path: Str) { mark("\{\"path\":\"{path}\",\"is_final\":true}") }
-
-// `clusters` is JSON objects with commas between them.
-fn expect_dead_ends(clusters: Str, left_out: Int) {
-  expect admin().get("/dead-ends").body == "\{\"clusters\":[{clusters}],\"left_out\":{left_out}}"
 }
 
 const the_loop: Str = `{"pages":["/a","/b"],"arrivals":5000,"clicks_from_entrance":0}`
@@ -1086,14 +947,6 @@ test "a route to a form passes through a final page, whose arrivals add nothing 
   })
 }
 
-fn upload_landing_page() {
-  upload_crm([
-    Page { path: "/" },
-    Page { path: "/lp", links: ["/offer"] },
-    Page { path: "/offer", has_signup_form: true },
-  ])
-}
-
 test "a hidden form is reached by way of a page that leads to it" {
   with_server(() => {
     upload_landing_page()
@@ -1116,7 +969,7 @@ const nearly_all_marks: Sql = """
   """
 
 test "when two editors want the last mark, only one gets it" {
-  test_db.run(main, database.Migrations.steps, inserts: [nearly_all_marks], () => {
+  with_rows([nearly_all_marks], () => {
     upload(`{"path":"/new0"}, {"path":"/new1"}, {"path":"/1"}, {"path":"/late"}`)
     set_peer("sql", :slow(100ms))
     statuses =
@@ -1140,22 +993,6 @@ test "a request can list 20,000 marks, and no more" {
 }
 
 // ## Declined links
-
-fn links_json(links: [(Str, Str)]) -> Text {
-  objects = links.map(((from, to)) => json.object().put("from", from).put("to", to).finish())
-  "\{\"links\":[{objects.join(",")}]}"
-}
-
-fn try_decline(links: [(Str, Str)]) -> Reply { admin().post("/declined-links", links_json(links)) }
-
-fn decline(links: [(Str, Str)]) { expect try_decline(links).status() == 204 }
-
-fn take_back(from: Str, to: Str) {
-  query = "from={from.percent_encode()}&to={to.percent_encode()}"
-  expect admin().delete("/declined-links?{query}").status() == 204
-}
-
-fn listed_declined() -> Text { admin().get("/declined-links").body }
 
 test "declined links are listed once and in order, for every editor, until they're taken back" {
   with_server(() => {
@@ -1239,7 +1076,7 @@ const nearly_all_declined: Sql = """
   """
 
 test "when two editors want to decline the last link, only one can" {
-  test_db.run(main, database.Migrations.steps, inserts: [nearly_all_declined], () => {
+  with_rows([nearly_all_declined], () => {
     upload(`{"path":"/"}, {"path":"/0"}, {"path":"/1"}`)
     set_peer("sql", :slow(100ms))
     statuses = tasks.map_index(2, i => try_decline([("/{i}", "/")]).status())
@@ -1262,8 +1099,6 @@ test "a request can list 20,000 links, and no more" {
 }
 
 // ## Suggestions without some pages
-
-const no_suggestions: Str = `{"suggestions":[],"is_exhaustive":true}`
 
 // Only the spring campaign leads to /guide.
 fn upload_spring_campaign() {
@@ -1581,15 +1416,6 @@ fn Write.send(self, client: TestClient, preview: Str) -> Reply {
   }
 }
 
-fn saved_rows() -> List<List<Text?>> {
-  test_db.rows("""
-    select page::text from page union all select arrival::text from arrival
-    union all select mark::text from mark union all select declined_link::text from declined_link
-    union all select id::text from account
-    union all select account::text from account where id <> 2 order by 1
-    """)
-}
-
 // The database is slow, and the token is ended a little later each time. So that comes before,
 // after and between each of the write's statements, and while it waits for another upload's lock.
 test "once a token has been ended, no write that it began changes anything" {
@@ -1646,29 +1472,6 @@ test "when two admins end each other's tokens at once, only one succeeds" {
 }
 
 // ## The whole server
-
-fn page_json(page: Page) -> Text {
-  json.object()
-    .put("path", page.path)
-    .put("campaign", page.campaign)
-    .put("is_published", page.is_published)
-    .put("has_signup_form", page.has_signup_form)
-    .put("link_limit", page.link_limit)
-    .put("topics", page.topics)
-    .put("links", page.links)
-    .finish()
-}
-
-fn upload_counts(pages: [Page]) {
-  counts =
-    pages.map(page => json.object().put("path", page.path).put("visitors", page.arrivals).finish())
-  expect put_arrivals(counts.join(",")).status() == 204
-}
-
-fn upload_pages(pages: [Page]) {
-  upload(pages.map(page_json).join(","))
-  upload_counts(pages)
-}
 
 // Draws marks for pages that the server has, and sets them there and in `pages`.
 fn set_drawn_marks(edit rng: random.Rng, edit pages: List<Page>) {
