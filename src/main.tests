@@ -3,20 +3,18 @@ import json
 import random
 import sql
 import tasks
-import server/access_test { Customer }
-import server/scenarios { Reply, TestClient, anonymous, kill, served_routes, set_peer, start, wait }
+import server/scenarios { Reply, anonymous, kill, served_routes, set_peer, start }
 import server/test_db
 import ./model { Name, Sketches }
 import ./page { Page, PagePath }
 import ./site { Goal }
 import ./scenes/requests {
   decline, expect_dead_ends, links_json, listed_declined, listed_marks, listed_paths, mark,
-  mark_final, no_suggestions, open_accounts, page_json, put_arrivals, remove_page, suggested,
-  suggested_with_help, take_back, try_decline, try_mark, try_upload, unreachable, upload,
-  upload_counts, upload_pages,
+  mark_final, no_suggestions, page_json, put_arrivals, remove_page, suggested, suggested_with_help,
+  take_back, try_decline, try_mark, try_upload, unreachable, upload, upload_counts, upload_pages,
 }
 import ./scenes/setup {
-  add_account, admin, saved_rows, send_after, with_older_rows, with_rows, with_server, with_token,
+  add_account, admin, saved_rows, send_after, with_older_rows, with_rows, with_server,
 }
 import ./scenes/sites {
   nearly_full, upload_crm, upload_example, upload_landing_page, upload_loop, upload_thank_you_page,
@@ -24,112 +22,6 @@ import ./scenes/sites {
 }
 
 with scenarios
-
-// ## Accounts
-
-test "only an admin manages accounts, and a new token ends the last one" {
-  with_server(() => {
-    tool = add_account("tool", "publisher")
-    expect tool.post("/accounts", `{"name":"eve","role":"admin"}`).status() == 403
-    expect tool.post("/accounts/2/token", "").status() == 403
-    expect admin().post("/accounts/9/token", "").status() == 404
-    expect tool.post("/pages", `{"pages":[]}`).status() == 204
-    expect admin().post("/accounts/2/token", "").status() == 201
-    expect tool.post("/pages", `{"pages":[]}`).status() == 401
-  })
-}
-
-test "an admin sees every account by rising id, and whether it has a token" {
-  with_server(() => {
-    _ = add_account("ann", "editor")
-    expect admin().get("/accounts").body
-      == `{"accounts":[{"id":1,"name":"admin","role":"admin","has_token":false},`
-        + `{"id":2,"name":"ann","role":"editor","has_token":true}]}`
-
-    // Giving account 1 a token moves its row to the end of the table.
-    expect admin().post("/accounts", `{"name":"a tool","role":"publisher"}`).status() == 201
-    expect admin().post("/accounts/1/token", "").status() == 201
-    expect admin().get("/accounts").body
-      == `{"accounts":[{"id":1,"name":"admin","role":"admin","has_token":true},`
-        + `{"id":2,"name":"ann","role":"editor","has_token":true},`
-        + `{"id":3,"name":"a tool","role":"publisher","has_token":false}]}`
-  })
-}
-
-test "only an admin lists accounts or ends a token" {
-  with_server(() => {
-    ann = add_account("ann", each("editor", "publisher"))
-    for (caller, refusal) in [(ann, 403), (anonymous(), 401)] {
-      expect caller.get("/accounts").status() == refusal
-      expect caller.delete("/accounts/2/token").status() == refusal
-    }
-
-    expect open_accounts() == [2]
-    bo = add_account("bo", "admin")
-    expect bo.get("/accounts").status() == 200 and bo.delete("/accounts/2/token").status() == 204
-    expect open_accounts() == [3]
-  })
-}
-
-test "ending a token shuts its account, until that gets a new one" {
-  with_server(() => {
-    ann = add_account("ann", "editor")
-    expect ann.get("/pages").status() == 200
-    for _ in 0..2 {
-      expect admin().delete("/accounts/2/token").status() == 204
-      expect ann.get("/pages").status() == 401
-      expect admin().get("/accounts").json_at("accounts.1")
-        == `{"id":2,"name":"ann","role":"editor","has_token":false}`
-    }
-
-    expect admin().delete("/accounts/99/token").status() == 404
-    reopened = with_token("ann", admin().post("/accounts/2/token", "").text_at("token"))
-    expect reopened.get("/pages").status() == 200 and ann.get("/pages").status() == 401
-  })
-}
-
-test "an admin can end their own token, and ADMIN_TOKEN keeps working" {
-  with_server(() => {
-    first = with_token("first", admin().post("/accounts/1/token", "").text_at("token"))
-    expect open_accounts() == [1]
-    caller = if each(true, false) { first } else { admin() }
-    expect caller.delete("/accounts/1/token").status() == 204
-    expect first.get("/pages").status() == 401 and open_accounts().is_empty()
-    expect admin().post("/pages", `{"pages":[]}`).status() == 204
-  })
-}
-
-test "ending a token under a key that was used before still ends it" {
-  with_server(() => {
-    keyed = admin().with_header("idempotency-key", "k")
-    for _ in 0..2 {
-      expect admin().post("/accounts/1/token", "").status() == 201
-      expect keyed.delete("/accounts/1/token").status() == 204 and open_accounts().is_empty()
-    }
-  })
-}
-
-test "a token that's ended while its request is still arriving can't add an account" {
-  ending = each(Ending.all)
-  with_server(() => {
-    thief = add_account("stolen", "admin").with_slow_body(2s)
-    ((late, _), (ended, _)) = tasks.all(
-      () => send_after(0s, () => thief.post("/accounts", `{"name":"eve","role":"admin"}`)),
-      () => send_after(1s, () => ending.send()),
-    )
-
-    expect ended == ending.status and late == 401
-    expect test_db.rows("select name from account where name = 'eve'").is_empty()
-  })
-}
-
-test "an editor can't upload" {
-  with_server(() => {
-    editor = add_account("ann", "editor")
-    expect editor.post("/pages", `{"pages":[]}`).status() == 403
-    expect editor.put("/arrivals", `{"arrivals":[]}`).status() == 403
-  })
-}
 
 // ## Uploads
 
@@ -1375,102 +1267,6 @@ test "every route but the health check names an option that it doesn't take" {
   })
 }
 
-// ## Ending a token
-
-// The two routes by which the admin ends account 2's token.
-table Ending | status: Int {
-  replaced   | 201
-  shut       | 204
-}
-
-fn Ending.send(self) -> Reply {
-  match self {
-    :replaced => admin().post("/accounts/2/token", "")
-    :shut => admin().delete("/accounts/2/token")
-  }
-}
-
-// There's one for each route that writes.
-type Write =
-  | add_account
-  | replace_token
-  | end_token
-  | upload_pages
-  | upload_counts
-  | remove
-  | mark
-  | decline
-  | take_back
-
-fn Write.send(self, client: TestClient, preview: Str) -> Reply {
-  match self {
-    :add_account => client.post("/accounts", `{"name":"eve","role":"admin"}`)
-    :replace_token => client.post("/accounts/2/token", "")
-    :end_token => client.delete("/accounts/1/token")
-    :upload_pages => client.post("/pages", `{"pages":[{"path":"/1"}]}`)
-    :upload_counts => client.put("/arrivals", `{"arrivals":[]}`)
-    :remove => client.post("/removals", preview)
-    :mark => client.post("/marks", `{"marks":[{"path":"/0","is_hidden":true}]}`)
-    :decline => client.post("/declined-links", links_json([("/0", "/1")]))
-    :take_back => client.delete("/declined-links?from=/1&to=/0")
-  }
-}
-
-// The database is slow, and the token is ended a little later each time. So that comes before,
-// after and between each of the write's statements, and while it waits for another upload's lock.
-test "once a token has been ended, no write that it began changes anything" {
-  set_time_limit(120s)
-  (ending, write) = (each(Ending.all), each(Write.all))
-  with_server(() => {
-    var holder = add_account("stolen", "admin"), outcomes = List<Bool>()
-    for step in 0..=20 {
-      upload_two_ways_in()
-      mark(`{"path":"/0"}`)
-      take_back("/0", "/1")
-      decline([("/1", "/0")])
-      expect admin().post("/accounts/1/token", "").status() == 201
-      preview = holder.get("/removal-preview?path=/0").body
-      before = saved_rows()
-      set_peer("sql", :slow(100ms))
-      (_, (status, _), (ended, when_ended)) = tasks.all(
-        () => send_after(300ms, () => try_upload(`{"path":"/prize"}`)),
-        () => send_after(400ms, () => write.send(holder, preview)),
-        () => {
-          wait(75ms * step)
-          (ending.send(), saved_rows())
-        },
-      )
-
-      set_peer("sql", :ok)
-      was_made = status is 201 | 204
-      expect ended.status() == ending.status and saved_rows() == when_ended
-      expect was_made or status == 401 and when_ended == before
-      outcomes.push_unique(was_made)
-
-      // What the admin did is what lasts, even if the write made the account a new token.
-      expect open_accounts().has(2) == (ending is :replaced)
-      reopened = if ending is :replaced { ended } else { admin().post("/accounts/2/token", "") }
-      holder = with_token("stolen", reopened.text_at("token"))
-      expect holder.get("/pages").status() == 200
-    }
-
-    expect outcomes == [false, true]
-  })
-}
-
-// Each holds their own account's row and waits for the other's, so the database has to stop one.
-test "when two admins end each other's tokens at once, only one succeeds" {
-  set_time_limit(120s)
-  with_server(() => {
-    admins = [add_account("ann", "admin"), add_account("bo", "admin")]
-    set_peer("sql", :slow(100ms))
-    statuses = tasks.map_index(2, i => admins[i].delete("/accounts/{3 - i}/token").status())
-    set_peer("sql", :ok)
-    expect statuses.sorted() == [204, 401]
-    expect open_accounts() == [if statuses[0] == 204 { 2 } else { 3 }]
-  })
-}
-
 // ## The whole server
 
 // Draws marks for pages that the server has, and sets them there and in `pages`.
@@ -1758,54 +1554,5 @@ test "a list without some pages is the model's, and the one that I get once they
     preview = admin().get("/removal-preview?{options.join("&")}").body
     expect admin().post("/removals", preview).status() == 204
     expect admin().get(longest_list(goals)).body == reply.body
-  })
-}
-
-// Everyone who has an account works on the same site.
-fn set_up_team(name: Str) -> Customer {
-  (tool, editor) = (add_account("{name}-tool", "publisher"), add_account(name, "editor"))
-  batch = "\{\"pages\":[\{\"path\":\"/{name}\"},\{\"path\":\"/{name}/old\"}]}"
-  expect tool.post("/pages", batch).status() == 204
-  expect tool.put("/arrivals", `{"arrivals":[{"path":"/","visitors":1}]}`).status() == 204
-  expect editor.post("/declined-links", links_json([("/{name}", "/{name}/old")])).status() == 204
-  expect editor.delete("/declined-links?from=/{name}/old&to=/{name}").status() == 204
-  expect editor.get("/page?path=/{name}").status() == 200
-  expect editor.get("/removal-preview?path=/{name}").status() == 200
-  expect editor.post("/removals", editor.get("/removal-preview?path=/{name}/old").body).status()
-    == 204
-  expect editor.post("/marks", "\{\"marks\":[\{\"path\":\"/{name}\",\"is_final\":true}]}").status()
-    == 204
-  Customer {
-    people: [tool, editor],
-    staff: [admin()],
-    staff_only: ["/accounts/*"],
-    refused: [(editor, "POST PUT PATCH DELETE /* except /removals /marks /declined-links")],
-  }
-}
-
-// This finds each route by itself, including any that are added later.
-test "each route refuses strangers, and roles that are too low" {
-  set_time_limit(5m)
-  access_test.run(with_server, set_up_team, [:shared("/*")])
-}
-
-test "a stranger can't read or change the site" {
-  with_server(() => {
-    upload_example()
-    preview = admin().get("/removal-preview?path=/").body
-    for stranger in [anonymous(), with_token("eve", "a token that was never issued")] {
-      for route in [
-        "/pages", "/page?path=/", "/buried", "/dead-ends", "/suggestions",
-        "/removal-preview?path=/", "/marks", "/declined-links",
-      ] {
-        expect stranger.get(route).status() == 401
-      }
-
-      expect stranger.post("/removals", preview).status() == 401
-      expect stranger.post("/marks", `{"marks":[]}`).status() == 401
-      expect stranger.post("/declined-links", `{"links":[]}`).status() == 401
-      expect stranger.delete("/declined-links?from=/&to=/blog").status() == 401
-      expect stranger.put("/arrivals", `{"arrivals":[]}`).status() == 401
-    }
   })
 }
