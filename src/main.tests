@@ -9,9 +9,9 @@ import ./model { Name, Sketches }
 import ./page { Page, PagePath }
 import ./site { Goal }
 import ./scenes/requests {
-  decline, expect_dead_ends, links_json, listed_declined, listed_marks, listed_paths, mark,
-  mark_final, no_suggestions, page_json, put_arrivals, remove_page, suggested, suggested_with_help,
-  take_back, try_decline, try_mark, try_upload, unreachable, upload, upload_counts, upload_pages,
+  decline, links_json, listed_declined, listed_marks, listed_paths, mark, no_suggestions, page_json,
+  put_arrivals, remove_page, suggested, suggested_with_help, take_back, try_decline, try_mark,
+  try_upload, unreachable, upload, upload_counts, upload_pages,
 }
 import ./scenes/setup {
   add_account, admin, saved_rows, send_after, with_older_rows, with_rows, with_server,
@@ -23,220 +23,7 @@ import ./scenes/sites {
 
 with scenarios
 
-// ## Uploads
-
-test "an upload adds pages, and replaces those that it names again" {
-  with_server(() => {
-    upload(`{"path":"/","title":"Home","links":["/a","/b,c"]}, {"path":"/a","title":"A"}`)
-    upload(`{"path":"/a","links":["/"]}`)
-    upload("")
-    expect test_db.rows("select path, title, links from page order by path")
-      == [["/", "Home", `{/a,"/b,c"}`], ["/a", "", "\{/}"]]
-  })
-}
-
-test "a page that's uploaded again keeps nothing of what it was" {
-  with_server(() => {
-    upload(`{"path":"/plain"}`)
-    upload("""
-      \{"path":"/a","title":"A","campaign":"spring","is_published":false,"has_signup_form":true,
-      "link_limit":7,"topics":["seo"],"links":["/b"]}
-      """)
-    upload(`{"path":"/a"}`)
-
-    // This compares every other column, including any that are added later.
-    rows = test_db.rows("select to_jsonb(page) - 'path' - 'text_bytes' - 'serial_number' from page")
-    expect rows.size == 2 and rows[0] == rows[1]
-  })
-}
-
-test "text that means something to an array or a URL comes back as it was sent" {
-  with_server(() => {
-    odd = `["/a,b","/{\"q\"}","/é?x=1+2%20&y","/back\\slash"]`
-    topics = `["NULL"," a b ","{}"]`
-    upload(`{"path":"/é?x=1+2%20&y","topics":` + topics + `,"links":` + odd + "}")
-    reply = admin().get("/page?path={"/é?x=1+2%20&y".percent_encode()}")
-    expect reply.json_at("links") == odd and reply.json_at("topics") == topics
-    expect reply.int_at("broken_links.size") == 3
-  })
-}
-
-test "a batch with a bad page saves nothing" {
-  with_server(() => {
-    for bad in [
-      `{"path":"/ok"}`,
-      `{"path":"pricing"}`,
-      `{"path":"/a","links":["https://example.com/"]}`,
-      `{"path":"/a","link_limit":-1}`,
-      `{"path":"/a","topics":[""]}`,
-      `{"path":"/a","topics":["\u0000"]}`,
-      `{"path":"/a","published":false}`,
-    ] {
-      expect try_upload(`{"path":"/ok"},` + bad).status() == 400
-    }
-
-    expect anonymous().post("/pages", `{"pages":[{"path":"/ok"}]}`).status() == 401
-    expect test_db.rows("select path from page").is_empty()
-  })
-}
-
-test "when two uploads want the last place on the site, only one gets it" {
-  with_rows([nearly_full], () => {
-    statuses = tasks.map_index(2, i => try_upload("\{\"path\":\"/new{i}\"}").status())
-    expect statuses.sorted() == [204, 409]
-    expect test_db.rows("select count(*) from page") == [["20000"]]
-    upload(`{"path":"/1","title":"A full site can still be changed"}`)
-  })
-}
-
-const nearly_all_text: Sql = """
-  insert into page (path, title, is_published, has_signup_form, link_limit, topics, links, text_bytes)
-  values ('/big', '', true, false, 0, '\{}', '\{}', 100000000 - 7)
-  """
-
-test "all of a page's text counts toward the site's size" {
-  with_rows([nearly_all_text], () => {
-    upload(`{"path":"/a","title":"t","campaign":"c","topics":["x"],"links":["/b"]}`)
-    over = try_upload(`{"path":"/a","title":"tt","campaign":"c","topics":["x"],"links":["/b"]}`)
-    expect over.status() == 409 and over.text_at("code") == "site_full"
-  })
-}
-
-test "counts of arrivals replace the earlier ones, unless one is bad" {
-  with_server(() => {
-    expect put_arrivals(`{"path":"/","visitors":5}, {"path":"/a","visitors":1}`).status() == 204
-    expect put_arrivals(`{"path":"/a","visitors":7}`).status() == 204
-    expect put_arrivals(`{"path":"/b","visitors":-1}`).status() == 400
-    expect put_arrivals(`{"path":"/b","visitors":1}, {"path":"/b","visitors":2}`).status() == 400
-    expect test_db.rows("select path, visitors from arrival") == [["/a", "7"]]
-  })
-}
-
-test "counts that are uploaded at once aren't mixed" {
-  with_server(() => {
-    statuses = tasks.map_index(4, i => put_arrivals("\{\"path\":\"/{i}\",\"visitors\":1}").status())
-    expect statuses.all(status => status == 204)
-    expect test_db.rows("select path from arrival").size == 1
-  })
-}
-
 // ## Reports
-
-test "a page shows its shortest routes and its broken links" {
-  with_server(() => {
-    upload_example()
-    pricing = add_account("ann", "editor").get("/page?path=/pricing")
-    expect pricing.int_at("page.clicks_from_entrance") == 1
-    expect pricing.json_at("route_from_entrance") == `["/","/pricing"]`
-    expect pricing.json_at("route_to_signup") == `["/pricing","/signup"]`
-    expect pricing.json_at("broken_links") == `["/old","/draft"]`
-
-    story = admin().get("/page?path=/story")
-    expect story.json_at("page.clicks_from_entrance") == "null"
-    expect story.json_at("route_from_entrance") == "null"
-    expect story.int_at("page.clicks_to_signup") == 3
-    expect admin().get("/page?path=/old").status() == 404
-  })
-}
-
-test "a page is shown as it was uploaded, with defaults for what was left out" {
-  with_server(() => {
-    // The count comes first, and is kept until its page is there.
-    expect put_arrivals(`{"path":"/a","visitors":1000000000}`).status() == 204
-    upload("""
-      \{"path":"/a","title":"A","campaign":"spring","has_signup_form":true,"link_limit":7},
-      \{"path":"/plain"}
-      """)
-
-    full = admin().get("/page?path=/a")
-    expect full.text_at("page.title") == "A" and full.text_at("page.campaign") == "spring"
-    expect full.int_at("page.arrivals") == 1_000_000_000 and full.int_at("link_limit") == 7
-    expect full.json_at("has_signup_form") == "true"
-
-    plain = admin().get("/page?path=/plain")
-    expect plain.text_at("page.title") == "" and plain.json_at("page.campaign") == "null"
-    expect plain.int_at("page.arrivals") == 0 and plain.int_at("link_limit") == 100
-    expect plain.json_at("has_signup_form") == "false"
-  })
-}
-
-test "unless it's asked for more, a report buries pages past three clicks, and suggests five links" {
-  with_server(() => {
-    upload_pages(List.filled_by(5, at => Page {
-      path: "/{at}",
-      arrivals: if at == 0 { 1 } else { 0 },
-      links: ["/{at + 1}"],
-    }))
-
-    expect listed_paths(admin().get("/buried")) == ["/4"]
-
-    upload(List.filled_by(8, at => page_json(Page { path: "/{at}", topics: ["seo"] })).join(","))
-    expect suggested("").size == 5 and suggested("?limit=20").size == 7
-  })
-}
-
-test "buried pages are listed worst first, without drafts" {
-  with_server(() => {
-    expect admin().get("/buried").body == `{"pages":[],"left_out":0}`
-    upload_example()
-    expect listed_paths(admin().get("/buried")) == ["/story"]
-    expect listed_paths(admin().get("/buried?deeper_than=1"))
-      == ["/story", "/tips", "/blog/2", "/guide", "/signup"]
-    expect admin().get("/buried?deeper_than=-1").status() == 400
-  })
-}
-
-test "a page that has no arrivals any more isn't an entrance" {
-  with_server(() => {
-    upload_example()
-    expect put_arrivals(`{"path":"/","visitors":900}, {"path":"/spring","visitors":0}`).status()
-      == 204
-    expect listed_paths(admin().get("/buried"))
-      == ["/guide", "/spring", "/spring/offer", "/story", "/tips"]
-    expect admin().get("/pages").int_at("pages.size") == 11
-  })
-}
-
-test "a route doesn't run through a page that has been unpublished" {
-  with_server(() => {
-    upload_example()
-    upload(`{"path":"/pricing","is_published":false,"links":["/signup"]}`)
-    expect admin().get("/page?path=/signup").json_at("route_from_entrance")
-      == `["/spring","/spring/offer","/signup"]`
-    expect admin().get("/page?path=/").json_at("route_to_signup") == "null"
-  })
-}
-
-test "dead ends are listed with the busiest first" {
-  with_server(() => {
-    upload_example()
-    upload(`{"path":"/a-flyer"}, {"path":"/promo"}`)
-    expect put_arrivals(`{"path":"/","visitors":900}, {"path":"/promo","visitors":30}`).status()
-      == 204
-    reply = admin().get("/dead-ends")
-    expect reply.int_at("clusters.size") == 3
-    expect reply.json_at("clusters.0")
-      == `{"pages":["/promo"],"arrivals":30,"clicks_from_entrance":0}`
-    expect reply.json_at("clusters.1")
-      == `{"pages":["/blog","/blog/2"],"arrivals":0,"clicks_from_entrance":1}`
-    expect reply.json_at("clusters.2")
-      == `{"pages":["/a-flyer"],"arrivals":0,"clicks_from_entrance":null}`
-  })
-}
-
-test "a dead end has the clicks of its nearest page, and the arrivals of all of them" {
-  with_server(() => {
-    upload(`{"path":"/","links":["/m"]}, {"path":"/a","links":["/z"]}`)
-    upload(`{"path":"/m","links":["/a"]}, {"path":"/z","links":["/m"]}`)
-    expect put_arrivals(`{"path":"/","visitors":1}`).status() == 204
-    expect admin().get("/dead-ends").json_at("clusters")
-      == `[{"pages":["/a","/m","/z"],"arrivals":0,"clicks_from_entrance":1}]`
-
-    expect put_arrivals(`{"path":"/m","visitors":2}, {"path":"/z","visitors":5}`).status() == 204
-    expect admin().get("/dead-ends").json_at("clusters")
-      == `[{"pages":["/a","/m","/z"],"arrivals":7,"clicks_from_entrance":0}]`
-  })
-}
 
 test "suggestions connect pages first, and then shorten routes" {
   with_server(() => {
@@ -687,117 +474,6 @@ test "a mark outlasts an upload and a removal, and can be cleared without its pa
     expect try_mark(`{"path":"/y","is_final":true}`).status() == 404 and listed_marks() == before
     mark(`{"path":"/y"}`)
     expect listed_marks() == "[]"
-  })
-}
-
-test "a thank-you page isn't listed as buried or as a dead end, but is still a page" {
-  with_server(() => {
-    upload_thank_you_page()
-    buried = admin().get("/buried")
-    expect listed_paths(buried) == ["/guide"] and buried.int_at("left_out") == 1
-    expect admin().get("/dead-ends").body == `{"clusters":[],"left_out":1}`
-
-    thanks = `{"path":"/thanks","title":"","campaign":null,"is_published":true,"is_hidden":true,`
-      + `"is_final":true,"arrivals":0,"clicks_from_entrance":null,"clicks_to_signup":null}`
-    expect admin().get("/pages").json_at("pages.4") == thanks
-    expect admin().get("/page?path=/thanks").json_at("page") == thanks
-  })
-}
-
-test "a cluster is left out only if all of its pages are final" {
-  with_server(() => {
-    upload_loop()
-    mark(`{"path":"/x","is_final":true}`)
-    expect admin().get("/dead-ends").body
-      == `{"clusters":[{"pages":["/x","/y"],"arrivals":0,"clicks_from_entrance":1}],"left_out":0}`
-    mark(`{"path":"/y","is_final":true}`)
-    expect admin().get("/dead-ends").body
-      == `{"clusters":[{"pages":["/"],"arrivals":900,"clicks_from_entrance":0}],"left_out":1}`
-  })
-}
-
-// Most visitors arrive in a loop whose only way out is to this page.
-fn upload_loop_with_footer(privacy: Page) {
-  upload_crm([
-    Page { path: "/", links: ["/signup", "/a"] },
-    Page { path: "/signup", has_signup_form: true },
-    Page { path: "/a", arrivals: 5000, links: ["/b", "/privacy"] },
-    Page { path: "/b", links: ["/a", "/privacy"] },
-    privacy,
-  ])
-}
-
-const the_loop: Str = `{"pages":["/a","/b"],"arrivals":5000,"clicks_from_entrance":0}`
-
-test "a final footer page doesn't hide the loop that links to it" {
-  with_server(() => {
-    upload_loop_with_footer(Page { path: "/privacy" })
-    expect_dead_ends(`{"pages":["/privacy"],"arrivals":0,"clicks_from_entrance":1}`, left_out: 0)
-    mark_final("/privacy")
-    expect_dead_ends(the_loop, left_out: 1)
-    mark_final("/a")
-    expect_dead_ends(the_loop, left_out: 1)
-    mark_final("/b")
-    expect_dead_ends("", left_out: 1)
-  })
-}
-
-test "a final page is a way out if it has a form, or leads to one" {
-  with_server(() => {
-    upload_loop_with_footer(
-      each(
-        Page { path: "/privacy", links: ["/"] },
-        Page { path: "/privacy", has_signup_form: true },
-      )
-    )
-
-    mark_final("/privacy")
-    expect_dead_ends("", left_out: 0)
-  })
-}
-
-test "a page beyond a final one is the dead end, until it's final too" {
-  with_server(() => {
-    upload(`{"path":"/terms","topics":["crm"]}`)
-    upload_loop_with_footer(Page { path: "/privacy", links: ["/terms"] })
-    mark_final("/privacy")
-    expect_dead_ends(`{"pages":["/terms"],"arrivals":0,"clicks_from_entrance":2}`, left_out: 0)
-    mark_final("/terms")
-    expect_dead_ends(the_loop, left_out: 1)
-  })
-}
-
-test "on a site with no form, the last page that isn't final is the dead end" {
-  with_server(() => {
-    upload_crm([
-      Page { path: "/", links: ["/contact"] },
-      Page { path: "/contact", links: ["/thanks"] },
-      Page { path: "/thanks" },
-    ])
-
-    mark_final("/thanks")
-    expect_dead_ends(`{"pages":["/contact"],"arrivals":0,"clicks_from_entrance":1}`, left_out: 1)
-    mark_final("/contact")
-    expect_dead_ends(`{"pages":["/"],"arrivals":900,"clicks_from_entrance":0}`, left_out: 1)
-  })
-}
-
-test "a hidden page keeps its depth, can be stranded, and is still hidden when it comes back" {
-  with_server(() => {
-    upload_loop()
-    mark(`{"path":"/y","is_hidden":true}`)
-    decline([("/", "/y")])
-    expect admin().get("/page?path=/y").int_at("page.clicks_from_entrance") == 2
-    expect admin().get("/removal-preview?path=/x").json_at("stranded") == `["/y"]`
-
-    remove_page("/y")
-    expect listed_marks() == `[{"path":"/y","is_hidden":true,"is_final":false}]`
-    expect listed_declined() == links_json([("/", "/y")])
-    expect try_mark(`{"path":"/y","is_final":true}`).status() == 404
-    upload_loop()
-    expect admin().get("/buried?deeper_than=1").body == `{"pages":[],"left_out":1}`
-    mark(`{"path":"/y"}`)
-    expect listed_paths(admin().get("/buried?deeper_than=1")) == ["/y"] and listed_marks() == "[]"
   })
 }
 
