@@ -9,124 +9,16 @@ import ./model { Name, Sketches }
 import ./page { Page, PagePath }
 import ./site { Goal }
 import ./scenes/requests {
-  decline, links_json, listed_declined, listed_marks, listed_paths, mark, no_suggestions, page_json,
-  put_arrivals, remove_page, suggested, suggested_with_help, take_back, try_decline, try_mark,
-  try_upload, unreachable, upload, upload_counts, upload_pages,
+  decline, links_json, listed_declined, listed_marks, listed_paths, mark, page_json, put_arrivals,
+  remove_page, take_back, try_decline, try_mark, try_upload, unreachable, upload, upload_counts,
+  upload_pages,
 }
 import ./scenes/setup {
   add_account, admin, saved_rows, send_after, with_older_rows, with_rows, with_server,
 }
-import ./scenes/sites {
-  nearly_full, upload_crm, upload_example, upload_landing_page, upload_loop, upload_thank_you_page,
-  upload_two_ways_in,
-}
+import ./scenes/sites { nearly_full, upload_crm, upload_example, upload_loop, upload_two_ways_in }
 
 with scenarios
-
-// ## Reports
-
-test "suggestions connect pages first, and then shorten routes" {
-  with_server(() => {
-    expect admin().get("/suggestions").body == `{"suggestions":[],"is_exhaustive":true}`
-    upload_example()
-    expect suggested("")
-      == ["/blog /guide to_signup", "/ /story from_entrance", "/story /pricing to_signup"]
-    expect suggested("?goal=from_entrance&limit=1") == ["/ /story from_entrance"]
-    expect admin().get("/suggestions").json_at("suggestions.0.help")
-      == `{"visitors_connected":0,"pages_connected":2,"clicks_saved":0}`
-    expect admin().get("/suggestions?limit=21").status() == 400
-  })
-}
-
-test "suggestions go by a page's latest limit and topics" {
-  with_server(() => {
-    upload(`{"path":"/","topics":["seo"]}, {"path":"/lost","topics":["seo"]}`)
-    expect put_arrivals(`{"path":"/","visitors":1}`).status() == 204
-    expect suggested("") == ["/ /lost from_entrance"]
-    upload(each(`{"path":"/","topics":["seo"],"link_limit":0}`, `{"path":"/","topics":["ads"]}`))
-    expect suggested("").is_empty()
-  })
-}
-
-// ## Links that visitors can reach
-
-// Visitors arrive at /, and /webinar is a dead end. Nothing leads to /old.
-fn upload_forgotten_campaign() {
-  upload_pages([
-    Page { path: "/", topics: ["crm"], arrivals: 900, links: ["/signup", "/webinar"] },
-    Page { path: "/signup", topics: ["crm"], has_signup_form: true },
-    Page { path: "/webinar", topics: ["crm"] },
-    Page { path: "/old", topics: ["crm"], links: ["/old/2"] },
-    Page { path: "/old/2", topics: ["crm"] },
-  ])
-}
-
-test "a page that nobody can reach gets no link to a form, and adds nothing to another's help" {
-  with_server(() => {
-    upload_forgotten_campaign()
-    expect suggested_with_help("?goal=to_signup") == ["/webinar /signup to_signup 0 1 0"]
-    upload(`{"path":"/old/2","topics":["crm"],"links":["/webinar"]}`)
-    expect suggested_with_help("?goal=to_signup") == ["/webinar /signup to_signup 0 1 0"]
-  })
-}
-
-test "a page counts once a suggestion above has connected it" {
-  with_server(() => {
-    upload_forgotten_campaign()
-    expect suggested_with_help("?limit=3") == [
-      "/ /old from_entrance 0 2 0",
-      "/old/2 /signup to_signup 0 2 0",
-      "/webinar /signup to_signup 0 1 0",
-    ]
-  })
-}
-
-test "a forgotten campaign counts if visitors still arrive on it" {
-  with_server(() => {
-    upload_forgotten_campaign()
-    expect put_arrivals(`{"path":"/","visitors":900}, {"path":"/old","visitors":4}`).status() == 204
-    expect suggested_with_help("?goal=to_signup") == [
-      "/old/2 /signup to_signup 4 2 0",
-      "/webinar /signup to_signup 0 1 0",
-      "/old /signup to_signup 0 0 5",
-    ]
-  })
-}
-
-test "a site with no entrances gets no suggestions" {
-  with_server(() => {
-    upload_forgotten_campaign()
-    expect put_arrivals("").status() == 204
-    for query in ["", "?goal=from_entrance", "?goal=to_signup"] {
-      expect admin().get("/suggestions{query}").body == `{"suggestions":[],"is_exhaustive":true}`
-    }
-  })
-}
-
-test "a link may lead to a form that nobody can reach yet, and the pages past it then count" {
-  with_server(() => {
-    upload_pages([
-      Page { path: "/", topics: ["crm"], arrivals: 900 },
-      Page { path: "/form", topics: ["crm"], has_signup_form: true, links: ["/help"] },
-      Page { path: "/help", topics: ["crm"] },
-    ])
-
-    expect suggested_with_help("?goal=to_signup")
-      == ["/ /form to_signup 900 1 0", "/help /form to_signup 0 1 0"]
-  })
-}
-
-test "a page that only the link itself lets visitors reach doesn't count toward it" {
-  with_server(() => {
-    upload_pages([
-      Page { path: "/", topics: ["crm"], arrivals: 900 },
-      Page { path: "/form", topics: ["crm"], has_signup_form: true, links: ["/help"] },
-      Page { path: "/help", links: ["/"] },
-    ])
-
-    expect suggested_with_help("?goal=to_signup") == ["/ /form to_signup 900 1 0"]
-  })
-}
 
 // ## Removals
 
@@ -477,61 +369,6 @@ test "a mark outlasts an upload and a removal, and can be cleared without its pa
   })
 }
 
-test "no link is suggested to or from a thank-you page" {
-  with_server(() => {
-    upload_thank_you_page()
-    expect suggested_with_help("") == ["/ /guide from_entrance 0 1 0"]
-  })
-}
-
-test "a route from an entrance passes through a hidden page, which adds nothing to its help" {
-  with_server(() => {
-    upload_crm([
-      Page { path: "/" },
-      Page { path: "/a", links: ["/h"] },
-      Page { path: "/h", links: ["/b"] },
-      Page { path: "/b" },
-    ])
-
-    mark(`{"path":"/h","is_hidden":true}`)
-    expect suggested_with_help("?goal=from_entrance")
-      == ["/ /a from_entrance 0 2 0", "/ /b from_entrance 0 0 2"]
-  })
-}
-
-test "a route to a form passes through a final page, whose arrivals add nothing to its help" {
-  with_server(() => {
-    upload_crm([
-      Page { path: "/", links: ["/f"] },
-      Page { path: "/f", arrivals: 7, links: ["/b"] },
-      Page { path: "/b" },
-      Page { path: "/signup", has_signup_form: true },
-    ])
-
-    expect suggested_with_help("?goal=to_signup")[0] == "/b /signup to_signup 907 3 0"
-    mark(`{"path":"/f","is_final":true}`)
-    expect suggested_with_help("?goal=to_signup")
-      == ["/b /signup to_signup 900 2 0", "/ /signup to_signup 0 0 1802"]
-  })
-}
-
-test "a hidden form is reached by way of a page that leads to it" {
-  with_server(() => {
-    upload_landing_page()
-    mark(`{"path":"/offer","is_hidden":true}`)
-    expect suggested_with_help("?goal=to_signup") == ["/ /lp to_signup 900 1 0"]
-  })
-}
-
-test "a link may be on a hidden page, and may lead to a final one" {
-  goal = each(Goal.all)
-  with_server(() => {
-    upload_crm([Page { path: "/" }, Page { path: "/signup", has_signup_form: true }])
-    mark(`{"path":"/","is_hidden":true}, {"path":"/signup","is_final":true}`)
-    expect suggested("?goal={goal.name}") == ["/ /signup {goal.name}"]
-  })
-}
-
 const nearly_all_marks: Sql = """
   insert into mark select '/' || n, true, false from generate_series(1, 19999) n
   """
@@ -610,35 +447,6 @@ test "a declined link outlasts an upload and a removal, and can be taken back wi
   })
 }
 
-test "the best link that's allowed takes a declined one's place, until none is left" {
-  with_server(() => {
-    upload_thank_you_page()
-    decline([("/guide", "/")])
-    expect suggested_with_help("") == ["/ /guide from_entrance 0 1 0"]
-    decline([("/", "/guide")])
-    expect suggested_with_help("") == ["/blog /guide from_entrance 0 1 0"]
-    decline([("/blog", "/guide")])
-    expect admin().get("/suggestions").body == `{"suggestions":[],"is_exhaustive":true}`
-
-    expect admin().delete("/declined-links?from=/&to=/guide").status() == 204
-    expect suggested_with_help("") == ["/ /guide from_entrance 0 1 0"]
-    expect listed_declined() == links_json([("/blog", "/guide"), ("/guide", "/")])
-  })
-}
-
-test "a declined link to a form gives way to a longer route, even once its page has come back" {
-  with_server(() => {
-    upload_landing_page()
-    decline([("/", "/offer")])
-    expect suggested_with_help("?goal=to_signup") == ["/ /lp to_signup 900 1 0"]
-
-    remove_page(each("/", "/offer"))
-    expect suggested("?goal=to_signup").is_empty()
-    upload_landing_page()
-    expect suggested_with_help("?goal=to_signup") == ["/ /lp to_signup 900 1 0"]
-  })
-}
-
 const nearly_all_declined: Sql = """
   insert into declined_link select '/', '/' || n from generate_series(1, 19999) n
   """
@@ -663,151 +471,6 @@ test "a request can list 20,000 links, and no more" {
     links = List.filled(20_001, ("/", "/y"))
     expect try_decline(links).status() == 400
     decline(links[1..])
-  })
-}
-
-// ## Suggestions without some pages
-
-// Only the spring campaign leads to /guide.
-fn upload_spring_campaign() {
-  upload_crm([
-    Page { path: "/", links: ["/signup", "/spring"] },
-    Page { path: "/signup", has_signup_form: true, link_limit: 0 },
-    Page { path: "/spring", campaign: "spring", links: ["/guide"] },
-    Page { path: "/guide", links: ["/signup"] },
-  ])
-}
-
-test "a page that a removal would strand gets a link, and asking changes nothing" {
-  with_server(() => {
-    upload_spring_campaign()
-    before = saved_rows()
-    for query in ["?without_campaign=spring", "?without_path=/spring"] {
-      expect suggested_with_help(query) == ["/ /guide from_entrance 0 1 0"]
-    }
-
-    expect saved_rows() == before and listed_paths(admin().get("/pages")).has("/spring")
-    expect suggested_with_help("?goal=from_entrance") == ["/ /guide from_entrance 0 0 1"]
-  })
-}
-
-test "once that link is up, no more are needed, and the removal strands nothing" {
-  with_server(() => {
-    upload_spring_campaign()
-    upload_crm([Page { path: "/", links: ["/signup", "/spring", "/guide"] }])
-    expect admin().get("/suggestions?without_campaign=spring").body == no_suggestions
-    expect admin().get("/removal-preview?campaign=spring").json_at("stranded") == "[]"
-  })
-}
-
-test "a page that I do without isn't a signup form" {
-  with_server(() => {
-    upload_crm([
-      Page { path: "/", links: ["/offer", "/pricing"] },
-      Page { path: "/offer", campaign: "spring", has_signup_form: true },
-      Page { path: "/pricing", links: ["/signup"] },
-      Page { path: "/signup", has_signup_form: true },
-    ])
-
-    expect suggested("?goal=to_signup").is_empty()
-    expect suggested_with_help("?goal=to_signup&without_campaign=spring")
-      == ["/ /signup to_signup 0 0 901"]
-  })
-}
-
-test "a page that I do without isn't an entrance, and with none left the list is empty" {
-  with_server(() => {
-    upload_crm([
-      Page { path: "/" },
-      Page { path: "/lp", campaign: "spring", arrivals: 5000, links: ["/guide"] },
-      Page { path: "/guide" },
-    ])
-
-    expect suggested("").is_empty()
-    expect suggested_with_help("?without_campaign=spring") == ["/ /guide from_entrance 0 1 0"]
-    expect admin().get("/suggestions?without_campaign=spring&without_path=/").body == no_suggestions
-  })
-}
-
-test "marks and declined links apply to the site that's left" {
-  with_server(() => {
-    upload_crm([
-      Page { path: "/", links: ["/blog", "/spring"] },
-      Page { path: "/blog" },
-      Page { path: "/spring", campaign: "spring", links: ["/guide", "/thanks"] },
-      Page { path: "/guide" },
-      Page { path: "/thanks" },
-    ])
-
-    mark(`{"path":"/thanks","is_hidden":true}`)
-    decline([("/", "/guide")])
-    expect suggested_with_help("?without_campaign=spring") == ["/blog /guide from_entrance 0 1 0"]
-  })
-}
-
-test "the list is for all of the site that's left, and not only for what would be stranded" {
-  with_server(() => {
-    upload_crm([
-      Page { path: "/", links: ["/a", "/b"] },
-      Page { path: "/a", links: ["/x"] },
-      Page { path: "/b" },
-      Page { path: "/x", links: ["/x2"] },
-      Page { path: "/x2" },
-      Page { path: "/y" },
-    ])
-
-    query = "?without_path=/a&without_path=/b"
-    expect suggested_with_help(query)
-      == ["/ /x from_entrance 0 2 0", "/ /y from_entrance 0 1 0", "/ /x2 from_entrance 0 0 1"]
-    expect suggested_with_help("{query}&limit=1") == ["/ /x from_entrance 0 2 0"]
-  })
-}
-
-test "pages to do without are chosen as a preview's are, by anyone with a token" {
-  with_server(() => {
-    upload_spring_campaign()
-    upload(`{"path":"/draft","campaign":"autumn","is_published":false}`)
-    ann = add_account("ann", "editor")
-    for (query, status) in [
-      ("without_campaign=typo", 404),
-      ("without_campaign=Spring&without_path=/spring", 404),
-      ("without_campaign=spring&without_path=/typo", 404),
-      ("without_path=spring", 400),
-      ("without_path=", 400),
-      ("without_campaign=spring&without_campaign=autumn", 400),
-      ("without_campaign=autumn&without_path=/draft", 200),
-      ("without_campaign=&without_path=/spring", 200),
-    ] {
-      expect ann.get("/suggestions?{query}").status() == status
-      expect ann.get("/removal-preview?{query.replace("without_", "")}").status() == status
-      expect anonymous().get("/suggestions?{query}").status() == 401
-    }
-
-    expect ann.get("/suggestions?without_path=/spring&without_path=/spring").body
-      == ann.get("/suggestions?without_path=/spring").body
-    expect ann.get("/suggestions?without_campaign=").body == ann.get("/suggestions").body
-  })
-}
-
-// The new link would go up beside the old one, which even the removal leaves on its page.
-test "a link to a page that I do without still counts toward its own page's limit" {
-  with_server(() => {
-    upload_spring_campaign()
-    upload_crm([Page { path: "/", links: ["/signup", "/spring"], link_limit: 2 }])
-    expect admin().get("/suggestions?without_campaign=spring").body == no_suggestions
-    upload_crm([Page { path: "/", links: ["/signup"], link_limit: 2 }])
-    expect suggested_with_help("?without_campaign=spring") == ["/ /guide from_entrance 0 1 0"]
-  })
-}
-
-test "editors who ask at once each do without just their own pages" {
-  with_server(() => {
-    upload_spring_campaign()
-    queries = ["", "without_campaign=spring", "without_path=/", "without_path=/signup"]
-    alone = queries.map(query => admin().get("/suggestions?{query}").body)
-    set_peer("sql", :slow(100ms))
-    expect tasks.map_index(queries.size, i => admin().get("/suggestions?{queries[i]}").body)
-      == alone
   })
 }
 

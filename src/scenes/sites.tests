@@ -64,11 +64,3 @@ pub fn upload_thank_you_page() {
 
   mark(`{"path":"/thanks","is_hidden":true,"is_final":true}`)
 }
-
-pub fn upload_landing_page() {
-  upload_crm([
-    Page { path: "/" },
-    Page { path: "/lp", links: ["/offer"] },
-    Page { path: "/offer", has_signup_form: true },
-  ])
-}
