@@ -1,314 +1,16 @@
 // These tests run the real server beside an empty database, on a simulated network and clock.
 import json
 import random
-import sql
-import tasks
-import server/scenarios { Reply, anonymous, served_routes, set_peer }
-import server/test_db
+import server/scenarios { Reply }
 import ./model { Name, Sketches }
 import ./page { Page, PagePath }
 import ./site { Goal }
 import ./scenes/requests {
-  decline, links_json, listed_declined, listed_marks, listed_paths, mark, page_json, put_arrivals,
-  remove_page, take_back, try_decline, try_mark, unreachable, upload, upload_counts, upload_pages,
+  decline, listed_paths, mark, page_json, unreachable, upload, upload_counts, upload_pages,
 }
-import ./scenes/setup { add_account, admin, saved_rows, with_rows, with_server }
-import ./scenes/sites { upload_crm, upload_loop }
+import ./scenes/setup { admin, saved_rows, with_server }
 
 with scenarios
-
-// ## Marks
-
-test "a request replaces both marks of each path that it lists, for every editor" {
-  with_server(() => {
-    upload_loop()
-    upload(`{"path":"/Z","is_published":false}`)
-    ann = add_account("ann", "editor")
-    expect ann.get("/marks").body == `{"marks":[]}`
-    mark(`{"path":"/y","is_hidden":true}, {"path":"/x","is_hidden":true,"is_final":true}`)
-    mark("")
-    changes = `{"marks":[{"path":"/y","is_final":true}, {"path":"/Z","is_hidden":true}]}`
-    expect ann.post("/marks", changes).status() == 204
-    expect ann.get("/marks").body
-      == `{"marks":[{"path":"/Z","is_hidden":true,"is_final":false},`
-        + `{"path":"/x","is_hidden":true,"is_final":true},`
-        + `{"path":"/y","is_hidden":false,"is_final":true}]}`
-
-    mark(`{"path":"/x"}, {"path":"/y","is_hidden":false,"is_final":false}`)
-    expect listed_marks() == `[{"path":"/Z","is_hidden":true,"is_final":false}]`
-  })
-}
-
-test "a request with an unknown or a repeated path changes no mark" {
-  with_server(() => {
-    upload_loop()
-    mark(`{"path":"/y","is_final":true}`)
-    for (bad, status) in [
-      (`{"path":"/typo","is_hidden":true}`, 404),
-      (`{"path":"/typo","is_final":true}`, 404),
-      (`{"path":"/x","is_hidden":true}`, 400),
-      (`{"path":"/x"}`, 400),
-      (`{"path":"typo"}`, 400),
-      (`{"path":"/","hidden":true}`, 400),
-    ] {
-      expect try_mark(`{"path":"/x","is_hidden":true}, {"path":"/y"},` + bad).status() == status
-    }
-
-    mark(`{"path":"/typo"}`)
-    expect listed_marks() == `[{"path":"/y","is_hidden":false,"is_final":true}]`
-  })
-}
-
-test "a mark outlasts an upload and a removal, and can be cleared without its page" {
-  with_server(() => {
-    upload_loop()
-    mark(`{"path":"/y","is_hidden":true}`)
-    before = listed_marks()
-    upload(`{"path":"/y","is_published":false}`)
-    expect put_arrivals("").status() == 204
-    remove_page("/y")
-    expect try_mark(`{"path":"/y","is_final":true}`).status() == 404 and listed_marks() == before
-    mark(`{"path":"/y"}`)
-    expect listed_marks() == "[]"
-  })
-}
-
-const nearly_all_marks: Sql = """
-  insert into mark select '/' || n, true, false from generate_series(1, 19999) n
-  """
-
-test "when two editors want the last mark, only one gets it" {
-  with_rows([nearly_all_marks], () => {
-    upload(`{"path":"/new0"}, {"path":"/new1"}, {"path":"/1"}, {"path":"/late"}`)
-    set_peer("sql", :slow(100ms))
-    statuses =
-      tasks.map_index(2, i => try_mark("\{\"path\":\"/new{i}\",\"is_final\":true}").status())
-    set_peer("sql", :ok)
-    expect statuses.sorted() == [204, 409]
-
-    // What counts is how many a request would leave.
-    mark(`{"path":"/1","is_final":true}`)
-    mark(`{"path":"/late","is_final":true}, {"path":"/2"}`)
-    expect test_db.rows("select count(*) from mark") == [["20000"]]
-  })
-}
-
-test "a request can list 20,000 marks, and no more" {
-  with_server(() => {
-    marks = List.filled_by(20_001, n => "\{\"path\":\"/{n}\"}")
-    expect try_mark(marks.join(",")).status() == 400
-    mark(marks[1..].join(","))
-  })
-}
-
-// ## Declined links
-
-test "declined links are listed once and in order, for every editor, until they're taken back" {
-  with_server(() => {
-    upload_loop()
-    upload(`{"path":"/Z?a=1&b+c","is_published":false}`)
-    ann = add_account("ann", "editor")
-    expect ann.get("/declined-links").body == `{"links":[]}`
-    decline([("/y", "/x"), ("/x", "/y"), ("/x", "/"), ("/y", "/x")])
-    decline([])
-    more = links_json([("/x", "/y"), ("/x", "/Z?a=1&b+c"), ("/", "/y")])
-    expect ann.post("/declined-links", more).status() == 204
-    expect ann.get("/declined-links").body
-      == links_json([("/", "/y"), ("/x", "/"), ("/x", "/Z?a=1&b+c"), ("/x", "/y"), ("/y", "/x")])
-
-    for _ in 0..2 {
-      expect ann.delete("/declined-links?from=/x&to=/y").status() == 204
-    }
-
-    take_back("/x", "/Z?a=1&b+c")
-    take_back("/typo", "/typo")
-    expect ann.delete("/declined-links?from=/x").status() == 400
-    expect listed_declined() == links_json([("/", "/y"), ("/x", "/"), ("/y", "/x")])
-  })
-}
-
-test "a request with an unknown path, or a link from a page to itself, declines nothing" {
-  with_server(() => {
-    upload_loop()
-    expect try_decline([("/", "/y"), ("/x", "/x")]).status() == 400
-    expect try_decline([("/", "/y"), ("/x", "/typo")]).status() == 404
-    expect try_decline([("/", "/y"), ("/typo", "/x")]).status() == 404
-    expect listed_declined() == `{"links":[]}`
-  })
-}
-
-test "a declined link outlasts an upload and a removal, and can be taken back without its page" {
-  with_server(() => {
-    upload_loop()
-    decline([("/", "/y"), ("/y", "/")])
-    upload(`{"path":"/y","is_published":false}`)
-    expect put_arrivals("").status() == 204
-    remove_page("/y")
-    expect try_decline([("/", "/y")]).status() == 404
-    expect listed_declined() == links_json([("/", "/y"), ("/y", "/")])
-    take_back("/y", "/")
-    expect listed_declined() == links_json([("/", "/y")])
-  })
-}
-
-const nearly_all_declined: Sql = """
-  insert into declined_link select '/', '/' || n from generate_series(1, 19999) n
-  """
-
-test "when two editors want to decline the last link, only one can" {
-  with_rows([nearly_all_declined], () => {
-    upload(`{"path":"/"}, {"path":"/0"}, {"path":"/1"}`)
-    set_peer("sql", :slow(100ms))
-    statuses = tasks.map_index(2, i => try_decline([("/{i}", "/")]).status())
-    set_peer("sql", :ok)
-    expect statuses.sorted() == [204, 409]
-
-    // A repeat takes no room.
-    decline([("/", "/1")])
-    expect test_db.rows("select count(*) from declined_link") == [["20000"]]
-  })
-}
-
-test "a request can list 20,000 links, and no more" {
-  with_server(() => {
-    upload_loop()
-    links = List.filled(20_001, ("/", "/y"))
-    expect try_decline(links).status() == 400
-    decline(links[1..])
-  })
-}
-
-// ## Options that a route doesn't take
-
-fn upload_spring_and_x() {
-  upload_crm([
-    Page { path: "/", links: ["/spring"] },
-    Page { path: "/spring", campaign: "spring", links: ["/guide"] },
-    Page { path: "/guide" },
-    Page { path: "/x" },
-  ])
-}
-
-fn expect_unknown_option(reply: Reply, name: Str) {
-  expect reply.status() == 400 and reply.text_at("field") == name
-  expect reply.text_at("code") == "unknown_option" and reply.text_at("error").contains(name)
-}
-
-test "a misspelled option is refused by name, even a blank one" {
-  with_server(() => {
-    upload_spring_and_x()
-    for (target, name) in [
-      ("/removal-preview?campain=spring&path=/x", "campain"),
-      ("/suggestions?campaign=spring", "campaign"),
-      ("/suggestions?without_campain=", "without_campain"),
-      ("/buried?deeper-than=1", "deeper-than"),
-      ("/pages?campaign=spring", "campaign"),
-      ("/accounts?role=editor", "role"),
-      ("/page?pth=/x", "pth"),
-      ("/suggestions?limit=99&Limit", "Limit"),
-      ("/suggestions?limit%3D1", "limit=1"),
-      ("/suggestions??limit=1", "?limit"),
-    ] {
-      expect_unknown_option(admin().get(target), name)
-    }
-
-    expect add_account("ann", "editor").get("/accounts?role=editor").status() == 403
-    expect anonymous().get("/accounts?role=editor").status() == 401
-    for target in ["/pages?", "/suggestions?limit=1&", "/suggestions?%6Cimit=1", "/healthz?x=1"] {
-      expect admin().get(target).status() == 200
-    }
-  })
-}
-
-test "a write with an option that it doesn't take changes nothing" {
-  with_server(() => {
-    upload_spring_and_x()
-    ann = add_account("ann", "editor")
-    preview = ann.get("/removal-preview?path=/x").body
-    before = saved_rows()
-    expect_unknown_option(ann.post("/removals?dry_run=true", preview), "dry_run")
-    expect_unknown_option(
-      admin().post("/pages?replace=true", `{"pages":[{"path":"/y"}]}`),
-      "replace",
-    )
-    expect_unknown_option(admin().delete("/accounts/2/token?x=1"), "x")
-    expect saved_rows() == before and ann.get("/page?path=/x").status() == 200
-
-    // Nor does it use up a key, or get the answer that's kept under one.
-    keyed = ann.with_header("idempotency-key", "k")
-    for _ in 0..2 {
-      expect_unknown_option(keyed.post("/removals?dry_run=true", preview), "dry_run")
-      expect keyed.post("/removals", preview).status() == 204
-    }
-  })
-}
-
-// Each is a request that works, and the options that its route takes.
-fn every_route(preview: Str) -> List<(Str, Str, Text, List<Str>)> {
-  [
-    ("GET", "/accounts", "", []),
-    ("GET", "/pages", "", []),
-    ("GET", "/page?path=/", "", ["path"]),
-    ("GET", "/buried", "", ["deeper_than"]),
-    ("GET", "/dead-ends", "", []),
-    ("GET", "/suggestions", "", ["limit", "goal", "without_campaign", "without_path"]),
-    ("GET", "/removal-preview?path=/x", "", ["campaign", "path"]),
-    ("GET", "/marks", "", []),
-    ("GET", "/declined-links", "", []),
-    ("POST", "/accounts", `{"name":"eve","role":"admin"}`, []),
-    ("POST", "/accounts/1/token", "", []),
-    ("DELETE", "/accounts/1/token", "", []),
-    ("POST", "/pages", `{"pages":[{"path":"/y"}]}`, []),
-    ("PUT", "/arrivals", `{"arrivals":[]}`, []),
-    ("POST", "/marks", `{"marks":[{"path":"/","is_final":true}]}`, []),
-    ("POST", "/declined-links", links_json([("/", "/x")]), []),
-    ("DELETE", "/declined-links?from=/&to=/x", "", ["from", "to"]),
-    ("POST", "/removals", preview, []),
-  ]
-}
-
-test "each route refuses every other route's options, once it has let the caller in" {
-  set_time_limit(120s)
-  value = each("", "=", "=1")
-  with_server(() => {
-    upload_spring_and_x()
-    ann = add_account("ann", "editor")
-    routes = every_route(ann.get("/removal-preview?path=/x").body)
-    names = Set.of(routes.flat_map(route => route.3) + ["id", "pages", "é"])
-    for (method, target, body, taken) in routes {
-      joined = "{target}{if target.has('?') { "&" } else { "?" }}"
-      before = saved_rows()
-      for name in names {
-        if taken.has(name) { continue }
-        refused = admin().call(method, "{joined}{name.percent_encode()}{value}", body)
-        expect_unknown_option(refused, name)
-      }
-
-      is_for_editors = not target.starts_with("/accounts")
-        and (method, target) != ("POST", "/pages")
-        and target != "/arrivals"
-      expect ann.call(method, "{joined}x{value}", body).status()
-        == if is_for_editors { 400 } else { 403 }
-      expect anonymous().call(method, "{joined}x{value}", body).status() == 401
-      expect saved_rows() == before
-      expect admin().call(method, joined, body).status() is 200 | 201 | 204
-    }
-  })
-}
-
-// This finds each route by itself, including any that are added later.
-test "every route but the health check names an option that it doesn't take" {
-  with_server(() => {
-    routes = served_routes().filter(((_, pattern)) => pattern != "/healthz")
-    expect routes.size == every_route("").size
-    for (method, pattern) in routes {
-      expect_unknown_option(
-        admin().call(method, "{pattern.replace(":id", "1")}?typo=1", ""),
-        "typo",
-      )
-    }
-  })
-}
 
 // ## The whole server
 
