@@ -1,18 +1,16 @@
-// These tests run the real server beside an empty database, on a simulated network and clock.
+// The whole server on generated sites and histories, compared with the slow model.
 import json
 import random
 import server/scenarios { Reply }
-import ./model { Name, Sketches }
-import ./page { Page, PagePath }
-import ./site { Goal }
-import ./scenes/requests {
+import ../model { Name, Sketches }
+import ../page { Page, PagePath }
+import ../site { Goal }
+import ./requests {
   decline, listed_paths, mark, page_json, unreachable, upload, upload_counts, upload_pages,
 }
-import ./scenes/setup { admin, saved_rows, with_server }
+import ./setup { admin, saved_rows, with_server }
 
 with scenarios
-
-// ## The whole server
 
 // Draws marks for pages that the server has, and sets them there and in `pages`.
 fn set_drawn_marks(edit rng: random.Rng, edit pages: List<Page>) {
@@ -27,6 +25,8 @@ fn set_drawn_marks(edit rng: random.Rng, edit pages: List<Page>) {
 
   mark(marks.join(","))
 }
+
+// ## Depths, buried pages and dead ends
 
 fn expect_depths(pages: [Page]) {
   reply = admin().get("/pages")
@@ -111,6 +111,8 @@ test "dead ends agree with the model" (seed: u64) {
     }
   })
 }
+
+// ## Removals
 
 fn without(pages: [Page], removed: [PagePath]) -> List<Page> {
   pages.filter(page => not removed.has(page.path))
@@ -199,6 +201,8 @@ test "in any history, a preview is accepted exactly until one of its pages is re
     }
   })
 }
+
+// ## Suggestions
 
 test "an editor can add every suggested link, and visitors can then see it" (sketches: Sketches) {
   set_time_limit(120s)
