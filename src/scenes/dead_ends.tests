@@ -1,8 +1,8 @@
 // The report on dead ends.
 import server/scenarios
 import ../page { Page }
-import ./requests { expect_dead_ends, mark, mark_final, put_arrivals, upload }
-import ./setup { admin, with_server }
+import ./requests { expect_dead_ends, mark_final, put_arrivals, upload }
+import ./setup { with_server }
 import ./sites { upload_crm, upload_example, upload_loop }
 
 with scenarios
@@ -13,16 +13,13 @@ test "dead ends are listed with the busiest first" {
   with_server(() => {
     upload_example()
     upload(`{"path":"/a-flyer"}, {"path":"/promo"}`)
-    expect put_arrivals(`{"path":"/","visitors":900}, {"path":"/promo","visitors":30}`).status()
-      == 204
-    reply = admin().get("/dead-ends")
-    expect reply.int_at("clusters.size") == 3
-    expect reply.json_at("clusters.0")
-      == `{"pages":["/promo"],"arrivals":30,"clicks_from_entrance":0}`
-    expect reply.json_at("clusters.1")
-      == `{"pages":["/blog","/blog/2"],"arrivals":0,"clicks_from_entrance":1}`
-    expect reply.json_at("clusters.2")
-      == `{"pages":["/a-flyer"],"arrivals":0,"clicks_from_entrance":null}`
+    put_arrivals(`{"path":"/","visitors":900}, {"path":"/promo","visitors":30}`)
+    expect_dead_ends(
+      `{"pages":["/promo"],"arrivals":30,"clicks_from_entrance":0},`
+        + `{"pages":["/blog","/blog/2"],"arrivals":0,"clicks_from_entrance":1},`
+        + `{"pages":["/a-flyer"],"arrivals":0,"clicks_from_entrance":null}`,
+      left_out: 0,
+    )
   })
 }
 
@@ -30,13 +27,17 @@ test "a dead end has the clicks of its nearest page, and the arrivals of all of 
   with_server(() => {
     upload(`{"path":"/","links":["/m"]}, {"path":"/a","links":["/z"]}`)
     upload(`{"path":"/m","links":["/a"]}, {"path":"/z","links":["/m"]}`)
-    expect put_arrivals(`{"path":"/","visitors":1}`).status() == 204
-    expect admin().get("/dead-ends").json_at("clusters")
-      == `[{"pages":["/a","/m","/z"],"arrivals":0,"clicks_from_entrance":1}]`
+    put_arrivals(`{"path":"/","visitors":1}`)
+    expect_dead_ends(
+      `{"pages":["/a","/m","/z"],"arrivals":0,"clicks_from_entrance":1}`,
+      left_out: 0,
+    )
 
-    expect put_arrivals(`{"path":"/m","visitors":2}, {"path":"/z","visitors":5}`).status() == 204
-    expect admin().get("/dead-ends").json_at("clusters")
-      == `[{"pages":["/a","/m","/z"],"arrivals":7,"clicks_from_entrance":0}]`
+    put_arrivals(`{"path":"/m","visitors":2}, {"path":"/z","visitors":5}`)
+    expect_dead_ends(
+      `{"pages":["/a","/m","/z"],"arrivals":7,"clicks_from_entrance":0}`,
+      left_out: 0,
+    )
   })
 }
 
@@ -45,12 +46,10 @@ test "a dead end has the clicks of its nearest page, and the arrivals of all of 
 test "a cluster is left out only if all of its pages are final" {
   with_server(() => {
     upload_loop()
-    mark(`{"path":"/x","is_final":true}`)
-    expect admin().get("/dead-ends").body
-      == `{"clusters":[{"pages":["/x","/y"],"arrivals":0,"clicks_from_entrance":1}],"left_out":0}`
-    mark(`{"path":"/y","is_final":true}`)
-    expect admin().get("/dead-ends").body
-      == `{"clusters":[{"pages":["/"],"arrivals":900,"clicks_from_entrance":0}],"left_out":1}`
+    mark_final("/x")
+    expect_dead_ends(`{"pages":["/x","/y"],"arrivals":0,"clicks_from_entrance":1}`, left_out: 0)
+    mark_final("/y")
+    expect_dead_ends(`{"pages":["/"],"arrivals":900,"clicks_from_entrance":0}`, left_out: 1)
   })
 }
 

@@ -50,7 +50,7 @@ test "a declined link outlasts an upload and a removal, and can be taken back wi
     upload_loop()
     decline([("/", "/y"), ("/y", "/")])
     upload(`{"path":"/y","is_published":false}`)
-    expect put_arrivals("").status() == 204
+    put_arrivals("")
     remove_page("/y")
     expect try_decline([("/", "/y")]).status() == 404
     expect listed_declined() == links_json([("/", "/y"), ("/y", "/")])

@@ -6,7 +6,8 @@ import ../model { Name, Sketches }
 import ../page { Page, PagePath }
 import ../site { Goal }
 import ./requests {
-  decline, listed_paths, mark, page_json, unreachable, upload, upload_counts, upload_pages,
+  decline, listed_paths, mark, page_json, replace_counts, unreachable, upload,
+  upload_pages_and_counts,
 }
 import ./setup { admin, saved_rows, with_server }
 
@@ -46,7 +47,7 @@ test "the server agrees with the model, before and after a removal" (
   set_time_limit(120s)
   before = model.pages_of(sketches)
   with_server(() => {
-    upload_pages(before)
+    upload_pages_and_counts(before)
     expect_depths(before)
 
     preview = admin().get("/removal-preview?path={name.path()}")
@@ -69,7 +70,7 @@ test "buried pages agree with the model, and marks change no depth" (seed: u64) 
   with_server(() => {
     var rng = random.new(seed)
     var pages = model.draw_site(edit rng)
-    upload_pages(pages)
+    upload_pages_and_counts(pages)
     set_drawn_marks(edit rng, edit pages)
     expect_depths(pages)
 
@@ -89,7 +90,7 @@ test "dead ends agree with the model" (seed: u64) {
   with_server(() => {
     var rng = random.new(seed)
     var pages = model.draw_site(edit rng)
-    upload_pages(pages)
+    upload_pages_and_counts(pages)
     set_drawn_marks(edit rng, edit pages)
     var listed = model.dead_ends(pages).map(
       paths => (
@@ -136,7 +137,7 @@ fn upload_a_change(edit rng: random.Rng, edit pages: List<Page>) {
     upload(page_json(pages[at]))
   } else {
     pages[at].arrivals = if pages[at].arrivals == 0 { 1 } else { 0 }
-    upload_counts(pages)
+    replace_counts(pages)
   }
 }
 
@@ -146,10 +147,10 @@ test "whatever is uploaded after a preview, its removal is made exactly if it's 
   set_time_limit(120s)
   with_server(() => {
     var rng = random.new(seed)
-    upload_pages(model.draw_site(edit rng))
+    upload_pages_and_counts(model.draw_site(edit rng))
     var pages = model.draw_site(edit rng)
     pages[rng.below(pages.size)].campaign = "spring"
-    upload_pages(pages)
+    upload_pages_and_counts(pages)
     set_drawn_marks(edit rng, edit pages)
 
     removed = pages.filter(page => page.campaign == "spring").map(page => page.path)
@@ -208,7 +209,7 @@ test "an editor can add every suggested link, and visitors can then see it" (ske
   set_time_limit(120s)
   with_server(() => {
     var pages = model.pages_of(sketches)
-    upload_pages(pages)
+    upload_pages_and_counts(pages)
     reply = admin().get("/suggestions?limit=20")
     for at in 0..reply.int_at("suggestions.size") {
       from = reply.text_at("suggestions.{at}.from")
@@ -228,7 +229,7 @@ test "an editor can add every suggested link, and visitors can then see it" (ske
 // Puts a drawn site on the server, with marks and declined links, and returns it.
 fn upload_edited_site(edit rng: random.Rng) -> List<Page> {
   var pages = model.draw_site(edit rng)
-  upload_pages(pages)
+  upload_pages_and_counts(pages)
   set_drawn_marks(edit rng, edit pages)
   model.draw_declined(edit rng, edit pages)
   decline(pages.flat_map(page => page.declined.map(to => (page.path[..], to[..]))))

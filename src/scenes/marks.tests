@@ -3,7 +3,7 @@ import sql
 import tasks
 import server/scenarios { set_peer }
 import server/test_db
-import ./requests { listed_marks, mark, put_arrivals, remove_page, try_mark, upload }
+import ./requests { listed_marks, mark, mark_final, put_arrivals, remove_page, try_mark, upload }
 import ./setup { add_account, with_rows, with_server }
 import ./sites { upload_loop }
 
@@ -32,7 +32,7 @@ test "a request replaces both marks of each path that it lists, for every editor
 test "a request with an unknown or a repeated path changes no mark" {
   with_server(() => {
     upload_loop()
-    mark(`{"path":"/y","is_final":true}`)
+    mark_final("/y")
     for (bad, status) in [
       (`{"path":"/typo","is_hidden":true}`, 404),
       (`{"path":"/typo","is_final":true}`, 404),
@@ -55,7 +55,7 @@ test "a mark outlasts an upload and a removal, and can be cleared without its pa
     mark(`{"path":"/y","is_hidden":true}`)
     before = listed_marks()
     upload(`{"path":"/y","is_published":false}`)
-    expect put_arrivals("").status() == 204
+    put_arrivals("")
     remove_page("/y")
     expect try_mark(`{"path":"/y","is_final":true}`).status() == 404 and listed_marks() == before
     mark(`{"path":"/y"}`)
@@ -77,7 +77,7 @@ test "when two editors want the last mark, only one gets it" {
     expect statuses.sorted() == [204, 409]
 
     // What counts is how many a request would leave.
-    mark(`{"path":"/1","is_final":true}`)
+    mark_final("/1")
     mark(`{"path":"/late","is_final":true}, {"path":"/2"}`)
     expect test_db.rows("select count(*) from mark") == [["20000"]]
   })

@@ -2,8 +2,8 @@
 import server/scenarios
 import ../page { Page }
 import ./requests {
-  decline, links_json, listed_declined, listed_marks, listed_paths, mark, page_json, put_arrivals,
-  remove_page, suggested, try_mark, upload, upload_pages,
+  decline, expect_dead_ends, links_json, listed_declined, listed_marks, listed_paths, mark,
+  page_json, put_arrivals, remove_page, suggested, try_mark, upload, upload_pages_and_counts,
 }
 import ./setup { add_account, admin, with_server }
 import ./sites { upload_example, upload_loop, upload_thank_you_page }
@@ -32,7 +32,7 @@ test "a page shows its shortest routes and its broken links" {
 test "a page is shown as it was uploaded, with defaults for what was left out" {
   with_server(() => {
     // The count comes first, and is kept until its page is there.
-    expect put_arrivals(`{"path":"/a","visitors":1000000000}`).status() == 204
+    put_arrivals(`{"path":"/a","visitors":1000000000}`)
     upload("""
       \{"path":"/a","title":"A","campaign":"spring","has_signup_form":true,"link_limit":7},
       \{"path":"/plain"}
@@ -64,7 +64,7 @@ test "a route doesn't run through a page that has been unpublished" {
 
 test "unless it's asked for more, a report buries pages past three clicks, and suggests five links" {
   with_server(() => {
-    upload_pages(List.filled_by(5, at => Page {
+    upload_pages_and_counts(List.filled_by(5, at => Page {
       path: "/{at}",
       arrivals: if at == 0 { 1 } else { 0 },
       links: ["/{at + 1}"],
@@ -91,8 +91,7 @@ test "buried pages are listed worst first, without drafts" {
 test "a page that has no arrivals any more isn't an entrance" {
   with_server(() => {
     upload_example()
-    expect put_arrivals(`{"path":"/","visitors":900}, {"path":"/spring","visitors":0}`).status()
-      == 204
+    put_arrivals(`{"path":"/","visitors":900}, {"path":"/spring","visitors":0}`)
     expect listed_paths(admin().get("/buried"))
       == ["/guide", "/spring", "/spring/offer", "/story", "/tips"]
     expect admin().get("/pages").int_at("pages.size") == 11
@@ -106,7 +105,7 @@ test "a thank-you page isn't listed as buried or as a dead end, but is still a p
     upload_thank_you_page()
     buried = admin().get("/buried")
     expect listed_paths(buried) == ["/guide"] and buried.int_at("left_out") == 1
-    expect admin().get("/dead-ends").body == `{"clusters":[],"left_out":1}`
+    expect_dead_ends("", left_out: 1)
 
     thanks = `{"path":"/thanks","title":"","campaign":null,"is_published":true,"is_hidden":true,`
       + `"is_final":true,"arrivals":0,"clicks_from_entrance":null,"clicks_to_signup":null}`

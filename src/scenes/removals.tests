@@ -5,7 +5,9 @@ import tasks
 import server/scenarios { Reply, kill, set_peer, start }
 import server/test_db
 import ../page { Page }
-import ./requests { listed_paths, put_arrivals, remove_page, try_upload, unreachable, upload }
+import ./requests {
+  listed_paths, put_arrivals, remove_page, try_put_arrivals, try_upload, unreachable, upload,
+}
 import ./setup {
   add_account, admin, saved_rows, send_after, with_older_rows, with_rows, with_server,
 }
@@ -51,7 +53,7 @@ test "a removal is refused once it would strand more pages or fewer" {
     match each(0..3) {
       0 => upload(`{"path":"/blog/2","links":["/tips"]}`)
       1 => upload(`{"path":"/guide","links":["/tips","/story"]}`)
-      else => expect put_arrivals(`{"path":"/","visitors":1}`).status() == 204
+      else => put_arrivals(`{"path":"/","visitors":1}`)
     }
 
     refused = admin().post("/removals", preview)
@@ -72,7 +74,7 @@ test "a removal is refused once it would cut other pages off from a signup form"
 test "paths and campaigns that are spelled almost alike are kept apart" {
   with_server(() => {
     upload(`{"path":"/a","campaign":"old"}, {"path":"/A","campaign":"Old"}, {"path":"/a/"}`)
-    expect put_arrivals(`{"path":"/a","visitors":1}`).status() == 204
+    put_arrivals(`{"path":"/a","visitors":1}`)
     expect unreachable() == ["/A", "/a/"]
 
     preview = admin().get("/removal-preview?campaign=old").body
@@ -145,7 +147,7 @@ type RivalUpload = pages | counts
 fn RivalUpload.send(self) -> Reply {
   match self {
     :pages => try_upload(`{"path":"/1"}`)
-    :counts => put_arrivals(`{"path":"/0","visitors":1}`)
+    :counts => try_put_arrivals(`{"path":"/0","visitors":1}`)
   }
 }
 

@@ -25,7 +25,12 @@ pub fn try_upload(pages: Str) -> Reply { admin().post("/pages", "\{\"pages\":[{p
 
 pub fn upload(pages: Str) { expect try_upload(pages).status() == 204 }
 
-pub fn put_arrivals(counts: Str) -> Reply { admin().put("/arrivals", "\{\"arrivals\":[{counts}]}") }
+// `counts` is JSON objects with commas between them.
+pub fn try_put_arrivals(counts: Str) -> Reply {
+  admin().put("/arrivals", "\{\"arrivals\":[{counts}]}")
+}
+
+pub fn put_arrivals(counts: Str) { expect try_put_arrivals(counts).status() == 204 }
 
 pub fn page_json(page: Page) -> Text {
   json.object()
@@ -39,15 +44,16 @@ pub fn page_json(page: Page) -> Text {
     .finish()
 }
 
-pub fn upload_counts(pages: [Page]) {
+// Any page that isn't among these is left with no arrivals.
+pub fn replace_counts(pages: [Page]) {
   counts =
     pages.map(page => json.object().put("path", page.path).put("visitors", page.arrivals).finish())
-  expect put_arrivals(counts.join(",")).status() == 204
+  put_arrivals(counts.join(","))
 }
 
-pub fn upload_pages(pages: [Page]) {
+pub fn upload_pages_and_counts(pages: [Page]) {
   upload(pages.map(page_json).join(","))
-  upload_counts(pages)
+  replace_counts(pages)
 }
 
 // ## Reports
@@ -56,6 +62,7 @@ pub fn listed_paths(reply: Reply) -> List<Text> {
   List.filled_by(reply.int_at("pages.size"), at => reply.text_at("pages.{at}.path"))
 }
 
+// The published pages that have no route from an entrance, unless they're hidden.
 pub fn unreachable() -> List<Text> { listed_paths(admin().get("/buried?deeper_than=20000")) }
 
 // `clusters` is JSON objects with commas between them.
@@ -68,23 +75,26 @@ pub const no_suggestions: Str = `{"suggestions":[],"is_exhaustive":true}`
 // Each is "FROM TO GOAL".
 pub fn suggested(query: Str) -> List<Text> {
   reply = admin().get("/suggestions{query}")
-  List.filled_by(reply.int_at("suggestions.size"), at => {
-    ["from", "to", "goal"].map(field => reply.text_at("suggestions.{at}.{field}")).join(" ")
-  })
+  List.filled_by(reply.int_at("suggestions.size"), at => link_at(reply, at))
 }
 
 // Each is "FROM TO GOAL", and then the visitors connected, the pages connected and the clicks
 // saved.
 pub fn suggested_with_help(query: Str) -> List<Text> {
   reply = admin().get("/suggestions{query}")
-  var links = suggested(query)
-  for at in 0..links.size {
-    for field in ["visitors_connected", "pages_connected", "clicks_saved"] {
-      links[at].add(" {reply.int_at("suggestions.{at}.help.{field}")}")
-    }
-  }
+  List.filled_by(reply.int_at("suggestions.size"), at => {
+    "{link_at(reply, at)} {help_at(reply, at)}"
+  })
+}
 
-  links
+fn link_at(reply: Reply, at: Int) -> Text {
+  ["from", "to", "goal"].map(field => reply.text_at("suggestions.{at}.{field}")).join(" ")
+}
+
+fn help_at(reply: Reply, at: Int) -> Text {
+  ["visitors_connected", "pages_connected", "clicks_saved"]
+    .map(field => "{reply.int_at("suggestions.{at}.help.{field}")}")
+    .join(" ")
 }
 
 // ## Removals

@@ -1,7 +1,7 @@
 // The example sites that several files of scenes share.
 import sql
 import ../page { Page }
-import ./requests { mark, put_arrivals, upload, upload_pages }
+import ./requests { mark, put_arrivals, upload, upload_pages_and_counts }
 
 // Visitors arrive at / and /spring. Only the spring campaign leads to /guide and /tips, and /tips
 // only gets to the signup form by way of it. Nothing links to /story.
@@ -20,24 +20,25 @@ pub fn upload_example() {
     \{"path":"/story","topics":["product"],"links":["/"]}
     """)
 
-  expect put_arrivals(`{"path":"/","visitors":900}, {"path":"/spring","visitors":4}`).status()
-    == 204
+  put_arrivals(`{"path":"/","visitors":900}, {"path":"/spring","visitors":4}`)
 }
 
+// Visitors can get to /prize by way of /0 or of /1.
 pub fn upload_two_ways_in() {
   upload(`{"path":"/","links":["/0","/1"]}, {"path":"/prize"}`)
   upload(`{"path":"/0","links":["/prize"]}, {"path":"/1","links":["/prize"]}`)
-  expect put_arrivals(`{"path":"/","visitors":1}`).status() == 204
+  put_arrivals(`{"path":"/","visitors":1}`)
 }
 
+// These pages leave room for just one more.
 pub const nearly_full: Sql = """
   insert into page (path, title, is_published, has_signup_form, link_limit, topics, links)
   select '/' || n, '', true, false, 0, '\{}', '\{}' from generate_series(1, 19999) n
   """
 
-// Gives every page the topic crm, and / 900 arrivals.
+// Gives every page the topic crm, and / 900 arrivals. Their counts replace all of the earlier ones.
 pub fn upload_crm(pages: [Page]) {
-  upload_pages(pages.map(page => Page {
+  upload_pages_and_counts(pages.map(page => Page {
     ..page,
     topics: ["crm"],
     arrivals: if page.path == "/" { 900 } else { page.arrivals },

@@ -3,8 +3,8 @@ import server/scenarios
 import ../page { Page }
 import ../site { Goal }
 import ./requests {
-  decline, links_json, listed_declined, mark, put_arrivals, remove_page, suggested,
-  suggested_with_help, upload, upload_pages,
+  decline, links_json, listed_declined, mark, mark_final, no_suggestions, put_arrivals, remove_page,
+  suggested, suggested_with_help, upload, upload_pages_and_counts,
 }
 import ./setup { admin, with_server }
 import ./sites { upload_crm, upload_example, upload_thank_you_page }
@@ -15,7 +15,7 @@ with scenarios
 
 test "suggestions connect pages first, and then shorten routes" {
   with_server(() => {
-    expect admin().get("/suggestions").body == `{"suggestions":[],"is_exhaustive":true}`
+    expect admin().get("/suggestions").body == no_suggestions
     upload_example()
     expect suggested("")
       == ["/blog /guide to_signup", "/ /story from_entrance", "/story /pricing to_signup"]
@@ -29,7 +29,7 @@ test "suggestions connect pages first, and then shorten routes" {
 test "suggestions go by a page's latest limit and topics" {
   with_server(() => {
     upload(`{"path":"/","topics":["seo"]}, {"path":"/lost","topics":["seo"]}`)
-    expect put_arrivals(`{"path":"/","visitors":1}`).status() == 204
+    put_arrivals(`{"path":"/","visitors":1}`)
     expect suggested("") == ["/ /lost from_entrance"]
     upload(each(`{"path":"/","topics":["seo"],"link_limit":0}`, `{"path":"/","topics":["ads"]}`))
     expect suggested("").is_empty()
@@ -40,7 +40,7 @@ test "suggestions go by a page's latest limit and topics" {
 
 // Visitors arrive at /, and /webinar is a dead end. Nothing leads to /old.
 fn upload_forgotten_campaign() {
-  upload_pages([
+  upload_pages_and_counts([
     Page { path: "/", topics: ["crm"], arrivals: 900, links: ["/signup", "/webinar"] },
     Page { path: "/signup", topics: ["crm"], has_signup_form: true },
     Page { path: "/webinar", topics: ["crm"] },
@@ -72,7 +72,7 @@ test "a page counts once a suggestion above has connected it" {
 test "a forgotten campaign counts if visitors still arrive on it" {
   with_server(() => {
     upload_forgotten_campaign()
-    expect put_arrivals(`{"path":"/","visitors":900}, {"path":"/old","visitors":4}`).status() == 204
+    put_arrivals(`{"path":"/","visitors":900}, {"path":"/old","visitors":4}`)
     expect suggested_with_help("?goal=to_signup") == [
       "/old/2 /signup to_signup 4 2 0",
       "/webinar /signup to_signup 0 1 0",
@@ -84,16 +84,16 @@ test "a forgotten campaign counts if visitors still arrive on it" {
 test "a site with no entrances gets no suggestions" {
   with_server(() => {
     upload_forgotten_campaign()
-    expect put_arrivals("").status() == 204
+    put_arrivals("")
     for query in ["", "?goal=from_entrance", "?goal=to_signup"] {
-      expect admin().get("/suggestions{query}").body == `{"suggestions":[],"is_exhaustive":true}`
+      expect admin().get("/suggestions{query}").body == no_suggestions
     }
   })
 }
 
 test "a link may lead to a form that nobody can reach yet, and the pages past it then count" {
   with_server(() => {
-    upload_pages([
+    upload_pages_and_counts([
       Page { path: "/", topics: ["crm"], arrivals: 900 },
       Page { path: "/form", topics: ["crm"], has_signup_form: true, links: ["/help"] },
       Page { path: "/help", topics: ["crm"] },
@@ -106,7 +106,7 @@ test "a link may lead to a form that nobody can reach yet, and the pages past it
 
 test "a page that only the link itself lets visitors reach doesn't count toward it" {
   with_server(() => {
-    upload_pages([
+    upload_pages_and_counts([
       Page { path: "/", topics: ["crm"], arrivals: 900 },
       Page { path: "/form", topics: ["crm"], has_signup_form: true, links: ["/help"] },
       Page { path: "/help", links: ["/"] },
@@ -150,7 +150,7 @@ test "a route to a form passes through a final page, whose arrivals add nothing 
     ])
 
     expect suggested_with_help("?goal=to_signup")[0] == "/b /signup to_signup 907 3 0"
-    mark(`{"path":"/f","is_final":true}`)
+    mark_final("/f")
     expect suggested_with_help("?goal=to_signup")
       == ["/b /signup to_signup 900 2 0", "/ /signup to_signup 0 0 1802"]
   })
@@ -191,7 +191,7 @@ test "the best link that's allowed takes a declined one's place, until none is l
     decline([("/", "/guide")])
     expect suggested_with_help("") == ["/blog /guide from_entrance 0 1 0"]
     decline([("/blog", "/guide")])
-    expect admin().get("/suggestions").body == `{"suggestions":[],"is_exhaustive":true}`
+    expect admin().get("/suggestions").body == no_suggestions
 
     expect admin().delete("/declined-links?from=/&to=/guide").status() == 204
     expect suggested_with_help("") == ["/ /guide from_entrance 0 1 0"]

@@ -3,7 +3,7 @@ import sql
 import tasks
 import server/scenarios { anonymous }
 import server/test_db
-import ./requests { put_arrivals, try_upload, upload }
+import ./requests { put_arrivals, try_put_arrivals, try_upload, upload }
 import ./setup { admin, with_rows, with_server }
 import ./sites { nearly_full }
 
@@ -94,17 +94,19 @@ test "all of a page's text counts toward the site's size" {
 
 test "counts of arrivals replace the earlier ones, unless one is bad" {
   with_server(() => {
-    expect put_arrivals(`{"path":"/","visitors":5}, {"path":"/a","visitors":1}`).status() == 204
-    expect put_arrivals(`{"path":"/a","visitors":7}`).status() == 204
-    expect put_arrivals(`{"path":"/b","visitors":-1}`).status() == 400
-    expect put_arrivals(`{"path":"/b","visitors":1}, {"path":"/b","visitors":2}`).status() == 400
+    put_arrivals(`{"path":"/","visitors":5}, {"path":"/a","visitors":1}`)
+    put_arrivals(`{"path":"/a","visitors":7}`)
+    expect try_put_arrivals(`{"path":"/b","visitors":-1}`).status() == 400
+    expect try_put_arrivals(`{"path":"/b","visitors":1}, {"path":"/b","visitors":2}`).status()
+      == 400
     expect test_db.rows("select path, visitors from arrival") == [["/a", "7"]]
   })
 }
 
 test "counts that are uploaded at once aren't mixed" {
   with_server(() => {
-    statuses = tasks.map_index(4, i => put_arrivals("\{\"path\":\"/{i}\",\"visitors\":1}").status())
+    statuses =
+      tasks.map_index(4, i => try_put_arrivals("\{\"path\":\"/{i}\",\"visitors\":1}").status())
     expect statuses.all(status => status == 204)
     expect test_db.rows("select path from arrival").size == 1
   })
