@@ -2,8 +2,8 @@
 import server/access_test { Customer }
 import server/scenarios { anonymous }
 import ./requests { links_json }
+import ./routes { prepare_for_routes, routes }
 import ./setup { add_account, admin, with_server, with_token }
-import ./sites { upload_example }
 
 with scenarios
 
@@ -37,21 +37,9 @@ test "each route refuses strangers, and roles that are too low" {
 
 test "a stranger can't read or change the site" {
   with_server(() => {
-    upload_example()
-    preview = admin().get("/removal-preview?path=/").body
+    preview = prepare_for_routes()
     for stranger in [anonymous(), with_token("eve", "a token that was never issued")] {
-      for route in [
-        "/pages", "/page?path=/", "/buried", "/dead-ends", "/suggestions",
-        "/removal-preview?path=/", "/marks", "/declined-links",
-      ] {
-        expect stranger.get(route).status() == 401
-      }
-
-      expect stranger.post("/removals", preview).status() == 401
-      expect stranger.post("/marks", `{"marks":[]}`).status() == 401
-      expect stranger.post("/declined-links", `{"links":[]}`).status() == 401
-      expect stranger.delete("/declined-links?from=/&to=/blog").status() == 401
-      expect stranger.put("/arrivals", `{"arrivals":[]}`).status() == 401
+      for route in routes { expect route.send(stranger, preview).status() == 401 }
     }
   })
 }

@@ -1,10 +1,10 @@
 // A token that has been ended changes nothing more, even by a request that had already begun.
 import tasks
-import server/scenarios { Reply, TestClient, set_peer, wait }
+import server/scenarios { Reply, set_peer, wait }
 import server/test_db
-import ./requests { decline, links_json, mark, open_accounts, take_back, try_upload }
+import ./requests { open_accounts, try_upload }
+import ./routes { prepare_for_routes, routes }
 import ./setup { add_account, admin, saved_rows, send_after, with_server, with_token }
-import ./sites { upload_two_ways_in }
 
 with scenarios
 
@@ -18,32 +18,6 @@ fn Ending.send(self) -> Reply {
   match self {
     :replaced => admin().post("/accounts/2/token", "")
     :shut => admin().delete("/accounts/2/token")
-  }
-}
-
-// There's one for each route that writes.
-type Write =
-  | add_account
-  | replace_token
-  | end_token
-  | upload_pages
-  | upload_counts
-  | remove
-  | mark
-  | decline
-  | take_back
-
-fn Write.send(self, client: TestClient, preview: Str) -> Reply {
-  match self {
-    :add_account => client.post("/accounts", `{"name":"eve","role":"admin"}`)
-    :replace_token => client.post("/accounts/2/token", "")
-    :end_token => client.delete("/accounts/1/token")
-    :upload_pages => client.post("/pages", `{"pages":[{"path":"/1"}]}`)
-    :upload_counts => client.put("/arrivals", `{"arrivals":[]}`)
-    :remove => client.post("/removals", preview)
-    :mark => client.post("/marks", `{"marks":[{"path":"/0","is_hidden":true}]}`)
-    :decline => client.post("/declined-links", links_json([("/0", "/1")]))
-    :take_back => client.delete("/declined-links?from=/1&to=/0")
   }
 }
 
@@ -65,30 +39,25 @@ test "a token that's ended while its request is still arriving can't add an acco
 // after and between each of the write's statements, and while it waits for another upload's lock.
 test "once a token has been ended, no write that it began changes anything" {
   set_time_limit(120s)
-  (ending, write) = (each(Ending.all), each(Write.all))
+  (ending, write) = (each(Ending.all), each(routes.filter(route => route.method != "GET")))
   with_server(() => {
     var holder = add_account("stolen", "admin"), outcomes = List<Bool>()
     for step in 0..=20 {
-      upload_two_ways_in()
-      mark(`{"path":"/0"}`)
-      take_back("/0", "/1")
-      decline([("/1", "/0")])
-      expect admin().post("/accounts/1/token", "").status() == 201
-      preview = holder.get("/removal-preview?path=/0").body
-      before = saved_rows()
+      preview = prepare_for_routes()
+      before = saved_rows(except_token_of: 2)
       set_peer("sql", :slow(100ms))
       (_, (status, _), (ended, when_ended)) = tasks.all(
         () => send_after(300ms, () => try_upload(`{"path":"/prize"}`)),
         () => send_after(400ms, () => write.send(holder, preview)),
         () => {
           wait(75ms * step)
-          (ending.send(), saved_rows())
+          (ending.send(), saved_rows(except_token_of: 2))
         },
       )
 
       set_peer("sql", :ok)
       was_made = status is 201 | 204
-      expect ended.status() == ending.status and saved_rows() == when_ended
+      expect ended.status() == ending.status and saved_rows(except_token_of: 2) == when_ended
       expect was_made or status == 401 and when_ended == before
       outcomes.push_unique(was_made)
 

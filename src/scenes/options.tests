@@ -1,7 +1,7 @@
 // A route refuses a query option that it doesn't take.
 import server/scenarios { Reply, anonymous, served_routes }
 import ../page { Page }
-import ./requests { links_json }
+import ./routes { prepare_for_routes, routes }
 import ./setup { add_account, admin, saved_rows, with_server }
 import ./sites { upload_crm }
 
@@ -70,55 +70,28 @@ test "a write with an option that it doesn't take changes nothing" {
   })
 }
 
-// Each is a request that works, and the options that its route takes.
-fn every_route(preview: Str) -> List<(Str, Str, Text, List<Str>)> {
-  [
-    ("GET", "/accounts", "", []),
-    ("GET", "/pages", "", []),
-    ("GET", "/page?path=/", "", ["path"]),
-    ("GET", "/buried", "", ["deeper_than"]),
-    ("GET", "/dead-ends", "", []),
-    ("GET", "/suggestions", "", ["limit", "goal", "without_campaign", "without_path"]),
-    ("GET", "/removal-preview?path=/x", "", ["campaign", "path"]),
-    ("GET", "/marks", "", []),
-    ("GET", "/declined-links", "", []),
-    ("POST", "/accounts", `{"name":"eve","role":"admin"}`, []),
-    ("POST", "/accounts/1/token", "", []),
-    ("DELETE", "/accounts/1/token", "", []),
-    ("POST", "/pages", `{"pages":[{"path":"/y"}]}`, []),
-    ("PUT", "/arrivals", `{"arrivals":[]}`, []),
-    ("POST", "/marks", `{"marks":[{"path":"/","is_final":true}]}`, []),
-    ("POST", "/declined-links", links_json([("/", "/x")]), []),
-    ("DELETE", "/declined-links?from=/&to=/x", "", ["from", "to"]),
-    ("POST", "/removals", preview, []),
-  ]
-}
-
 test "each route refuses every other route's options, once it has let the caller in" {
   set_time_limit(120s)
   value = each("", "=", "=1")
   with_server(() => {
-    upload_spring_and_x()
+    // One of the requests ends account 2's token, so the editor has account 3.
+    _ = add_account("bo", "editor")
     ann = add_account("ann", "editor")
-    routes = every_route(ann.get("/removal-preview?path=/x").body)
-    names = Set.of(routes.flat_map(route => route.3) + ["id", "pages", "é"])
-    for (method, target, body, taken) in routes {
-      joined = "{target}{if target.has('?') { "&" } else { "?" }}"
+    names = Set.of(routes.flat_map(route => route.options) + ["id", "pages", "é"])
+    for route in routes {
+      preview = prepare_for_routes()
       before = saved_rows()
       for name in names {
-        if taken.has(name) { continue }
-        refused = admin().call(method, "{joined}{name.percent_encode()}{value}", body)
+        if route.options.has(name) { continue }
+        refused = route.with_option("{name.percent_encode()}{value}").send(admin(), preview)
         expect_unknown_option(refused, name)
       }
 
-      is_for_editors = not target.starts_with("/accounts")
-        and (method, target) != ("POST", "/pages")
-        and target != "/arrivals"
-      expect ann.call(method, "{joined}x{value}", body).status()
-        == if is_for_editors { 400 } else { 403 }
-      expect anonymous().call(method, "{joined}x{value}", body).status() == 401
+      mistaken = route.with_option("x{value}")
+      expect mistaken.send(ann, preview).status() == if route.role is :editor { 400 } else { 403 }
+      expect mistaken.send(anonymous(), preview).status() == 401
       expect saved_rows() == before
-      expect admin().call(method, joined, body).status() is 200 | 201 | 204
+      expect route.with_option("").send(admin(), preview).status() is 200 | 201 | 204
     }
   })
 }
@@ -126,9 +99,9 @@ test "each route refuses every other route's options, once it has let the caller
 // This finds each route by itself, including any that are added later.
 test "every route but the health check names an option that it doesn't take" {
   with_server(() => {
-    routes = served_routes().filter(((_, pattern)) => pattern != "/healthz")
-    expect routes.size == every_route("").size
-    for (method, pattern) in routes {
+    served = served_routes().filter(((_, pattern)) => pattern != "/healthz")
+    expect served.size == routes.size
+    for (method, pattern) in served {
       expect_unknown_option(
         admin().call(method, "{pattern.replace(":id", "1")}?typo=1", ""),
         "typo",

@@ -25,12 +25,13 @@ pub fn with_older_rows(step_count: Size, inserts: [Sql], scene: fn()) {
   test_db.run(main.main, steps, settings: ["ADMIN_TOKEN={admin_token}"], inserts: inserts, scene)
 }
 
-pub fn saved_rows() -> List<List<Text?>> {
+// Every row that a request can change, apart from the token of the account with that id.
+pub fn saved_rows(except_token_of: Int = 0) -> List<List<Text?>> {
   test_db.rows("""
     select page::text from page union all select arrival::text from arrival
     union all select mark::text from mark union all select declined_link::text from declined_link
     union all select id::text from account
-    union all select account::text from account where id <> 2 order by 1
+    union all select account::text from account where id <> {except_token_of} order by 1
     """)
 }
 
