@@ -39,6 +39,17 @@ pub fn pages_of(sketches: [Sketch]) -> List<Page> {
   })
 }
 
+// Visitors arrive at the first page, and each page links to the next. They all share a topic, so
+// there are several shortcuts to measure. There's no form.
+pub fn chain(length: Size) -> List<Page> {
+  List.filled_by(length, at => Page {
+    path: "/{at}",
+    arrivals: if at == 0 { 1 } else { 0 },
+    topics: ["archive"],
+    links: ["/{at + 1}"],
+  })
+}
+
 // Sketches are mostly sparse. Drawn pages have a link or two that work, so a site of them has long
 // routes, loops, and pages with one way in.
 const drawn_size = 9

@@ -44,22 +44,13 @@ test "the best link agrees with the model, whatever the editors have said" (seed
   expect_best(pages, goal)
 }
 
-fn chain(length: Size) -> Site {
-  Site(List.filled_by(length, at => Page {
-    path: "/{at}",
-    arrivals: if at == 0 { 1 } else { 0 },
-    topics: ["archive"],
-    links: ["/{at + 1}"],
-  }))
-}
-
 test "the best link into a long archive goes to its middle" {
-  best = search(chain(10), :from_entrance, 1000).best else panic("a link would help")
+  best = search(Site(model.chain(10)), :from_entrance, 1000).best else panic("a link would help")
   expect best.link.from == 0 and best.link.to == 6 and best.help == Help { clicks_saved: 20 }
 }
 
 test "a search that runs out of work says so, and still has a link" {
-  choice = search(chain(10), :from_entrance, 0)
+  choice = search(Site(model.chain(10)), :from_entrance, 0)
   expect not choice.is_exhaustive and choice.best?.link.to == 9
 }
 

@@ -1,26 +1,17 @@
 import random
 import ./model
 
-// Every page of the archive can be reached, so it has several shortcuts to measure. There's no
-// form.
-fn archive() -> Site {
-  Site(List.filled_by(4, at => Page {
-    path: "/{at}",
-    arrivals: if at == 0 { 1 } else { 0 },
-    topics: ["archive"],
-    links: ["/{at + 1}"],
-  }))
-}
-
 test "a list isn't exhaustive if the search for one of its goals was cut short" {
-  expect plan(archive(), [:to_signup], 1, max_work: 0).is_exhaustive
-  expect not plan(archive(), [:from_entrance], 1, max_work: 0).is_exhaustive
-  expect not plan(archive(), Goal.all, 1, max_work: 0).is_exhaustive
-  expect plan(archive(), Goal.all, 1).is_exhaustive
+  site = Site(model.chain(4))
+  expect plan(site, [:to_signup], 1, max_work: 0).is_exhaustive
+  expect not plan(site, [:from_entrance], 1, max_work: 0).is_exhaustive
+  expect not plan(site, Goal.all, 1, max_work: 0).is_exhaustive
+  expect plan(site, Goal.all, 1).is_exhaustive
 }
 
 test "a list isn't exhaustive if only its first search was cut short" {
-  cut_short = plan(archive(), [:from_entrance], 5, max_work: 0)
+  site = Site(model.chain(4))
+  cut_short = plan(site, [:from_entrance], 5, max_work: 0)
   expect cut_short.links.size == 2 and not cut_short.is_exhaustive
 }
 

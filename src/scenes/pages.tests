@@ -1,5 +1,6 @@
 // The reports on pages: one page's details, and those that are buried.
 import server/scenarios
+import ../model
 import ../page { Page }
 import ./requests {
   decline, expect_dead_ends, links_json, listed_declined, listed_marks, listed_paths, mark,
@@ -64,12 +65,7 @@ test "a route doesn't run through a page that has been unpublished" {
 
 test "unless it's asked for more, a report buries pages past three clicks, and suggests five links" {
   with_server(() => {
-    upload_pages_and_counts(List.filled_by(5, at => Page {
-      path: "/{at}",
-      arrivals: if at == 0 { 1 } else { 0 },
-      links: ["/{at + 1}"],
-    }))
-
+    upload_pages_and_counts(model.chain(5))
     expect listed_paths(admin().get("/buried")) == ["/4"]
 
     upload(List.filled_by(8, at => page_json(Page { path: "/{at}", topics: ["seo"] })).join(","))
