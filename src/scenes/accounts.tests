@@ -1,5 +1,6 @@
 // How an admin adds and lists accounts, and hands out and ends their tokens.
-import server/scenarios { anonymous }
+import json
+import server/scenarios { anonymous, kill, run_command, start }
 import ./requests { open_accounts }
 import ./setup { add_account, admin, with_server, with_token }
 
@@ -14,6 +15,15 @@ test "only an admin manages accounts, and a new token ends the last one" {
     expect tool.post("/pages", `{"pages":[]}`).status() == 204
     expect admin().post("/accounts/2/token", "").status() == 201
     expect tool.post("/pages", `{"pages":[]}`).status() == 401
+  })
+}
+
+test "an account's name has 1 to 100 characters" {
+  with_server(() => {
+    for (length, status) in [(100, 201), (101, 400), (0, 400)] {
+      body = json.object().text("name", "é".repeat(length)).text("role", "editor").finish()
+      expect admin().post("/accounts", body).status() == status
+    }
   })
 }
 
@@ -84,5 +94,27 @@ test "ending a token under a key that was used before still ends it" {
       expect admin().post("/accounts/1/token", "").status() == 201
       expect keyed.delete("/accounts/1/token").status() == 204 and open_accounts().is_empty()
     }
+  })
+}
+
+test "asking for a token under a key that was used before gives a new one, and ends the last" {
+  with_server(() => {
+    _ = add_account("ann", "editor")
+    keyed = admin().with_header("idempotency-key", "k")
+    replies = List.filled_by(2, _ => keyed.post("/accounts/2/token", ""))
+    expect replies.map(reply => reply.status()) == [201, 201]
+    expect with_token("first", replies[0].text_at("token")).get("/pages").status() == 401
+    expect with_token("second", replies[1].text_at("token")).get("/pages").status() == 200
+  })
+}
+
+test "the server starts only if ADMIN_TOKEN has at least 16 bytes" {
+  with_server(() => {
+    kill()
+    refused = run_command("ADMIN_TOKEN={"x".repeat(15)}")
+    expect refused.exit_code == 2 and refused.stderr.contains("ADMIN_TOKEN")
+
+    start(["ADMIN_TOKEN={"x".repeat(16)}"])
+    expect with_token("admin", "x".repeat(16)).get("/pages").status() == 200
   })
 }

@@ -7,7 +7,7 @@ import ./requests {
   decline, links_json, listed_declined, put_arrivals, remove_page, take_back, try_decline, upload,
 }
 import ./setup { add_account, with_rows, with_server }
-import ./sites { upload_loop }
+import ./sites { upload_loop, upload_two_pages }
 
 with scenarios
 
@@ -42,6 +42,14 @@ test "a request with an unknown path, or a link from a page to itself, declines 
     expect try_decline([("/", "/y"), ("/x", "/typo")]).status() == 404
     expect try_decline([("/", "/y"), ("/typo", "/x")]).status() == 404
     expect listed_declined() == `{"links":[]}`
+  })
+}
+
+test "a link from a path to itself is refused as that, even if the path has no page" {
+  with_server(() => {
+    upload_two_pages()
+    refused = try_decline([("/typo", "/typo")])
+    expect refused.status() == 400 and refused.text_at("code") == "link_to_itself"
   })
 }
 

@@ -5,7 +5,7 @@ import server/scenarios { set_peer }
 import server/test_db
 import ./requests { listed_marks, mark, mark_final, put_arrivals, remove_page, try_mark, upload }
 import ./setup { add_account, with_rows, with_server }
-import ./sites { upload_loop }
+import ./sites { upload_loop, upload_two_pages }
 
 with scenarios
 
@@ -80,6 +80,19 @@ test "when two editors want the last mark, only one gets it" {
     mark_final("/1")
     mark(`{"path":"/late","is_final":true}, {"path":"/2"}`)
     expect test_db.rows("select count(*) from mark") == [["20000"]]
+  })
+}
+
+test "a repeated path is refused before an unknown one, and that before one mark too many" {
+  with_rows([nearly_all_marks], () => {
+    upload_two_pages()
+    mark_final("/")
+    (known, unknown) = (`{"path":"/a","is_final":true}`, `{"path":"/typo","is_final":true}`)
+    repeated = try_mark("{unknown},{unknown}")
+    expect repeated.status() == 400 and repeated.text_at("code") == "repeated_path"
+    expect try_mark("{known},{unknown}").status() == 404
+    too_many = try_mark(known)
+    expect too_many.status() == 409 and too_many.text_at("code") == "too_many_marks"
   })
 }
 

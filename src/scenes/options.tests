@@ -3,7 +3,7 @@ import server/scenarios { Reply, anonymous, served_routes }
 import ../page { Page }
 import ./routes { prepare_for_routes, routes }
 import ./setup { add_account, admin, saved_rows, with_server }
-import ./sites { upload_crm }
+import ./sites { upload_crm, upload_two_pages }
 
 with scenarios
 
@@ -44,6 +44,14 @@ test "a misspelled option is refused by name, even a blank one" {
     for target in ["/pages?", "/suggestions?limit=1&", "/suggestions?%6Cimit=1", "/healthz?x=1"] {
       expect admin().get(target).status() == 200
     }
+  })
+}
+
+test "the first unknown option is named, ahead of a bad value or a bad body" {
+  with_server(() => {
+    upload_two_pages()
+    expect_unknown_option(admin().get("/suggestions?limit=99&zeta=1&alpha=2"), "zeta")
+    expect_unknown_option(admin().post("/pages?x=1", `{"pages":[{"path":"pricing"}]}`), "x")
   })
 }
 

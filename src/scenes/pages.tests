@@ -30,6 +30,21 @@ test "a page shows its shortest routes and its broken links" {
   })
 }
 
+fn upload_broken_links() {
+  upload_pages_and_counts([
+    Page { path: "/", arrivals: 900, links: ["/gone", "/a", "/draft", "/gone"] },
+    Page { path: "/a" },
+    Page { path: "/draft", is_published: false },
+  ])
+}
+
+test "broken links are listed as they were uploaded, with their repeats" {
+  with_server(() => {
+    upload_broken_links()
+    expect admin().get("/page?path=/").json_at("broken_links") == `["/gone","/draft","/gone"]`
+  })
+}
+
 test "a page is shown as it was uploaded, with defaults for what was left out" {
   with_server(() => {
     // The count comes first, and is kept until its page is there.
@@ -81,6 +96,19 @@ test "buried pages are listed worst first, without drafts" {
     expect listed_paths(admin().get("/buried?deeper_than=1"))
       == ["/story", "/tips", "/blog/2", "/guide", "/signup"]
     expect admin().get("/buried?deeper_than=-1").status() == 400
+  })
+}
+
+test "deeper_than can be 0 to 20,000, and a page at just that depth isn't buried" {
+  with_server(() => {
+    upload_broken_links()
+    expect listed_paths(admin().get("/buried?deeper_than=0")) == ["/a"]
+    for depth in [1, 20_000] {
+      expect listed_paths(admin().get("/buried?deeper_than={depth}")).is_empty()
+    }
+
+    refused = admin().get("/buried?deeper_than=20001")
+    expect refused.status() == 400 and refused.text_at("field") == "deeper_than"
   })
 }
 

@@ -3,6 +3,11 @@ import sql
 import ../page { Page }
 import ./requests { mark, put_arrivals, upload, upload_pages_and_counts }
 
+// Visitors arrive at /, and nothing leads to /a.
+pub fn upload_two_pages() {
+  upload_pages_and_counts([Page { path: "/", arrivals: 900 }, Page { path: "/a" }])
+}
+
 // Visitors arrive at / and /spring. Only the spring campaign leads to /guide and /tips, and /tips
 // only gets to the signup form by way of it. Nothing links to /story.
 pub fn upload_example() {

@@ -1,11 +1,12 @@
 // Uploading pages and counts of arrivals.
+import json
 import sql
 import tasks
 import server/scenarios { anonymous }
 import server/test_db
 import ./requests { put_arrivals, try_put_arrivals, try_upload, upload }
 import ./setup { admin, with_rows, with_server }
-import ./sites { nearly_full }
+import ./sites { nearly_full, upload_two_pages }
 
 with scenarios
 
@@ -63,6 +64,34 @@ test "a batch with a bad page saves nothing" {
 
     expect anonymous().post("/pages", `{"pages":[{"path":"/ok"}]}`).status() == 401
     expect test_db.rows("select path from page").is_empty()
+  })
+}
+
+// A page whose one field has that value, which is JSON.
+fn page_with(field: Str, value: Str) -> Text {
+  if field == "path" { "\{\"path\":{value}}" } else { "\{\"path\":\"/a\",\"{field}\":{value}}" }
+}
+
+fn numbered(prefix: Str, count: Size) -> Text {
+  json.encode(List.filled_by(count, n => "{prefix}{n}"))
+}
+
+// An é is one character, and two bytes.
+test "each field of a page can reach its limit, and a refusal names the one that's past it" {
+  with_server(() => {
+    upload_two_pages()
+    for (field, at_limit, past_limit) in [
+      ("path", json.quote("/a" + "é".repeat(499)), json.quote("/" + "é".repeat(500))),
+      ("title", json.quote("é".repeat(300)), json.quote("é".repeat(301))),
+      ("campaign", json.quote("é".repeat(100)), json.quote("é".repeat(101))),
+      ("topics", numbered("topic ", 50), numbered("topic ", 51)),
+      ("links", numbered("/", 20_000), numbered("/", 20_001)),
+      ("link_limit", "20000", "20001"),
+    ] {
+      upload(page_with(field, at_limit))
+      refused = try_upload(page_with(field, past_limit))
+      expect refused.status() == 400 and refused.text_at("field") == "pages[0].{field}"
+    }
   })
 }
 
