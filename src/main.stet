@@ -15,6 +15,7 @@ import ./marks
 import ./options
 import ./removals
 import ./reports
+import ./turns
 import ./uploads
 
 // Only these functions write to the database. One that changes anything but accounts has to take
@@ -69,7 +70,7 @@ fn main() {
 
   // Up to four cores serve requests. They share what's created above, the database's connections
   // and the turns for reports.
-  with reports.Turns = reports.new_turns() {
+  with turns.Turns = turns.new_turns() {
     cores.each(config.core_count(port), _ => {
       with Db = opened {
         http.serve(

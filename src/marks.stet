@@ -10,7 +10,7 @@ import server/verbs { Verbs }
 import ./access { Editor }
 import ./options { NoOptions, Only }
 import ./page { PagePath }
-import ./reports
+import ./turns { in_turn }
 import ./uploads
 
 pub fn add_routes(edit router: http.Router<access.Bearer>) {
@@ -36,7 +36,7 @@ data Marks is Json { marks: MarkList }
 // A full list is tens of megabytes, so each of the two takes its turn as a report does.
 fn list_marks(editor: Editor, _: NoOptions) -> Marks {
   rows = access.marks_to_list(editor)
-  reports.in_turn(() => Marks { marks: db.all<Mark>("select * from {rows} order by path") })
+  in_turn(() => Marks { marks: db.all<Mark>("select * from {rows} order by path") })
 }
 
 // Replaces both marks of each path. A path that's left with neither has no row.
@@ -72,7 +72,7 @@ data DeclinedLinks is Json { links: LinkList }
 
 fn list_declined_links(editor: Editor, _: NoOptions) -> DeclinedLinks {
   rows = access.declined_links_to_list(editor)
-  reports.in_turn(() => DeclinedLinks {
+  in_turn(() => DeclinedLinks {
     links: db.all<Link>("select * from {rows} order by from_path, to_path"),
   })
 }

@@ -8,7 +8,7 @@ import ./access { Editor }
 import ./options { NoOptions, Only }
 import ./page { Page, PagePath }
 import ./preview { Preview }
-import ./reports
+import ./reading { from_site }
 import ./selection { Selection, has_paths, selected_paths }
 import ./site { Site }
 
@@ -26,11 +26,7 @@ fn show_preview(editor: Editor, request: Request, only: Only<Selection>) -> Prev
     fail error.bad_request("Give a campaign or a path.")
   }
 
-  reports.from_site(
-    editor,
-    request,
-    site => Preview.of(site, selected_paths(site.pages, selection)),
-  )
+  from_site(editor, request, site => Preview.of(site, selected_paths(site.pages, selection)))
 }
 
 // The editor sends back the preview that they saw, and the pages go only if it's still true.

@@ -1,8 +1,6 @@
 // The routes that tell editors how the site hangs together. Each reads the whole site as it is now.
 import error
 import json { Json }
-import semaphore
-import tasks
 import server/db
 import server/http { Request }
 import server/verbs { Verbs }
@@ -12,9 +10,11 @@ import ./options { NoOptions, Only }
 import ./page { Label, Page, PagePath }
 import ./preview
 import ./ranking { Help }
+import ./reading { from_site }
 import ./selection { Selection, selected_paths }
 import ./site { Goal, Site, is_route }
 import ./suggestions
+import ./turns { in_turn }
 
 pub fn add_routes(edit router: http.Router<access.Bearer>) {
   router.with(http.Options { cpu: 10s, memory: 1 << 30 }, group => {
@@ -23,30 +23,6 @@ pub fn add_routes(edit router: http.Router<access.Bearer>) {
     group.read("GET /buried", list_buried)
     group.read("GET /dead-ends", list_dead_ends)
     group.read("GET /suggestions", suggest_links)
-  })
-}
-
-// The largest site takes some 300 MB to report on, so only a few reports run at once.
-pub locked port Turns = semaphore.Semaphore
-
-pub fn new_turns() -> semaphore.Semaphore { semaphore.Semaphore.new(3) }
-
-pub fn in_turn<R: Copy + Owned>(work: fn() -> R fails error.Error) -> R {
-  semaphore.with_permit(Turns, () => work()) catch tasks.CancelReason(_) {
-    fail error.unavailable("Too many reports are waiting.")
-  }
-}
-
-// Reads the site, and works out an answer while other requests keep running.
-pub fn from_site<R: Copy + Owned>(
-  editor: Editor,
-  request: Request,
-  answer: pure fn(Site) -> R fails error.Error,
-) -> R {
-  in_turn(() => {
-    // Building the site inside `compute` would copy every page, since that can only borrow them.
-    site = Site(db.all(access.select_site(editor)))
-    request.compute(() => answer(site))
   })
 }
 
