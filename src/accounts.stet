@@ -7,13 +7,12 @@ import server/http { Created }
 import server/row
 import server/verbs { Verbs }
 import ./access { Admin, Role }
+import ./limits
 import ./options { NoOptions }
 
 pub fn add_routes(edit router: http.Router<access.Bearer>) {
   // Nothing limits how many accounts a thief can add, and the list has to show them all.
-  router.with(http.Options { cpu: 10s, memory: 1 << 30 }, group => {
-    group.query("GET /accounts", list_accounts)
-  })
+  router.with(limits.heavy, group => { group.query("GET /accounts", list_accounts) })
 
   router.change("POST /accounts", add_account)
 

@@ -8,6 +8,7 @@ import server/http
 import server/row
 import server/verbs { Verbs }
 import ./access { Editor }
+import ./limits
 import ./options { NoOptions, Only }
 import ./page { PagePath }
 import ./turns { in_turn }
@@ -15,7 +16,7 @@ import ./uploads
 
 pub fn add_routes(edit router: http.Router<access.Bearer>) {
   // A full list of the longest paths has to fit, even if JSON's escapes triple its size.
-  router.with(http.Options { max_body: 128 << 20, cpu: 10s, memory: 1 << 30 }, group => {
+  router.with(http.Options { ..limits.heavy, max_body: 128 << 20 }, group => {
     group.read("GET /marks", list_marks)
     group.change("POST /marks", set_marks)
     group.read("GET /declined-links", list_declined_links)

@@ -5,6 +5,7 @@ import server/db { Tx }
 import server/http { Request }
 import server/verbs { Verbs }
 import ./access { Editor }
+import ./limits
 import ./options { NoOptions, Only }
 import ./page { Page, PagePath }
 import ./preview { Preview }
@@ -14,7 +15,7 @@ import ./site { Site }
 
 pub fn add_routes(edit router: http.Router<access.Bearer>) {
   // The body is a preview, which may list every path on the site twice.
-  router.with(http.Options { max_body: 128 << 20, cpu: 10s, memory: 1 << 30 }, group => {
+  router.with(http.Options { ..limits.heavy, max_body: 128 << 20 }, group => {
     group.read("GET /removal-preview", show_preview)
     group.change("POST /removals", remove)
   })

@@ -6,6 +6,7 @@ import server/http { Request }
 import server/verbs { Verbs }
 import ./access { Editor }
 import ./dead_ends { Cluster }
+import ./limits
 import ./options { NoOptions, Only }
 import ./page { Label, Page, PagePath }
 import ./preview
@@ -17,7 +18,7 @@ import ./suggestions
 import ./turns { in_turn }
 
 pub fn add_routes(edit router: http.Router<access.Bearer>) {
-  router.with(http.Options { cpu: 10s, memory: 1 << 30 }, group => {
+  router.with(limits.heavy, group => {
     group.read("GET /pages", list_pages)
     group.read("GET /page", show_page)
     group.read("GET /buried", list_buried)

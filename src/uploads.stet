@@ -7,11 +7,12 @@ import server/http
 import server/row
 import server/verbs { Verbs }
 import ./access { Publisher }
+import ./limits
 import ./options { NoOptions }
 import ./page { Arrivals, Label, LinkLimit, Links, PagePath, Title, Topics, max_pages }
 
 pub fn add_routes(edit router: http.Router<access.Bearer>) {
-  router.with(http.Options { max_body: 24 << 20, cpu: 10s, memory: 1 << 30 }, group => {
+  router.with(http.Options { ..limits.heavy, max_body: 24 << 20 }, group => {
     group.change("POST /pages", upload_pages)
     group.change("PUT /arrivals", replace_arrivals)
   })
