@@ -11,8 +11,8 @@ import ./access { Editor }
 import ./limits
 import ./options { NoOptions, Only }
 import ./page { PagePath }
+import ./path_checks { refuse_missing_pages, refuse_repeats }
 import ./turns { in_turn }
-import ./uploads
 
 pub fn add_routes(edit router: http.Router<access.Bearer>) {
   // A full list of the longest paths has to fit, even if JSON's escapes triple its size.
@@ -45,11 +45,11 @@ fn set_marks(editor: Editor, edit tx: Tx, _: NoOptions, batch: Marks) {
   claim before Db.write { access.lock_site returned _ }
 
   paths = batch.marks.map(mark => copy mark.path)
-  uploads.refuse_repeats(paths)
+  refuse_repeats(paths)
   marked = batch.marks.filter(mark => mark.is_hidden or mark.is_final)
 
   rows = access.marks_to_change(editor, edit tx)
-  refuse_unknown(editor, edit tx, marked.map(mark => mark.path[..]))
+  refuse_missing_pages(editor, edit tx, marked.map(mark => mark.path[..]))
   tx.execute("delete from {rows} where path = any({paths})")
   _ = tx.insert_all(rows, marked)
   if row.required(tx.one<Int>("select count(*) from {rows}")) > max_marks {
@@ -86,7 +86,7 @@ fn decline_links(editor: Editor, edit tx: Tx, _: NoOptions, batch: DeclinedLinks
   }
 
   rows = access.declined_links_to_change(editor, edit tx)
-  refuse_unknown(editor, edit tx, batch.links.flat_map(link => [link.from[..], link.to[..]]))
+  refuse_missing_pages(editor, edit tx, batch.links.flat_map(link => [link.from[..], link.to[..]]))
   _ = tx.insert_all(rows, batch.links, on_conflict: "(from_path, to_path) do nothing")
   if row.required(tx.one<Int>("select count(*) from {rows}")) > max_declined_links {
     fail error.conflict("At most 20,000 links can be declined.", code: "too_many_declined_links")
@@ -101,16 +101,4 @@ fn take_back_link(editor: Editor, edit tx: Tx, only: Only<LinkQuery>) {
   link = only.query
   rows = access.declined_links_to_change(editor, edit tx)
   tx.execute("delete from {rows} where from_path = {link.from} and to_path = {link.to}")
-}
-
-// ## Paths
-
-// A path that has no page is likely a typo, which would otherwise seem to have worked.
-fn refuse_unknown(editor: Editor, edit tx: Tx, paths: [Str]) {
-  distinct_paths = Set.of(paths).keys()
-  found = row.required(tx.one<Int>("""
-    select count(*) from {access.pages_to_look_up(editor)} where path = any({distinct_paths})
-    """))
-
-  if found < distinct_paths.size { fail error.not_found("No page has that path.") }
 }

@@ -31,6 +31,7 @@ pub NoOptions is http.Input {
   }
 }
 
+// The claims in main.stet say that a route calls this before it writes or reads the site.
 pub fn refuse_unknown(request: Request, known: [Str]) {
   (_, query) = request.target().cut('?')
   for option in url.parse_query(query else return) {

@@ -2,6 +2,7 @@
 import json { Json }
 import ./page { Page, PagePath, max_pages }
 import ./site { Goal, Site, differ_only_in_marks, is_route }
+import ./withdrawal { is_withdrawn, withdrawn }
 
 // An editor sends a preview back, and this limit stops a far longer list from being read into
 // memory.
@@ -95,19 +96,6 @@ pub fn Preview.of(site: Site, take removed: List<PagePath>) -> Preview {
   Preview { removed, stranded, cut_off_from_signup, newest_page: serial_numbers.max() else 0 }
 }
 
-// To a visitor, a removed page is the same as a draft. Unpublishing it keeps the others' positions.
-// Links to it stay, as they do after a removal, so they still count toward their pages' limits.
-pub fn withdrawn(take pages: List<Page>, removed: [PagePath]) -> List<Page> {
-  claim is_withdrawn(old pages, removed, result)
-
-  paths = Set.of(removed)
-  for edit page in pages {
-    if paths.has(page.path) { page.is_published = false }
-  }
-
-  pages
-}
-
 fn losses(before: Site, after: Site, goal: Goal, removed: [PagePath]) -> List<PagePath> {
   proved require is_withdrawn(before.pages, removed, after.pages)
   claim lists_losses(before.pages, goal, removed, result)
@@ -134,15 +122,6 @@ fn losses(before: Site, after: Site, goal: Goal, removed: [PagePath]) -> List<Pa
 }
 
 // ## Proof
-
-pub spec fn is_withdrawn(before: [Page], removed: [PagePath], after: [Page]) -> Bool {
-  after.size == before.size and every at in 0..before.size {
-    after[at] == Page {
-      ..before[at],
-      is_published: before[at].is_published and not removed.has(before[at].path),
-    }
-  }
-}
 
 proof fn routes_after(before: [Page], removed: [PagePath], after: [Page], goal: Goal, page: Size) {
   require is_withdrawn(before, removed, after)

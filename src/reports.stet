@@ -9,13 +9,13 @@ import ./dead_ends { Cluster }
 import ./limits
 import ./options { NoOptions, Only }
 import ./page { Label, Page, PagePath }
-import ./preview
 import ./ranking { Help }
 import ./reading { from_site }
 import ./selection { Selection, selected_paths }
 import ./site { Goal, Site, is_route }
 import ./suggestions
 import ./turns { in_turn }
+import ./withdrawal { is_withdrawn, withdrawn }
 
 pub fn add_routes(edit router: http.Router<access.Bearer>) {
   router.with(limits.heavy, group => {
@@ -259,11 +259,11 @@ fn suggest_links(editor: Editor, request: Request, only: Only<SuggestionQuery>) 
 
 fn site_without(take pages: List<Page>, without: Selection) -> Site {
   claim if succeeds {
-    preview.is_withdrawn(old pages, selected_paths(old pages, without), result.pages)
+    is_withdrawn(old pages, selected_paths(old pages, without), result.pages)
   }
 
   removed = selected_paths(pages, without)
-  Site(preview.withdrawn(pages, removed))
+  Site(withdrawn(pages, removed))
 }
 
 fn suggest(site: Site, goals: [Goal], limit: Few) -> Suggestions {

@@ -1,9 +1,9 @@
 // Suggests a few links, each the one that helps most once those before it have been added.
 import ./candidates { TopicGroups, are_groups_of }
 import ./page { Page, PagePath }
-import ./preview { is_withdrawn }
 import ./ranking { Choice, Ranked }
 import ./site { Goal, Site }
+import ./withdrawal { is_withdrawn }
 
 // Measuring links for this many steps takes about a twentieth of a second.
 const work_per_choice = 20_000_000

@@ -10,6 +10,7 @@ import ./access { Publisher }
 import ./limits
 import ./options { NoOptions }
 import ./page { Arrivals, Label, LinkLimit, Links, PagePath, Title, Topics, max_pages }
+import ./path_checks { refuse_repeats }
 
 pub fn add_routes(edit router: http.Router<access.Bearer>) {
   router.with(http.Options { ..limits.heavy, max_body: 24 << 20 }, group => {
@@ -105,10 +106,4 @@ fn replace_arrivals(publisher: Publisher, edit tx: Tx, _: NoOptions, all: AllArr
   counts = access.arrivals_to_upload(publisher, edit tx)
   tx.execute("delete from {counts}")
   _ = tx.insert_all(counts, all.arrivals)
-}
-
-pub fn refuse_repeats(paths: [PagePath]) {
-  if Set.of(paths).size < paths.size {
-    fail error.bad_request("A path is listed twice.", code: "repeated_path")
-  }
 }
