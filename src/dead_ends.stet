@@ -1,9 +1,8 @@
 // Finds where a visitor gets stuck.
 import graph { Graph }
-import json { Json }
-import ./page { Page, PagePath }
+import ./page { Page }
 import ./search { Search }
-import ./site { Site, is_click, is_route }
+import ./site { Site, is_click }
 
 part proofs/dead_ends
 
@@ -75,49 +74,6 @@ spec fn is_closed(pages: [Page], members: [Size]) -> Bool {
 
 spec fn has_same_pages(some_pages: [Size], others: [Size]) -> Bool {
   every page: Size { some_pages.has(page) == others.has(page) }
-}
-
-// ## Describing a cluster
-
-// The arrivals are on all of its pages, and the clicks are to the nearest.
-pub data Cluster { pages: List<PagePath>, arrivals: Int, clicks_from_entrance: Size? }
-pub Cluster is Json { writes_null = true }
-
-// Whether a shortest route from an entrance to any of `members` has that many clicks.
-spec fn is_depth_of(pages: [Page], members: [Size], depth: Size?) -> Bool {
-  (if depth is some(clicks) {
-    any page in members {
-      any route: List<Size> {
-        is_route(pages, :from_entrance, page, route) and route.size == clicks + 1
-      }
-    }
-  })
-    and every page in members {
-      every route: List<Size> {
-        if is_route(pages, :from_entrance, page, route) {
-          depth is some(clicks) and clicks + 1 <= route.size
-        }
-      }
-    }
-}
-
-pub spec fn Cluster.describes(self, pages: [Page], members: [Size]) -> Bool {
-  (every page in members { page < pages.size })
-    and @pages.size == members.size
-    and (every at in 0..members.size { @pages[at] == pages[members[at]].path })
-    and @arrivals == members.sum(page => pages[page].arrivals)
-    and is_depth_of(pages, members, @clicks_from_entrance)
-}
-
-pub fn Cluster.of(site: Site, members: [Size]) -> Cluster {
-  require members.all(page => page < site.pages.size)
-  claim result.describes(site.pages, members)
-
-  Cluster {
-    pages: site.paths(members),
-    arrivals: members.sum(page => site.pages[page].arrivals),
-    clicks_from_entrance: members.filter_map(page => site.clicks(:from_entrance, page)).min(),
-  }
 }
 
 // ## Finding the clusters

@@ -1,5 +1,6 @@
 import random
 import ./model { Sketches }
+import ./page { PagePath }
 
 fn draw_marked_site(seed: u64) -> Site {
   var rng = random.new(seed)

@@ -132,6 +132,9 @@ pub fn Site.clicks(self, goal: Goal, page: Size) -> Size? {
   @search(goal).depth(page)
 }
 
+// A number by which to compare depths. Having no route counts as deeper than any route.
+pub fn depth_rank(clicks: Size?) -> Int { clicks else Int.max_value() }
+
 // One of the shortest routes.
 pub fn Site.route(self, goal: Goal, page: Size) -> List<Size>? {
   require page < @pages.size
