@@ -1,5 +1,4 @@
 // Finds where a visitor gets stuck.
-import graph { Graph }
 import ./page { Page }
 import ./search { Search }
 import ./site { Site, is_click }
@@ -167,11 +166,7 @@ fn propose_roots(site: Site, counts: [Bool]) -> List<Size?> {
 
   links = site.from_entrance.steps
   leads_on = leading_to(site, counts)
-  components = Graph
-    .of(links, (graph, targets) => {
-      for to in targets { graph.add(to) }
-    })
-    .strongly_connected_components()
+  components = site.from_entrance.graph().strongly_connected_components()
 
   var roots: List<Size?> = List.filled(components.count, none)
   for page, component in reverse components.labels { roots[component] = page }

@@ -2,7 +2,6 @@
 import graph { Graph }
 import json { Json }
 import ./candidates { Candidate, TopicGroups, are_groups_of }
-import ./search { Search }
 import ./site { Goal, Site }
 
 // What one link does for one goal, over the pages that count for it. These are compared in the
@@ -90,12 +89,11 @@ type Meter {
 }
 
 fn Meter.new(site: Site, goal: Goal) -> Meter {
-  order = in_order_of_links(site.from_entrance)
+  links_by_path = site.from_entrance.graph()
+  order = depth_first_order(links_by_path, site.from_entrance.is_start)
   var numbers: List<Size> = List.filled(order.size, 0)
   for number, at in order { numbers[at] = number }
-  links = Graph.of(order, (graph, at) => {
-    for to in site.from_entrance.steps[at] { graph.add(numbers[to]) }
-  })
+  links = renumbered(links_by_path, order, numbers)
 
   Meter {
     numbers,
@@ -115,17 +113,19 @@ fn Meter.new(site: Site, goal: Goal) -> Meter {
 // Any route beats having none.
 fn bar_for(clicks: Size?) -> u32 { u32(clicks else u32.max_value()) }
 
-// Every page, depth first from the search's starts and then from those that they don't reach.
-fn in_order_of_links(search: Search) -> List<u32> {
-  all = List.filled_by(search.steps.size, at => Int(at))
+// Every page, depth first from the entrances and then from the pages that they don't reach.
+fn depth_first_order(links: Graph, is_entrance: [Bool]) -> List<u32> {
+  all = List.filled_by(is_entrance.size, at => Int(at))
 
   // allow(slow-guard): the starts are checked once, in less time than the search takes.
-  Graph
-    .of(search.steps, (graph, targets) => {
-      for next in targets { graph.add(next) }
-    })
-    .postorder(all.filter(at => search.is_start[at]) + all)
-    .reversed()
+  links.postorder(all.filter(at => is_entrance[at]) + all).reversed()
+}
+
+// `order` has the old number for each new one, and `numbers` has the new one for each old one.
+fn renumbered(links: Graph, order: [u32], numbers: [Size]) -> Graph {
+  Graph.of(order, (graph, at) => {
+    for to in links.successors(at) { graph.add(numbers[to]) }
+  })
 }
 
 fn Meter.own_help(self, link: Candidate) -> Help {

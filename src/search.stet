@@ -1,5 +1,6 @@
 // Breadth-first search over numbered pages. The proofs rest on three local facts, which are in
 // `is_shortest`, and `Search.depth` says what they mean for whole walks.
+import graph { Graph }
 
 // A depth is less than the number of pages. The bound shows a proof that its walk fits in a list.
 type Depth = Int where 0 <= it < 1 << 32
@@ -91,6 +92,13 @@ pub fn Search.walk(self, page: Size) -> List<Size>? {
   }
 
   walk
+}
+
+// The steps, in the form that the graph library takes.
+pub fn Search.graph(self) -> Graph {
+  Graph.of(@steps, (graph, onward) => {
+    for next in onward { graph.add(next) }
+  })
 }
 
 // Marks the pages that are one step on from `layer` and weren't reached yet, and returns them.
