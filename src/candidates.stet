@@ -85,7 +85,7 @@ pub fn find(site: Site, groups: TopicGroups, goal: Goal) -> List<Candidate> {
 
   var found = List<Candidate>()
   for at, offer in best_offers(site, groups, goal) {
-    if not counts_for(site, goal, at) or not needs_route(site.pages[at], goal) { continue }
+    if not can_be_visited(site, goal, at) or not needs_route(site.pages[at], goal) { continue }
     if goal is :to_signup and not has_room(site.pages[at]) { continue }
     Offer { anchor, topic } = offer else continue
     if site.clicks(goal, at) is some(now) and now <= anchor.clicks + 1 { continue }
@@ -98,15 +98,17 @@ pub fn find(site: Site, groups: TopicGroups, goal: Goal) -> List<Candidate> {
   found
 }
 
-// A route to a signup form helps nobody on a page that no visitor can reach. Nor can one reach a
-// page that leads to it, so a link that's on it helps no page that counts.
-pub fn counts_for(site: Site, goal: Goal, at: Size) -> Bool {
+// Whether a visitor could be on the page to use its new route. One from an entrance brings its own
+// visitors, but one to a signup form helps nobody on a page that can't be reached. Nor can the
+// pages that lead to that one be reached, so a search has no reason to pass through it.
+pub fn can_be_visited(site: Site, goal: Goal, at: Size) -> Bool {
   require at < site.pages.size
 
   goal is :from_entrance or site.clicks(:from_entrance, at) is not none
 }
 
-// A page that doesn't need a route gains nothing from one, but the pages beyond it still may.
+// An editor's mark can say that a page needs no route. It then gains nothing from one, but a search
+// passes through it, since the pages beyond it still may.
 pub fn needs_route(page: Page, goal: Goal) -> Bool {
   match goal {
     :from_entrance => not page.is_hidden
@@ -201,7 +203,7 @@ test "a link comes from the nearest related page that has room, and then the bus
     == [Candidate { from: 3, to: 5, topic: "seo", goal: :from_entrance, clicks: 1 }]
 }
 
-test "a link toward a signup form goes on the stuck page, if that has room and can be reached" {
+test "a link toward a signup form goes on the page that needs it, if that has room and can be reached" {
   site = Site([
     Page { path: "/join", has_signup_form: true, topics: ["seo"], link_limit: 0 },
     Page { path: "/stuck", arrivals: 1, topics: ["seo"] },

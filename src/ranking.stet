@@ -104,7 +104,7 @@ fn Meter.new(site: Site, goal: Goal) -> Meter {
     arrivals: order.map(at => Int(site.pages[at].arrivals)),
     needs_route: order.map(at => candidates.needs_route(site.pages[at], goal)),
     to_beat: order.map(at => {
-      if candidates.counts_for(site, goal, at) { bar_for(site.clicks(goal, at)) } else { 0 }
+      if candidates.can_be_visited(site, goal, at) { bar_for(site.clicks(goal, at)) } else { 0 }
     }),
     entered: List.filled(order.size, 0),
   }

@@ -5,8 +5,10 @@ import ./ranking { Choice, Ranked }
 import ./site { Goal, Site }
 import ./withdrawal { is_withdrawn }
 
-// Measuring links for this many steps takes about a twentieth of a second.
-const work_per_choice = 20_000_000
+// The steps that one search may spend on measuring links. A list makes a search for each link and
+// each goal, so up to 40. On a long chain each takes about 0.15 s, or 6 s in all. Changing this
+// changes which links a large site gets.
+const work_per_search = 20_000_000
 
 // If it isn't exhaustive, a link that wasn't measured may help more than one of these.
 pub data Plan { links: List<Ranked>, is_exhaustive: Bool }
@@ -37,7 +39,7 @@ spec fn are_reachable(pages: [Page], links: [Ranked]) -> Bool {
   }
 }
 
-pub fn plan(site: Site, goals: [Goal], limit: Size, max_work: Size = work_per_choice) -> Plan {
+pub fn plan(site: Site, goals: [Goal], limit: Size, max_work: Size = work_per_search) -> Plan {
   claim result.links.size <= limit
   claim every ranked in result.links { ranked.link.joins_related_pages(site.pages) }
   claim every ranked in result.links { ranked.link.is_wanted(site.pages) }
