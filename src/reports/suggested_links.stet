@@ -3,9 +3,9 @@ import json { Json }
 import server/db
 import server/http { Request }
 import ../access { Editor }
+import ../meter { Help }
 import ../options { Only }
 import ../page { Label, Page, PagePath }
-import ../ranking { Help }
 import ../selection { Selection, selected_paths }
 import ../site { Goal, Site }
 import ../suggestions
