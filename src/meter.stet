@@ -57,9 +57,8 @@ pub fn Meter.measure(edit self, link: Candidate) -> Help {
   taken.help
 }
 
-// Some pages that one link helps. `head` is that link's own page, and `help` is what the link does
-// for just these pages.
-pub data Section { head: Size, help: Help }
+// Some of the pages that a link helps, starting with its own. `help` is for just those pages.
+pub data Section { link: Candidate, help: Help }
 
 // Returns sections that don't overlap. Each link in turn gets the pages that it helps and that are
 // still left, and it gets no section if its own page has gone. So no page is searched twice.
@@ -67,7 +66,7 @@ pub fn Meter.divide(self, links: [Candidate]) -> List<Section> {
   var left = copy @pool, sections = List<Section>()
   for link in links {
     if not left.has(@site.numbers[link.helped()]) { continue }
-    sections.push(Section { head: link.helped(), help: left.take_pages(@site, link).help })
+    sections.push(Section { link, help: left.take_pages(@site, link).help })
   }
 
   sections
