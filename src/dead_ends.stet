@@ -47,9 +47,9 @@ pub spec fn is_dead_end(pages: [Page], members: [Size]) -> Bool {
 
 // Whether these are published pages that all lead to each other, have no signup form, and link to
 // no other published page. A page with no working links is a cluster of one.
-pub spec fn has_no_way_out(pages: [Page], members: [Size]) -> Bool {
+pub spec fn is_closed(pages: [Page], members: [Size]) -> Bool {
   is_published_without_form(pages, members)
-    and is_closed(pages, members)
+    and link_only_to_each_other(pages, members)
     and are_joined(pages, members)
 }
 
@@ -65,7 +65,7 @@ spec fn is_published_without_form(pages: [Page], members: [Size]) -> Bool {
   }
 }
 
-spec fn is_closed(pages: [Page], members: [Size]) -> Bool {
+spec fn link_only_to_each_other(pages: [Page], members: [Size]) -> Bool {
   every from in members {
     every to: Size { not is_click(pages, from, to) or members.has(to) }
   }
@@ -86,60 +86,69 @@ pub fn find(site: Site) -> List<List<Size>> {
     }
   }
 
-  // No mark on one page hides that a visitor is stuck on another.
+  // No mark on one page hides that a visitor can't sign up from another.
   claim every page in 0..site.pages.size {
     if site.pages[page].is_published and not site.pages[page].is_final {
       leads_to_form(site.pages, page) or leads_into(site.pages, page, result)
     }
   }
 
-  counts = site.pages.map(page => page.has_signup_form or not page.is_final)
-  last = last_clusters(site, counts)
-  stuck = last.filter(members => is_stuck(site.pages, members))
-  proof stuck_are_the_dead_ends(site.pages, counts, last, stuck)
-  stuck
+  is_target = site.pages.map(page => page.has_signup_form or not page.is_final)
+  found = last_without_form(site, is_target)
+  proof last_are_the_dead_ends(site.pages, is_target, found)
+  found
 }
 
 // How many clusters have no way out, but only because every visit is meant to end there.
-pub fn count_intended(site: Site) -> Int {
+pub fn count_left_out(site: Site) -> Int {
   closed_clusters(site).count(members => members.all(page => site.pages[page].is_final))
 }
 
 fn closed_clusters(site: Site) -> List<List<Size>> {
-  claim every members in result { has_no_way_out(site.pages, members) }
+  claim every members in result { is_closed(site.pages, members) }
   claim every members: List<Size> {
-    if has_no_way_out(site.pages, members) {
+    if is_closed(site.pages, members) {
       any listed in result { has_same_pages(listed, members) }
     }
   }
 
-  counts = List.filled(site.pages.size, true)
-  last = last_clusters(site, counts)
-  stuck = last.filter(members => is_stuck(site.pages, members))
-  proof stuck_are_the_closed(site.pages, counts, last, stuck)
-  stuck
+  is_target = List.filled(site.pages.size, true)
+  found = last_without_form(site, is_target)
+  proof last_are_the_closed(site.pages, is_target, found)
+  found
 }
 
-fn is_stuck(pages: [Page], members: [Size]) -> Bool {
+// The last clusters that have no signup form. They and their pages are in the site's order.
+fn last_without_form(site: Site, is_target: [Bool]) -> List<List<Size>> {
+  proved require is_target.size == site.pages.size
+  claim are_the_last_without_form(site.pages, is_target, result)
+
+  last = last_clusters(site, is_target)
+  kept = last.filter(members => has_no_draft_or_form(site.pages, members))
+  proof dropped_clusters_have_forms(site.pages, is_target, last, kept)
+  kept
+}
+
+fn has_no_draft_or_form(pages: [Page], members: [Size]) -> Bool {
   claim result == is_published_without_form(pages, members)
 
   not members.is_empty()
     and members.all(page => pages[page].is_published and not pages[page].has_signup_form)
 }
 
-// The strongly connected components that have a page that counts, and lead to no other such page.
-fn last_clusters(site: Site, counts: [Bool]) -> List<List<Size>> {
-  proved require counts.size == site.pages.size
-  claim are_the_last(site.pages, counts, result)
+// A draft has no working links, so one that's a target is in this list too, by itself.
+fn last_clusters(site: Site, is_target: [Bool]) -> List<List<Size>> {
+  proved require is_target.size == site.pages.size
+  claim are_the_last(site.pages, is_target, result)
 
-  roots = propose_roots(site, counts)
-  if not are_roots_right(site, counts, roots) {
+  roots = propose_roots(site, is_target)
+  if not are_roots_right(site, is_target, roots) {
     panic("a component's pages all lead to each other")
   }
 
   groups = group_by_root(roots)
   last = groups.filter(members => not members.is_empty())
-  proof groups_are_the_last(site.pages, counts, roots, groups, last)
+  proof groups_are_the_last(site.pages, is_target, roots, groups, last)
   last
 }
 
@@ -161,11 +170,11 @@ fn leading_to(site: Site, is_target: [Bool]) -> List<Bool> {
 
 // A page of a last cluster has that cluster's first page as its root, and no other page has one.
 // The library's components aren't proved, so `are_roots_right` checks this answer.
-fn propose_roots(site: Site, counts: [Bool]) -> List<Size?> {
-  proved require counts.size == site.pages.size
+fn propose_roots(site: Site, is_target: [Bool]) -> List<Size?> {
+  proved require is_target.size == site.pages.size
 
   links = site.from_entrance.steps
-  leads_on = leading_to(site, counts)
+  leads_on = leading_to(site, is_target)
   components = site.from_entrance.graph().strongly_connected_components()
 
   var roots: List<Size?> = List.filled(components.count, none)
@@ -178,21 +187,21 @@ fn propose_roots(site: Site, counts: [Bool]) -> List<Size?> {
   components.labels.map(component => roots[component])
 }
 
-fn are_roots_right(site: Site, counts: [Bool], roots: [Size?]) -> Bool {
-  proved require counts.size == site.pages.size
-  claim if result { are_roots(site.pages, counts, roots) }
+fn are_roots_right(site: Site, is_target: [Bool], roots: [Size?]) -> Bool {
+  proved require is_target.size == site.pages.size
+  claim if result { are_roots(site.pages, is_target, roots) }
 
   links = site.from_entrance.steps
   if roots.size != links.size { return false }
 
-  leads_on = leading_to(site, counts)
+  leads_on = leading_to(site, is_target)
   is_root = List.filled_by(roots.size, page => roots[page] == page)
   from_root = Search(links, is_root)
   leads_to_root = leading_to(site, is_root)
   for page, root in roots {
-    invariant every done in 0..page { keeps_root(site.pages, counts, roots, done) }
+    invariant every done in 0..page { keeps_root(site.pages, is_target, roots, done) }
     invariant every done in 0..page {
-      not leads_to_any(site.pages, done, counts) or leads_to_a_root(site.pages, roots, done)
+      not leads_to_any(site.pages, done, is_target) or leads_to_a_root(site.pages, roots, done)
     }
 
     invariant every done in 0..page {

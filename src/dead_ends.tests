@@ -74,9 +74,9 @@ test "the check refuses roots that would give wrong clusters" {
   expect not are_roots_right(site, all, [0, 0, 2, 3])  // One has a way out.
   expect not are_roots_right(site, all, [0, 0, none])
 
-  // If the loop's pages don't count, the page that leads into it takes its place.
-  counts = [false, false, true, true]
-  expect are_roots_right(site, counts, [none, none, 2, 3])
-  expect not are_roots_right(site, counts, [none, none, none, 3])
-  expect not are_roots_right(site, counts, [0, 0, 2, 3])
+  // If the loop's pages aren't targets, the page that leads into it takes its place.
+  is_target = [false, false, true, true]
+  expect are_roots_right(site, is_target, [none, none, 2, 3])
+  expect not are_roots_right(site, is_target, [none, none, none, 3])
+  expect not are_roots_right(site, is_target, [0, 0, 2, 3])
 }

@@ -81,20 +81,22 @@ proof fn search_finds_leads(site: Site, backward: Search, page: Size) {
 
 // ## Roots
 
-spec fn are_roots(pages: [Page], counts: [Bool], roots: [Size?]) -> Bool {
+spec fn are_roots(pages: [Page], is_target: [Bool], roots: [Size?]) -> Bool {
   roots.size == pages.size
-    and counts.size == pages.size
-    and (every page in 0..pages.size { keeps_root(pages, counts, roots, page) })
+    and is_target.size == pages.size
+    and (every page in 0..pages.size { keeps_root(pages, is_target, roots, page) })
     and (every page in 0..pages.size {
-      not leads_to_any(pages, page, counts) or leads_to_a_root(pages, roots, page)
+      not leads_to_any(pages, page, is_target) or leads_to_a_root(pages, roots, page)
     })
     and every page in 0..pages.size { roots[page] is none or follows_a_root(pages, roots, page) }
 }
 
-spec fn keeps_root(pages: [Page], counts: [Bool], roots: [Size?], page: Size) -> Bool {
+spec fn keeps_root(pages: [Page], is_target: [Bool], roots: [Size?], page: Size) -> Bool {
   roots[page] is none
-    or leads_to_any(pages, page, counts) and every to in 0..roots.size {
-      if is_click(pages, page, to) and leads_to_any(pages, to, counts) { roots[to] == roots[page] }
+    or leads_to_any(pages, page, is_target) and every to in 0..roots.size {
+      if is_click(pages, page, to) and leads_to_any(pages, to, is_target) {
+        roots[to] == roots[page]
+      }
     }
 }
 
@@ -108,78 +110,78 @@ spec fn follows_a_root(pages: [Page], roots: [Size?], page: Size) -> Bool {
 
 proof fn trail_keeps_root(
   pages: [Page],
-  counts: [Bool],
+  is_target: [Bool],
   roots: [Size?],
   from: Size,
   to: Size,
   trail: [Size],
 ) {
-  require are_roots(pages, counts, roots), from < pages.size, roots[from] is not none
-  require is_trail(pages, from, to, trail), leads_to_any(pages, to, counts)
+  require are_roots(pages, is_target, roots), from < pages.size, roots[from] is not none
+  require is_trail(pages, from, to, trail), leads_to_any(pages, to, is_target)
   claim to < pages.size and roots[to] == roots[from]
 
   if trail.size > 1 {
     before = trail[trail.size - 2]
     click_leads(pages, before, to)
-    leads_on_by(pages, before, to, counts)
-    trail_keeps_root(pages, counts, roots, from, before, trail[..trail.size - 1])
+    leads_on_by(pages, before, to, is_target)
+    trail_keeps_root(pages, is_target, roots, from, before, trail[..trail.size - 1])
   }
 }
 
-proof fn root_is_kept(pages: [Page], counts: [Bool], roots: [Size?], from: Size, to: Size) {
-  require are_roots(pages, counts, roots), from < pages.size, roots[from] is not none
-  require leads_to(pages, from, to), leads_to_any(pages, to, counts)
+proof fn root_is_kept(pages: [Page], is_target: [Bool], roots: [Size?], from: Size, to: Size) {
+  require are_roots(pages, is_target, roots), from < pages.size, roots[from] is not none
+  require leads_to(pages, from, to), leads_to_any(pages, to, is_target)
   claim to < pages.size and roots[to] == roots[from]
 
   prove every trail: Trail {
     if is_trail(pages, from, to, trail.pages) { to < pages.size and roots[to] == roots[from] }
   } by {
-    trail_keeps_root(pages, counts, roots, from, to, trail.pages)
+    trail_keeps_root(pages, is_target, roots, from, to, trail.pages)
   }
 }
 
 // A page and its root lead to each other.
-proof fn root_is_joined(pages: [Page], counts: [Bool], roots: [Size?], page: Size, root: Size) {
-  require are_roots(pages, counts, roots), page < pages.size, roots[page] == root
+proof fn root_is_joined(pages: [Page], is_target: [Bool], roots: [Size?], page: Size, root: Size) {
+  require are_roots(pages, is_target, roots), page < pages.size, roots[page] == root
   claim leads_to(pages, page, root), leads_to(pages, root, page)
 
   prove every other in 0..pages.size {
     if roots[other] == other and leads_to(pages, page, other) { other == root }
   } by {
-    root_is_kept(pages, counts, roots, page, other)
+    root_is_kept(pages, is_target, roots, page, other)
   }
 
   // Some root leads to the page too, and that can only be its own.
   prove every other in 0..pages.size {
     if roots[other] == other and leads_to(pages, other, page) { other == root }
   } by {
-    root_is_kept(pages, counts, roots, other, page)
+    root_is_kept(pages, is_target, roots, other, page)
   }
 }
 
 // ## The last clusters
 
-spec fn is_last(pages: [Page], counts: [Bool], members: [Size]) -> Bool {
-  (every page in members { page < counts.size })
+spec fn is_last(pages: [Page], is_target: [Bool], members: [Size]) -> Bool {
+  (every page in members { page < is_target.size })
     and are_joined(pages, members)
-    and (any page in members { counts[page] })
+    and (any page in members { is_target[page] })
     and every from in members {
-      every to in 0..counts.size {
+      every to in 0..is_target.size {
         if leads_to(pages, from, to) and not members.has(to) {
-          not counts[to] and not leads_to(pages, to, from)
+          not is_target[to] and not leads_to(pages, to, from)
         }
       }
     }
 }
 
-spec fn are_the_last(pages: [Page], counts: [Bool], last: [List<Size>]) -> Bool {
-  (every members in last { is_last(pages, counts, members) })
+spec fn are_the_last(pages: [Page], is_target: [Bool], last: [List<Size>]) -> Bool {
+  (every members in last { is_last(pages, is_target, members) })
     and (every members: List<Size> {
-      if is_last(pages, counts, members) {
+      if is_last(pages, is_target, members) {
         any listed in last { has_same_pages(listed, members) }
       }
     })
-    and every page in 0..counts.size { not counts[page] or leads_into(pages, page, last) }
+    and every page in 0..is_target.size { not is_target[page] or leads_into(pages, page, last) }
 }
 
 spec fn is_group(roots: [Size?], root: Size, members: [Size]) -> Bool {
@@ -188,93 +190,101 @@ spec fn is_group(roots: [Size?], root: Size, members: [Size]) -> Bool {
   }
 }
 
-proof fn group_is_last(pages: [Page], counts: [Bool], roots: [Size?], root: Size, members: [Size]) {
-  require are_roots(pages, counts, roots), is_group(roots, root, members), members.size > 0
-  claim is_last(pages, counts, members)
+proof fn group_is_last(
+  pages: [Page],
+  is_target: [Bool],
+  roots: [Size?],
+  root: Size,
+  members: [Size],
+) {
+  require are_roots(pages, is_target, roots), is_group(roots, root, members), members.size > 0
+  claim is_last(pages, is_target, members)
 
   prove every from in members {
     every to in members { leads_to(pages, from, to) }
   } by {
-    root_is_joined(pages, counts, roots, from, root)
-    root_is_joined(pages, counts, roots, to, root)
+    root_is_joined(pages, is_target, roots, from, root)
+    root_is_joined(pages, is_target, roots, to, root)
     trails_join(pages, from, root, to)
   }
 
   prove every from in members {
-    every to in 0..counts.size {
-      if leads_to(pages, from, to) and (counts[to] or leads_to(pages, to, from)) { members.has(to) }
+    every to in 0..is_target.size {
+      if leads_to(pages, from, to) and (is_target[to] or leads_to(pages, to, from)) {
+        members.has(to)
+      }
     }
   } by {
     leads_to_itself(pages, to)
-    if not counts[to] { leads_on_by(pages, to, from, counts) }
-    root_is_kept(pages, counts, roots, from, to)
+    if not is_target[to] { leads_on_by(pages, to, from, is_target) }
+    root_is_kept(pages, is_target, roots, from, to)
   }
 
-  prove members.has(members[0]) and leads_to_any(pages, members[0], counts)
+  prove members.has(members[0]) and leads_to_any(pages, members[0], is_target)
 }
 
-// A page that the cluster leads to is in it, if that leads to any page that counts.
-proof fn last_is_kept(pages: [Page], counts: [Bool], members: [Size], from: Size, page: Size) {
-  require is_last(pages, counts, members), members.has(from), page < counts.size
-  require leads_to(pages, from, page), leads_to_any(pages, page, counts)
+// A page that the cluster leads to is in it, if that leads to any target.
+proof fn last_is_kept(pages: [Page], is_target: [Bool], members: [Size], from: Size, page: Size) {
+  require is_last(pages, is_target, members), members.has(from), page < is_target.size
+  require leads_to(pages, from, page), leads_to_any(pages, page, is_target)
   claim members.has(page)
 
-  prove every to in 0..counts.size {
-    if counts[to] and leads_to(pages, page, to) { leads_to(pages, page, from) }
+  prove every to in 0..is_target.size {
+    if is_target[to] and leads_to(pages, page, to) { leads_to(pages, page, from) }
   } by {
-    // The page that counts is in the cluster, so it leads back.
+    // The target is in the cluster, so it leads back.
     trails_join(pages, from, page, to)
     trails_join(pages, page, to, from)
   }
 }
 
-proof fn last_is_a_group(pages: [Page], counts: [Bool], roots: [Size?], members: [Size]) {
-  require are_roots(pages, counts, roots), is_last(pages, counts, members)
+proof fn last_is_a_group(pages: [Page], is_target: [Bool], roots: [Size?], members: [Size]) {
+  require are_roots(pages, is_target, roots), is_last(pages, is_target, members)
   claim any root in 0..pages.size { is_group(roots, root, members) }
 
   // The first page leads to some root, and the cluster is that root's group.
-  prove every page in members { leads_to_any(pages, page, counts) }
+  prove every page in members { leads_to_any(pages, page, is_target) }
   prove every root in 0..pages.size {
     if roots[root] == root and leads_to(pages, members[0], root) { is_group(roots, root, members) }
   } by {
-    last_is_kept(pages, counts, members, members[0], root)
+    last_is_kept(pages, is_target, members, members[0], root)
     prove every page in members { page < pages.size and roots[page] == root } by {
-      root_is_kept(pages, counts, roots, root, page)
+      root_is_kept(pages, is_target, roots, root, page)
     }
 
     prove every page in 0..pages.size {
       if roots[page] == root { members.has(page) }
     } by {
-      root_is_joined(pages, counts, roots, page, root)
+      root_is_joined(pages, is_target, roots, page, root)
     }
   }
 }
 
 proof fn groups_are_the_last(
   pages: [Page],
-  counts: [Bool],
+  is_target: [Bool],
   roots: [Size?],
   groups: [List<Size>],
   last: [List<Size>],
 ) {
-  require are_roots(pages, counts, roots), groups.size == roots.size
+  require are_roots(pages, is_target, roots), groups.size == roots.size
   require every root in 0..roots.size { is_group(roots, root, groups[root]) }
   require every members in last { groups.has(members) and members.size > 0 }
   require every root in 0..roots.size { groups[root].size == 0 or last.has(groups[root]) }
-  claim are_the_last(pages, counts, last)
+  claim are_the_last(pages, is_target, last)
 
   prove every root in 0..groups.size {
-    if groups[root].size > 0 { is_last(pages, counts, groups[root]) }
+    if groups[root].size > 0 { is_last(pages, is_target, groups[root]) }
   } by {
-    group_is_last(pages, counts, roots, root, groups[root])
+    group_is_last(pages, is_target, roots, root, groups[root])
   }
 
   prove every members: List<Size> {
-    if is_last(pages, counts, members) {
+    if is_last(pages, is_target, members) {
       any listed in last { has_same_pages(listed, members) }
     }
   } by {
-    last_is_a_group(pages, counts, roots, members)
+    last_is_a_group(pages, is_target, roots, members)
     prove every root in 0..groups.size {
       if is_group(roots, root, members) {
         last.has(groups[root]) and has_same_pages(groups[root], members)
@@ -282,8 +292,8 @@ proof fn groups_are_the_last(
     }
   }
 
-  prove every page in 0..counts.size {
-    if counts[page] { leads_into(pages, page, last) }
+  prove every page in 0..is_target.size {
+    if is_target[page] { leads_into(pages, page, last) }
   } by {
     leads_to_itself(pages, page)
     prove leads_to_a_root(pages, roots, page)
@@ -298,42 +308,49 @@ proof fn groups_are_the_last(
 
 // ## The clusters that have no form
 
-spec fn are_the_stuck(pages: [Page], last: [List<Size>], stuck: [List<Size>]) -> Bool {
-  (every members in stuck {
-    last.has(members) and is_published_without_form(pages, members)
-  })
-    and every members in last {
-      not is_published_without_form(pages, members) or stuck.has(members)
+spec fn are_the_last_without_form(pages: [Page], is_target: [Bool], found: [List<Size>]) -> Bool {
+  is_target.size == pages.size
+    and (every members in found {
+      is_last(pages, is_target, members) and is_published_without_form(pages, members)
+    })
+    and (every members: List<Size> {
+      if is_last(pages, is_target, members) and is_published_without_form(pages, members) {
+        any listed in found { has_same_pages(listed, members) }
+      }
+    })
+    and every page in 0..pages.size {
+      if pages[page].is_published and is_target[page] {
+        leads_to_form(pages, page) or leads_into(pages, page, found)
+      }
     }
 }
 
-proof fn stuck_are_the_dead_ends(
+// Every target leads into a last cluster. If that one isn't kept, the target leads to its form.
+proof fn dropped_clusters_have_forms(
   pages: [Page],
-  counts: [Bool],
+  is_target: [Bool],
   last: [List<Size>],
-  stuck: [List<Size>],
+  kept: [List<Size>],
 ) {
-  require counts.size == pages.size, are_the_last(pages, counts, last)
-  require are_the_stuck(pages, last, stuck)
-  require every at in 0..pages.size {
-    counts[at] == (pages[at].has_signup_form or not pages[at].is_final)
+  require is_target.size == pages.size, are_the_last(pages, is_target, last)
+  require every members in kept {
+    last.has(members) and is_published_without_form(pages, members)
   }
 
-  claim every members in stuck { is_dead_end(pages, members) }
-  claim every members: List<Size> {
-    if is_dead_end(pages, members) {
-      any listed in stuck { has_same_pages(listed, members) }
-    }
+  require every members in last {
+    not is_published_without_form(pages, members) or kept.has(members)
   }
 
-  claim every page in 0..pages.size {
-    if pages[page].is_published and not pages[page].is_final {
-      leads_to_form(pages, page) or leads_into(pages, page, stuck)
+  claim are_the_last_without_form(pages, is_target, kept)
+
+  prove every page in 0..pages.size {
+    if pages[page].is_published and is_target[page] {
+      leads_to_form(pages, page) or leads_into(pages, page, kept)
     }
   } by {
     prove every members in last {
       if members.size > 0 and leads_to(pages, page, members[0]) {
-        leads_to_form(pages, page) or stuck.has(members)
+        leads_to_form(pages, page) or kept.has(members)
       }
     } by {
       prove every to in members { leads_to(pages, page, to) and pages[to].is_published } by {
@@ -343,15 +360,24 @@ proof fn stuck_are_the_dead_ends(
   }
 }
 
-proof fn stuck_are_the_closed(
-  pages: [Page],
-  counts: [Bool],
-  last: [List<Size>],
-  stuck: [List<Size>],
-) {
-  require counts.size == pages.size, are_the_last(pages, counts, last)
-  require are_the_stuck(pages, last, stuck), every at in 0..pages.size { counts[at] }
-  claim every members in stuck { has_no_way_out(pages, members) } by {
+proof fn last_are_the_dead_ends(pages: [Page], is_target: [Bool], found: [List<Size>]) {
+  require are_the_last_without_form(pages, is_target, found)
+  require every at in 0..pages.size {
+    is_target[at] == (pages[at].has_signup_form or not pages[at].is_final)
+  }
+
+  claim every members in found { is_dead_end(pages, members) }
+  claim every members: List<Size> {
+    if is_dead_end(pages, members) {
+      any listed in found { has_same_pages(listed, members) }
+    }
+  }
+}
+
+proof fn last_are_the_closed(pages: [Page], is_target: [Bool], found: [List<Size>]) {
+  require are_the_last_without_form(pages, is_target, found)
+  require every at in 0..pages.size { is_target[at] }
+  claim every members in found { is_closed(pages, members) } by {
     prove every from in members {
       every to: Size {
         if is_click(pages, from, to) { members.has(to) }
@@ -362,8 +388,8 @@ proof fn stuck_are_the_closed(
   }
 
   claim every members: List<Size> {
-    if has_no_way_out(pages, members) {
-      any listed in stuck { has_same_pages(listed, members) }
+    if is_closed(pages, members) {
+      any listed in found { has_same_pages(listed, members) }
     }
   } by {
     prove every from in members {

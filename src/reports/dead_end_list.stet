@@ -19,7 +19,7 @@ pub fn list_dead_ends(editor: Editor, request: Request, _: NoOptions) -> Cluster
       clusters: clusters.sorted_by(
         cluster => (-cluster.arrivals, depth_rank(cluster.clicks_from_entrance))
       ),
-      left_out: dead_ends.count_intended(site),
+      left_out: dead_ends.count_left_out(site),
     }
   })
 }
