@@ -206,9 +206,9 @@ test "a link comes from the nearest related page that has room, and then the bus
 test "a link toward a signup form goes on the page that needs it, if that has room and can be reached" {
   site = Site([
     Page { path: "/join", has_signup_form: true, topics: ["seo"], link_limit: 0 },
-    Page { path: "/stuck", arrivals: 1, topics: ["seo"] },
+    Page { path: "/dead-end", arrivals: 1, topics: ["seo"] },
     Page { path: "/full", arrivals: 1, topics: ["seo"], link_limit: 1, links: ["/broken"] },
-    Page { path: "/lost", topics: ["seo"], links: ["/stuck"] },
+    Page { path: "/lost", topics: ["seo"], links: ["/dead-end"] },
   ])
 
   expect find(site, group_by_topic(site.pages), :to_signup)

@@ -8,7 +8,7 @@ import ../page { Page, PagePath }
 import ../reading { from_site }
 import ../site { Site, depth_rank, is_route }
 
-// `left_out` is how many clusters of only final pages have no form, and link to no other page.
+// `left_out` is how many closed clusters have only final pages.
 pub data Clusters is Json { clusters: List<Cluster>, left_out: Int }
 
 // The clusters that most visitors arrive in come first, and then the nearest to an entrance.

@@ -53,7 +53,7 @@ test "a cluster is left out only if all of its pages are final" {
   })
 }
 
-// Most visitors arrive in a loop whose only way out is to this page.
+// Most visitors arrive in a loop that links to no other page but this one.
 fn upload_loop_with_footer(privacy: Page) {
   upload_crm([
     Page { path: "/", links: ["/signup", "/a"] },
@@ -79,7 +79,7 @@ test "a final footer page doesn't hide the loop that links to it" {
   })
 }
 
-test "a final page is a way out if it has a form, or leads to one" {
+test "a loop isn't a dead end if its final footer page has a form, or leads to one" {
   with_server(() => {
     upload_loop_with_footer(
       each(
