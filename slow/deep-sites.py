@@ -1,18 +1,18 @@
 #!/usr/bin/env python3
 """Times 20 suggestions on deep sites of many shapes, with their paths in order and shuffled.
 
-README.md gives the slowest time that this prints. It needs an idle machine, and an empty database:
+README.md gives the slowest time that this prints. Run it on an idle machine:
 
-    stet build && DATA=$(mktemp -d) PROGRAM=tmp/main URL=http://127.0.0.1:8080 \\
-      PYTHONPATH=test kit/bin/with-database slow/deep-sites.py
+    slow/run slow/deep-sites.py
 """
 import random
-import time
 from concurrent.futures import ThreadPoolExecutor
 from dataclasses import dataclass
 from typing import Callable
 
-from large_site import BATCH, PAGES, call, with_server
+from harness import (
+    MAX_PAGES, put_arrivals, remove_campaign, running_server, time_suggestions, upload,
+)
 
 
 @dataclass
@@ -45,43 +45,35 @@ SHAPES = [
 ]
 
 
-def upload(shape, numbers):
+def upload_site(shape, numbers):
     rng = random.Random(1)
     paths = [f"/p{number:05}".ljust(shape.path_bytes, "x") for number in numbers]
     pages = [{
         "path": path,
         "campaign": "all",
-        "has_signup_form": k == PAGES - 1,
+        "has_signup_form": k == MAX_PAGES - 1,
         "topics": [f"{t}".ljust(49, "t") for t in rng.sample(range(shape.topic_count), shape.topics_each)],
-        "links": [paths[to] for to in shape.links(k, rng) if 0 <= to < PAGES],
+        "links": [paths[to] for to in shape.links(k, rng) if 0 <= to < MAX_PAGES],
     } for k, path in enumerate(paths)]
-    for first in range(0, PAGES, BATCH):
-        call("POST", "/pages", {"pages": pages[first:first + BATCH]}, 204)
-    arrivals = [{"path": paths[k], "visitors": 900} for k in shape.entrances]
-    call("PUT", "/arrivals", {"arrivals": arrivals}, 204)
-
-
-def time_list():
-    started = time.monotonic()
-    assert len(call("GET", "/suggestions?limit=20")["suggestions"]) == 20
-    return time.monotonic() - started
+    upload(pages)
+    put_arrivals({paths[k]: 900 for k in shape.entrances})
 
 
 def time_site(shape, numbers):
     """Returns two times for a list by itself, and the longest for four at once."""
-    upload(shape, numbers)
-    alone = [time_list(), time_list()]
+    upload_site(shape, numbers)
+    alone = [time_suggestions()[0], time_suggestions()[0]]
     with ThreadPoolExecutor(4) as pool:
-        together = max(pool.map(lambda _: time_list(), range(4)))
-    call("POST", "/removals", call("GET", "/removal-preview?campaign=all"), 204)
+        together = max(pool.map(lambda _: time_suggestions()[0], range(4)))
+    remove_campaign("all")
     return alone, together
 
 
 def check_shapes():
     uneven, slowest = [], 0
     for shape in SHAPES:
-        in_order, _ = time_site(shape, range(PAGES))
-        shuffled, together = time_site(shape, random.Random(2).sample(range(PAGES), PAGES))
+        in_order, _ = time_site(shape, range(MAX_PAGES))
+        shuffled, together = time_site(shape, random.Random(2).sample(range(MAX_PAGES), MAX_PAGES))
         print(f"== {shape.name}: {min(in_order):.1f} s in order, {min(shuffled):.1f} s shuffled, "
               f"{together:.1f} s for four at once")
         slowest = max(slowest, *in_order, *shuffled)
@@ -91,5 +83,5 @@ def check_shapes():
     assert not uneven, f"the time depends on the paths for {uneven}"
 
 
-if __name__ == "__main__":
-    with_server(check_shapes)
+with running_server():
+    check_shapes()

@@ -1,38 +1,21 @@
 #!/usr/bin/env python3
 """Checks README.md's figures for time and memory, with the heaviest requests on the heaviest site.
 
-It needs Linux, and an empty database:
+It needs Linux. Run it on an idle machine:
 
-    stet build && DATA=$(mktemp -d) kit/bin/with-database slow/heaviest-load.py tmp/main
+    slow/run slow/heaviest-load.py
 """
-import json
-import os
 import random
-import subprocess
-import sys
-import time
-import urllib.request
 from concurrent.futures import ThreadPoolExecutor
+
+from harness import (
+    MAX_PAGES, call, in_batches, put_arrivals, remove_campaign, running_server, time_suggestions,
+    upload,
+)
 
 # The runtime begins to stop requests well before its limit, so that has to be above the peak.
 MEMORY_LIMIT, MAX_PEAK = "4G", 3 << 30
-TOKEN = "the-admin-token-for-this-script"
-URL = f"http://127.0.0.1:{os.environ.get('PORT', 8080)}"
-PAGES, BATCH, LONG_PATHS = 20_000, 4_000, 10
-
-
-def call(method, path, body=None):
-    """Raises an error unless the request succeeds."""
-    request = urllib.request.Request(
-        URL + path,
-        data=None if body is None else json.dumps(body).encode(),
-        method=method,
-        headers={"authorization": f"Bearer {TOKEN}", "content-type": "application/json"},
-    )
-    started = time.monotonic()
-    text = urllib.request.urlopen(request, timeout=120).read()
-    print(f"{time.monotonic() - started:6.2f} s  {method} {path[:50]}", flush=True)
-    return json.loads(text) if text else None
+BATCH, LONG_PATHS = 4_000, 10
 
 
 def path_of(number):
@@ -46,29 +29,25 @@ def retired_path(number):
 WITHOUT = f"&without_campaign=c7&without_path={path_of(500)}"
 
 
-def make_batches(topics_each, topic_count):
+def make_pages(topics_each, topic_count):
     """The site has as many pages and links as it can, and with 50 topics, nearly as much text."""
     rng = random.Random(1)
-    pages = [{
+    return [{
         "path": path_of(number),
         "campaign": f"c{number // 1000}",
         "has_signup_form": number == 10_000,
         "topics": [f"{rng.randrange(topic_count)}".ljust(49, "t") for _ in range(topics_each)],
         "links": [path_of(number // 1000 * 1000 + at) for at in rng.sample(range(1000), 50)],
-    } for number in range(PAGES)]
-    return [{"pages": pages[first:first + BATCH]} for first in range(0, PAGES, BATCH)]
+    } for number in range(MAX_PAGES)]
 
 
 def time_list(limit, options=""):
-    started = time.monotonic()
-    assert len(call("GET", f"/suggestions?limit={limit}{options}")["suggestions"]) == limit
-    return time.monotonic() - started
+    return time_suggestions(limit, options)[0]
 
 
-def time_suggestions(batches):
+def time_further_suggestion(pages):
     """Uploads the site, and returns the seconds that each suggestion after the first adds."""
-    for batch in batches:
-        call("POST", "/pages", batch)
+    upload(pages, BATCH)
     first = time_list(1)
     return (time_list(20) - first) / 19
 
@@ -76,8 +55,8 @@ def time_suggestions(batches):
 def replace_site(paths):
     """Removes every page, and uploads bare ones with these paths."""
     for campaign in {page["campaign"] for page in call("GET", "/pages")["pages"]}:
-        call("POST", "/removals", call("GET", f"/removal-preview?campaign={campaign}"))
-    call("POST", "/pages", {"pages": [{"path": path, "campaign": "bare"} for path in paths]})
+        remove_campaign(campaign)
+    upload([{"path": path, "campaign": "bare"} for path in paths], batch_size=MAX_PAGES)
 
 
 def fill_marks_and_declined_links():
@@ -85,29 +64,29 @@ def fill_marks_and_declined_links():
 
     Returns some declined links that can be sent again.
     """
-    retired = [retired_path(number) for number in range(PAGES)]
+    retired = [retired_path(number) for number in range(MAX_PAGES)]
     replace_site(retired)
-    call("POST", "/marks", {"marks": [{"path": path, "is_hidden": True} for path in retired]})
+    call("POST", "/marks", {"marks": [{"path": path, "is_hidden": True} for path in retired]}, 204)
 
     # The entrance is the best anchor in each of its topics, so these make a search look further.
     pairs = [(path_of(0), path_of(number)) for number in range(1, 500)]
     pairs += [(path_of(n % LONG_PATHS), retired[n // LONG_PATHS]) for n in range(20_000 - len(pairs))]
     links = [{"from": source, "to": target} for source, target in pairs]
     replace_site({path for pair in pairs for path in pair})
-    call("POST", "/declined-links", {"links": links})
+    call("POST", "/declined-links", {"links": links}, 204)
     replace_site([])
     return links[:1]
 
 
 def apply_load():
-    call("PUT", "/arrivals", {"arrivals": [{"path": path_of(0), "visitors": 5}]})
+    put_arrivals({path_of(0): 5})
 
     # Neither full lists nor topics, common or rare, add much to the cost of a further suggestion.
-    with_one_topic = time_suggestions(make_batches(topics_each=1, topic_count=1))
+    with_one_topic = time_further_suggestion(make_pages(topics_each=1, topic_count=1))
     declined = fill_marks_and_declined_links()
     for topic_count in (50, 2_000, 2_000_000):
-        batches = make_batches(topics_each=50, topic_count=topic_count)
-        ratio = time_suggestions(batches) / with_one_topic
+        pages = make_pages(topics_each=50, topic_count=topic_count)
+        ratio = time_further_suggestion(pages) / with_one_topic
         assert ratio < 2, f"{topic_count} topics make a suggestion {ratio:.1f} times as slow"
         ratio = time_list(20, WITHOUT) / time_list(20)
         assert ratio < 1.5, f"doing without some pages makes a list {ratio:.1f} times as slow"
@@ -122,10 +101,10 @@ def apply_load():
         preview = call("GET", f"/removal-preview?path={path_of(5000 + number)}")
         requests = [("GET", f"/suggestions?limit=20{options}")] * 3
         requests += [("GET", "/removal-preview?campaign=c5")] * 3
-        requests += [("POST", "/removals", preview)]
-        requests += [("POST", "/pages", batch) for batch in batches[2:]]
+        requests += [("POST", "/removals", preview, 204)]
+        requests += [("POST", "/pages", batch, 204) for batch in in_batches(pages, BATCH)[2:]]
         requests += [("GET", "/marks"), ("GET", "/declined-links")] * 8
-        requests += [("POST", "/declined-links", {"links": declined * 20_000})]
+        requests += [("POST", "/declined-links", {"links": declined * 20_000}, 204)]
         with ThreadPoolExecutor(len(requests)) as pool:
             list(pool.map(lambda request: call(*request), requests))
 
@@ -135,22 +114,7 @@ def peak_memory(process):
         return next(int(line.split()[1]) << 10 for line in status if line.startswith("VmHWM"))
 
 
-def wait_until_up():
-    for _ in range(300):
-        try:
-            return urllib.request.urlopen(URL + "/healthz", timeout=5)
-        except OSError:
-            time.sleep(0.1)
-    raise SystemExit("the server didn't start")
-
-
-settings = {"ADMIN_TOKEN": TOKEN, "STET_MEMORY": MEMORY_LIMIT}
-server = subprocess.Popen([sys.argv[1]], env={**os.environ, **settings})
-try:
-    wait_until_up()
+with running_server(STET_MEMORY=MEMORY_LIMIT) as server:
     apply_load()
     print(f"The server peaked at {peak_memory(server) >> 20} MiB.")
     assert peak_memory(server) <= MAX_PEAK
-finally:
-    server.terminate()
-    server.wait()

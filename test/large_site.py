@@ -1,32 +1,9 @@
-"""What the scripts on the largest site share: its pages, a search of their own, and the server."""
-import json
-import os
+"""The largest site that the limits allow, and a search of the scripts' own to check it by."""
 import random
-import subprocess
-import time
-import urllib.error
-import urllib.request
 
-TOKEN = "the-admin-token-for-this-script"
-PAGES, LINKS_EACH, BATCH = 20_000, 50, 2_000
+from harness import MAX_PAGES
 
-
-def call(method, path, body=None, status=200):
-    request = urllib.request.Request(
-        os.environ["URL"] + path,
-        data=None if body is None else json.dumps(body).encode(),
-        method=method,
-        headers={"authorization": f"Bearer {TOKEN}", "content-type": "application/json"},
-    )
-    started = time.monotonic()
-    try:
-        reply = urllib.request.urlopen(request, timeout=120)
-    except urllib.error.HTTPError as refusal:
-        reply = refusal
-    text = reply.read()
-    print(f"{time.monotonic() - started:6.2f} s  {reply.status} {method} {path[:50]}", flush=True)
-    assert reply.status == status, text[:500]
-    return json.loads(text) if text else None
+LINKS_EACH = 50
 
 
 def path_of(number):
@@ -37,7 +14,7 @@ def make_pages():
     """Each section links within itself. Its first page leads on to the next, but for the last five."""
     rng = random.Random(1)
     pages = []
-    for number in range(PAGES):
+    for number in range(MAX_PAGES):
         section = number // 1000
         links = [section * 1000 + offset for offset in rng.sample(range(1000), LINKS_EACH)]
         if number % 1000 == 0 and section < 14:
@@ -68,23 +45,3 @@ def depths(pages, starts, backward=False):
                 found[far] = found[near] + 1
                 queue.append(far)
     return found
-
-
-def wait_until_up():
-    for _ in range(300):
-        try:
-            return urllib.request.urlopen(os.environ["URL"] + "/healthz", timeout=5)
-        except OSError:
-            time.sleep(0.1)
-    raise SystemExit("the server didn't start")
-
-
-def with_server(*checks):
-    server = subprocess.Popen([os.environ["PROGRAM"]], env={**os.environ, "ADMIN_TOKEN": TOKEN})
-    try:
-        wait_until_up()
-        for check in checks:
-            check()
-    finally:
-        server.terminate()
-        server.wait()

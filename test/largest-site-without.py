@@ -1,13 +1,13 @@
 #!/usr/bin/env python3
 """Asks the built server for the largest site's suggestions without a campaign, then removes it."""
-from large_site import BATCH, PAGES, call, depths, make_pages, path_of, with_server
+from harness import call, put_arrivals, remove_campaign, running_server, upload
+from large_site import depths, make_pages, path_of
 
 
 def check_suggestions_without():
     pages, entrances = make_pages(), [path_of(n) for n in range(3)]
-    for first in range(0, PAGES, BATCH):
-        call("POST", "/pages", {"pages": pages[first:first + BATCH]}, 204)
-    call("PUT", "/arrivals", {"arrivals": [{"path": p, "visitors": 10**9} for p in entrances]}, 204)
+    upload(pages)
+    put_arrivals(dict.fromkeys(entrances, 10**9))
 
     # These nearly fill the 32 KB that a request's head may have.
     paths = "".join(f"&without_path={path_of(n)}" for n in range(5000, 5280))
@@ -24,8 +24,9 @@ def check_suggestions_without():
         source["links"].append(link["to"])
     assert len(stranded) > 8000 and stranded <= depths(remaining.values(), entrances).keys()
 
-    call("POST", "/removals", call("GET", "/removal-preview?campaign=c5"), 204)
+    remove_campaign("c5")
     assert call("GET", "/suggestions?limit=20") == reply
 
 
-with_server(check_suggestions_without)
+with running_server():
+    check_suggestions_without()

@@ -2,7 +2,8 @@
 """Fills the built server to its limits, and checks every route against a search of its own."""
 from concurrent.futures import ThreadPoolExecutor
 
-from large_site import BATCH, PAGES, call, depths, make_pages, path_of, with_server
+from harness import MAX_PAGES, call, put_arrivals, running_server, upload
+from large_site import depths, make_pages, path_of
 
 
 def check_links_to_signup(pages, arrivals, final=frozenset()):
@@ -30,10 +31,10 @@ def check_links_to_signup(pages, arrivals, final=frozenset()):
 
 def check_marks(pages, arrivals, buried):
     """Marks every page, and declines as many links as it can. Returns both lists."""
-    is_final = [n >= 18_000 or n % 3 == 2 for n in range(PAGES)]
+    is_final = [n >= 18_000 or n % 3 == 2 for n in range(MAX_PAGES)]
     marks = [
         {"path": path_of(n), "is_hidden": n % 5 == 4 or not is_final[n], "is_final": is_final[n]}
-        for n in range(PAGES)
+        for n in range(MAX_PAGES)
     ]
     hidden, final = ({m["path"] for m in marks if m[field]} for field in ("is_hidden", "is_final"))
     call("POST", "/marks", {"marks": marks}, 204)
@@ -45,7 +46,7 @@ def check_marks(pages, arrivals, buried):
 
     # These are the links that would be suggested, and most of those on the one entrance with room.
     declined = {(s["from"], s["to"]) for s in call("GET", "/suggestions?limit=20")["suggestions"]}
-    for number in reversed(range(2, PAGES)):
+    for number in reversed(range(2, MAX_PAGES)):
         if len(declined) < 20_000:
             declined.add((path_of(1), path_of(number)))
     links = [{"from": source, "to": target} for source, target in sorted(declined)]
@@ -76,14 +77,12 @@ def check_accounts():
 def check_routes():
     pages = make_pages()
     by_path = {page["path"]: page for page in pages}
-    for first in range(0, PAGES, BATCH):
-        call("POST", "/pages", {"pages": pages[first:first + BATCH]}, 204)
+    upload(pages)
     one_more_link = {**pages[0], "links": pages[0]["links"] + ["/"]}
     assert call("POST", "/pages", {"pages": [one_more_link]}, 409)["code"] == "site_full"
     tiny_links = [{"path": f"/{n}", "links": ["/"] * 20_000} for n in range(240)]
     assert call("POST", "/pages", {"pages": tiny_links}, 409)["code"] == "site_full"
-    counts = [{"path": path_of(n), "visitors": 10**9 if n < 3 else 0} for n in range(100_000)]
-    call("PUT", "/arrivals", {"arrivals": counts}, 204)
+    put_arrivals({path_of(n): 10**9 if n < 3 else 0 for n in range(100_000)})
 
     entrances = [path_of(n) for n in range(3)]
     inward, onward = depths(pages, entrances), depths(pages, [path_of(10_000)], backward=True)
@@ -124,4 +123,6 @@ def check_routes():
     assert call("GET", "/marks") == marks and call("GET", "/declined-links") == declined
 
 
-with_server(check_accounts, check_routes)
+with running_server():
+    check_accounts()
+    check_routes()

@@ -1,23 +1,20 @@
 #!/usr/bin/env python3
 """Times 20 suggestions on a chain of 20,000 pages, with its paths in order and out of order."""
-import time
-
-from large_site import PAGES, call, with_server
+from harness import MAX_PAGES, put_arrivals, running_server, time_suggestions, upload
 
 
 def time_chain(stride):
     """Both chains have the same paths, so each upload replaces the other."""
-    paths = [f"/p{stride * k % PAGES:05}" for k in range(PAGES)]
-    pages = [
-        {"path": path, "topics": ["crm"], "links": paths[k + 1:k + 2], "has_signup_form": k == PAGES - 1}
-        for k, path in enumerate(paths)
-    ]
-    call("POST", "/pages", {"pages": pages}, 204)
-    call("PUT", "/arrivals", {"arrivals": [{"path": paths[0], "visitors": 900}]}, 204)
-    started = time.monotonic()
-    links = call("GET", "/suggestions?limit=20")["suggestions"]
-    seconds = time.monotonic() - started
-    assert len(links) == 20 and sum(link["help"]["clicks_saved"] for link in links) >= 379_628_397
+    paths = [f"/p{stride * k % MAX_PAGES:05}" for k in range(MAX_PAGES)]
+    upload([{
+        "path": path,
+        "topics": ["crm"],
+        "links": paths[k + 1:k + 2],
+        "has_signup_form": k == MAX_PAGES - 1,
+    } for k, path in enumerate(paths)], batch_size=MAX_PAGES)
+    put_arrivals({paths[0]: 900})
+    seconds, links = time_suggestions()
+    assert sum(link["help"]["clicks_saved"] for link in links) >= 379_628_397
     return seconds
 
 
@@ -27,4 +24,5 @@ def check_chains():
     assert out_of_order < 1.5 * in_order, f"{out_of_order:.1f} s, against {in_order:.1f} s in order"
 
 
-with_server(check_chains)
+with running_server():
+    check_chains()
