@@ -22,39 +22,30 @@ None.
 16. A request with an option that its route doesn't take changes nothing, and gives no report.
 
 ## Other rules
-- A database holds one site.
-- Clicks to a signup form run from the page to the form.
-- One arrival makes an entrance. A tool that wants stray visits ignored has to leave them out of its upload.
+These are the ones that neither SPEC.md nor README.md gives.
+
+### Requests
 - Options' names are compared exactly, once they're decoded. If a request has several that its route doesn't take, the first is named. That 400 comes before any other about the query or the body's fields, and it uses up no `idempotency-key`.
 - Paths, topics and campaigns are compared exactly, so `/a` isn't `/a/`, and `SEO` isn't `seo`. The publishing tool resolves redirects, and leaves out `#` parts and links to other sites, which are refused.
-- A path has at most 1,000 bytes, a title 300 characters, and a topic or a campaign 100. A page has at most 50 topics and 20,000 links. An upload has at most 100,000 counts, each up to 1,000,000,000.
+- A path has at most 1,000 bytes, a title 300 characters, and a topic or a campaign 100. A page has at most 50 topics and 20,000 links, and neither its `link_limit` nor a report's `deeper_than` can be over 20,000. An upload has at most 100,000 counts, each up to 1,000,000,000.
 - Text can't contain a NUL character. An upload that has one gets 400, which may not say where it is.
+
+### Uploads
 - An upload replaces the whole page, so a field that's left out goes back to its default. It's refused if it lists a path twice.
 - Every uploaded link counts toward its page's limit, even one that's repeated or broken. A page that's over its limit is accepted, and gets no suggested links of its own.
-- A link to a draft or to an unknown path is broken, and leads nowhere. A draft is never an entrance or a signup form.
 - A count for an unknown path is kept, and applies once that page is uploaded.
-- For `to_signup`, all three numbers of a link's help count only the pages that have a route from an entrance, with the suggestions above it added and before the link itself is. The page that it leads to needn't have one yet.
-- A hidden page counts for nothing in a link's help for `from_entrance`, and a final page and its arrivals count for nothing for `to_signup`. Each still counts for the other goal, and the pages beyond it count as before.
-- When a link is declined, the best one that's allowed takes its place, even if that helps the same page by a longer route. The link in the other direction may still be suggested.
-- A link that helps nothing is never suggested, so a site with no entrances gets an empty list.
-- Of two links that do as much for a goal, the one that makes the shorter route is suggested.
-- Suggestions without some pages are the ones that I'd get just after removing those pages, for the whole of the remaining site. A blank `without_campaign` counts as not given, as a preview's `campaign` does.
-- A link to a page that I ask to do without still counts toward its own page's link limit. The new links go up while the old ones are still there, and a removal leaves those as broken links.
-- Suggestions take about as long whatever the pages are called.
-- The service never adds a suggested link. The editor adds it to the real page, and the publishing tool uploads that.
-- A removal gets 409 if its preview is no longer true: it would now strand or cut off other pages, or one of its pages has been removed since, even if that path has a page again. Uploading a page again doesn't count, even as a draft or into another campaign.
-- A removal without the preview's `newest_page` gets 400, so a preview from a build that lacked it has to be made again. A repeat under the same `idempotency-key` gets the first answer, and removes nothing more.
-- A removal deletes the pages that its preview listed, even one that has left the campaign since, because the editor agreed to that path. It deletes none that have joined the campaign since. Links to them stay, as broken links, and a later upload brings a page back.
-- A preview or a request for suggestions that names an unknown path or campaign gets 404. Either may name a draft. A removal with more than 20,000 paths in one of its lists gets 400.
-- A cluster's clicks from an entrance are to its nearest page, and its arrivals are those on all of its pages.
-- Marks and declined links belong to paths, and all editors share them. They stay when a page is uploaded again, unpublished or removed, count toward their limits meanwhile, and apply if it comes back.
-- Setting a mark or declining a link gets 404 if a path has no page, even if it's marked or declined already. A draft is a page. Clearing and taking back work on any well-formed path.
-- There can be 20,000 marked paths and 20,000 declined links, and a request that would leave more gets 409. One with more than 20,000 entries gets 400, even if some are repeats or only clear marks. A 400 comes before a 404, and that before a 409.
-- A publisher can unpublish a page by uploading it, with no preview, since that reports what has already happened on the site.
-- Nothing limits the number of accounts, and their list comes in one reply. If it's too long to send, a token can still be ended by its account's id.
-- Only an admin lists accounts or ends a token. The list never shows a token or a hash, and `ADMIN_TOKEN` doesn't count toward `has_token`.
-- Ending a token gets 204 even if there was none, and 404 for an unknown account. The account stays listed, and a new token opens it again. An admin may end their own token.
+
+### Removals, and doing without pages
+- A preview and a request for suggestions choose pages in the same way. An unknown path or campaign gets 404, a draft may be named, and a blank campaign counts as not given.
+- A removal deletes just the pages that its preview listed, whichever have left or joined the campaign since, because the editor agreed to those paths. Uploading one of them again, even as a draft, spoils the preview only if other pages would now be stranded or cut off. Links to a removed page stay, as broken links, and a later upload brings it back.
+- A removal gets 400 if it lacks the preview's `newest_page`, or has more than 20,000 paths in one of its lists. A repeat under the same `idempotency-key` gets the first answer, and removes nothing more.
+
+### Marks and declined links
+- All editors share them, and they count toward their limits even while their paths have no pages.
+- Adding one gets 404 for a path that has no page even if it's marked or declined already, and a draft is a page. Clearing and taking back work on any well-formed path.
+- A request that would leave more than the limit gets 409. One with more than 20,000 entries gets 400, even if some are repeats or only clear marks, and so does one that marks a path twice or declines a link from a path to itself. A 400 comes before a 404, and that before a 409.
+
+### Tokens
+- Ending a token gets 204 even if there was none, and 404 for an unknown account. An admin may end their own.
 - Both routes that end a token ignore an `idempotency-key`, so a repeat also ends a token that was handed out in between.
 - A report or a list of accounts that was asked for before its token was ended may still be answered.
-- Three reports run at once on each server, and a list of marks or declined links counts as one. The rest wait, and a report gets 504 if its wait and its work take 30 seconds in all.
-- Uploads, and changes to marks or declined links, don't wait for turns. README.md gives the memory that they need.
