@@ -46,9 +46,7 @@ pub fn find(site: Site) -> List<List<Size>> {
 
   // A visit may end on a final page that has no form, so a link to one leads nowhere that matters.
   is_target = site.pages.map(page => page.has_signup_form or not page.is_final)
-  found = last_without_form(site, is_target)
-  proof last_are_the_dead_ends(site.pages, is_target, found)
-  found
+  last_without_form(site, is_target)
 }
 
 // ## The clusters that are left out

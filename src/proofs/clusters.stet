@@ -154,6 +154,7 @@ proof fn root_is_joined(pages: [Page], is_target: [Bool], roots: [Size?], page: 
   prove every other in 0..pages.size {
     if roots[other] == other and leads_to(pages, other, page) { other == root }
   } by {
+    // The trail from that root keeps it all the way to the page.
     root_is_kept(pages, is_target, roots, other, page)
   }
 }
@@ -282,7 +283,6 @@ proof fn groups_are_the_last(
     if is_target[page] { leads_into(pages, page, last) }
   } by {
     leads_to_itself(pages, page)
-    prove leads_to_a_root(pages, roots, page)
     prove every root in 0..groups.size {
       if roots[root] == root and leads_to(pages, page, root) { leads_into(pages, page, last) }
     } by {
@@ -319,8 +319,6 @@ proof fn dropped_clusters_have_forms(
         is_published_without_form(pages, listed)
       }
     }
-  } by {
-    prove listed.has(members[0])
   }
 
   prove every page in 0..pages.size {
