@@ -203,7 +203,7 @@ test "a link comes from the nearest related page that has room, and then the bus
     == [Candidate { from: 3, to: 5, topic: "seo", goal: :from_entrance, clicks: 1 }]
 }
 
-test "a link toward a signup form goes on the page that needs it, if that has room and can be reached" {
+test "a link to a signup form goes on the page that needs it, if that has room and can be reached" {
   site = Site([
     Page { path: "/join", has_signup_form: true, topics: ["seo"], link_limit: 0 },
     Page { path: "/dead-end", arrivals: 1, topics: ["seo"] },

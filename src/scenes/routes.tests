@@ -10,7 +10,7 @@ with scenarios
 // A removal's body is a preview, which only the server can make.
 pub type Body = fixed(Text) | preview
 
-// A request that works on the site of `upload_two_ways_in`, once there's an account 2.
+// A request that works after `prepare_for_routes`, once there's an account 2.
 pub data Route {
   method: Text,
   target: Text,
